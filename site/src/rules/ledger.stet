@@ -1,0 +1,167 @@
+// The reef's books: every parasite, meal, queue and opinion. Other modules can only change a Ledger
+// through these methods, so its rules hold however the fish swim and whatever the viewer does.
+import ./cleaner { Cleaner }
+import ./client { Client, Mouthful, max_parasites }
+import ./temptation { Temptation }
+
+pub type ClientId = Size
+
+// A throw of a die that has a hundred sides.
+pub type Roll = Int where 0 <= it < 100
+
+pub type Ledger {
+  pub readonly clients: List<Client>,
+  pub readonly hatched: Int = 0,
+  meals: List<Int>,
+  next_ticket: Int = 0,
+} where meals.size == cleaner.count
+  // Each parasite that ever hatched is either still on a fish, or was exactly one meal.
+  claim @hatched == @clients.sum(fish => fish.parasites) + @meals.sum()
+  // A cleaner serves one client at a time.
+  claim every i, one in @clients {
+    every j, other in @clients {
+      if one.place is :served(_) and one.place == other.place { i == j }
+    }
+  }
+
+spec fn no_opinion_falls(before: [Client], after: [Client]) -> Bool {
+  before.size == after.size and every id, fish in before {
+    every host: Cleaner { after[id].opinion(host) >= fish.opinion(host) }
+  }
+}
+
+pub fn Ledger.new(client_count: Size) -> Ledger {
+  Ledger { clients: List.filled(client_count, Client {}), meals: List.filled(cleaner.count, 0) }
+}
+
+// ## Questions
+
+pub fn Ledger.meals_of(self, host: Cleaner) -> Int { @meals[host.index()] }
+
+pub fn Ledger.served_by(self, host: Cleaner) -> ClientId? {
+  @clients.find_where(fish => fish.place == :served(host))
+}
+
+pub fn Ledger.spectators(self, host: Cleaner) -> Size {
+  @clients.count(fish => fish.place == :waiting(host))
+}
+
+// Those who are waiting, in the order that they came.
+pub fn Ledger.queue(self, host: Cleaner) -> List<ClientId> {
+  var waiting = List<ClientId>()
+  for id, fish in @clients {
+    if fish.place == :waiting(host) { waiting.push(id) }
+  }
+
+  waiting.sorted_by(id => @clients[id].ticket)
+}
+
+// ## Changes
+
+// A parasite hatches on a client, unless it has no room for another.
+pub fn Ledger.infest(edit self, id: ClientId) {
+  require id < @clients.size
+  claim no_opinion_falls(old @clients, @clients) and @meals == old @meals
+
+  if @clients[id].parasites == max_parasites { return }
+  @clients[id].parasites += 1
+  @hatched += 1
+}
+
+// A client goes to the back of a queue, unless it's at that station already.
+pub fn Ledger.join(edit self, id: ClientId, host: Cleaner) {
+  require id < @clients.size
+  claim no_opinion_falls(old @clients, @clients) and @meals == old @meals
+  claim @clients[id].host() == host
+
+  if @clients[id].host() == host { return }
+  @clients[id].place = :waiting(host)
+  @clients[id].ticket = @next_ticket
+  @next_ticket += 1
+}
+
+pub fn Ledger.leave(edit self, id: ClientId) {
+  require id < @clients.size
+  claim no_opinion_falls(old @clients, @clients) and @meals == old @meals
+  claim @clients[id].place == :away
+
+  @clients[id].place = :away
+}
+
+// A cleaner that's free starts to serve the client that has waited longest.
+pub fn Ledger.call_next(edit self, host: Cleaner) {
+  claim no_opinion_falls(old @clients, @clients) and @meals == old @meals
+
+  if @served_by(host) is not none { return }
+  first = @queue(host).first() else return
+  @clients[first].place = :served(host)
+}
+
+pub fn Ledger.forgive(edit self, id: ClientId, host: Cleaner) {
+  require id < @clients.size
+  claim no_opinion_falls(old @clients, @clients) and @meals == old @meals
+
+  @clients[id] = @clients[id].softened(host)
+}
+
+// A cleaner takes one mouthful from its client, if it has a client with a parasite left.
+pub fn Ledger.nibble(edit self, host: Cleaner, temptation: Temptation, roll: Roll) -> Mouthful? {
+  spec before = old @clients
+  spec audience = before.count(fish => fish.place == :waiting(host))
+
+  claim (result is not none)
+    == before.any(fish => fish.place == :served(host) and fish.parasites > 0)
+
+  // The audience that holds a cleaner back is everyone who is waiting for it.
+  claim if result is some(taken) {
+    (taken == :slime) == (roll < temptation.bite_chance(audience))
+  }
+
+  // An honest mouthful is one parasite off the client, and one meal for this cleaner. A bite is
+  // neither.
+  claim @clients.size == before.size
+  claim every id, fish in before {
+    @clients[id].parasites
+      == fish.parasites - (if result == :parasite and fish.place == :served(host) { 1 } else { 0 })
+  }
+
+  claim every eater: Cleaner {
+    @meals_of(eater)
+      == (old self).meals_of(eater) + (if result == :parasite and eater == host { 1 } else { 0 })
+  }
+
+  // Only those who felt or saw a bite think less of anyone, and only of the cleaner that bit.
+  claim every id, fish in before {
+    every judged: Cleaner {
+      if @clients[id].opinion(judged) < fish.opinion(judged) {
+        result == :slime
+          and judged == host
+          and (fish.place == :served(host) or fish.place == :waiting(host))
+      }
+    }
+  }
+
+  // Nobody at the station misses a bite.
+  claim every id, fish in before {
+    if result == :slime and (fish.place == :served(host) or fish.place == :waiting(host)) {
+      @clients[id].opinion(host) < fish.opinion(host) or @clients[id].opinion(host) == 0
+    }
+  }
+
+  served = try @served_by(host)
+  if @clients[served].parasites == 0 { return none }
+
+  mouthful: Mouthful = if roll < temptation.bite_chance(@spectators(host)) {
+    :slime
+  } else {
+    :parasite
+  }
+
+  @clients = @clients.map(fish => fish.after(mouthful, host))
+  if mouthful == :parasite {
+    @clients[served].parasites -= 1
+    @meals[host.index()] += 1
+  }
+
+  mouthful
+}
