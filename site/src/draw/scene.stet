@@ -1,0 +1,21 @@
+// Draws a World, from far to near.
+import browser
+import graphics { Frame }
+import shading { Camera2d, Vec2, black, gray, vec2 }
+import ../life/world { World }
+import ./light { Light }
+import ./seabed
+
+pub fn draw(world: World, canvas: HTMLCanvasElement) {
+  frame = Frame(canvas)
+  size = world.lagoon.size
+  light = Light(world.time(), size, size.y / F32(frame.height) * 1.3)
+  frame.render_to_screen(black, (edit pass) => {
+    pass.camera = Camera2d { top_left: Vec2.zero(), size }
+    pass.fill(pixel => seabed.color_at(pixel.position_2d(), light))
+    pass.fill_with_alpha(:premultiplied, pixel => {
+      vignette = (pixel.uv - vec2(0.5, 0.48)).length_squared()
+      light.beams(pixel.position_2d()).with_alpha(vignette * vignette * 1.9)
+    })
+  })
+}
