@@ -1,7 +1,12 @@
 // The whole reef. It's a plain value that needs no GPU, so tests can run it for minutes.
 import ./lagoon { Lagoon, step_seconds, steps_a_second }
+import ./stations { Stations }
 
-pub type World { pub readonly lagoon: Lagoon = Lagoon(), steps: Int = 0 }
+pub type World {
+  pub readonly lagoon: Lagoon = Lagoon(),
+  pub readonly stations: Stations = Stations(),
+  steps: Int = 0,
+}
 
 pub fn World.new() -> World { World {} }
 
