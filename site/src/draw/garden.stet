@@ -1,8 +1,8 @@
 // Arranges corals into stations, homes and the wild reef around them.
 import shading { Rgb, Vec2, random, rgb, vec2 }
+import ../life/habitat { Habitat }
 import ../life/home
 import ../life/lagoon { Lagoon, horizon }
-import ../life/world { World }
 import ../rules/cleaner { Cleaner }
 import ./coral { Coral, Form }
 import ./tints
@@ -17,14 +17,14 @@ const low_forms: [Form; _] = [:brain, :anemone, :plates]
 const grass_green = rgb(0.12, 0.62, 0.3)
 
 // Every coral in the lagoon, from far to near.
-pub fn corals(world: World) -> List<Coral> {
-  var all = far_reef(world.lagoon) + meadow(world.lagoon)
+pub fn corals(habitat: Habitat) -> List<Coral> {
+  var all = far_reef(habitat.lagoon) + meadow(habitat.lagoon)
   for index, patch in home.all {
-    all += thicket(world.lagoon.place(patch.spot), 5.2, index * 50)
+    all += thicket(habitat.lagoon.place(patch.spot), 5.2, index * 50)
   }
 
-  for station in world.stations.open {
-    all += pedestal(station.keeper, world.lagoon.place(station.spot))
+  for station in habitat.stations.open {
+    all += pedestal(station.keeper, habitat.lagoon.place(station.spot))
   }
 
   all.sorted_by(piece => piece.ground.y)

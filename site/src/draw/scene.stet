@@ -10,13 +10,13 @@ import ./seabed
 
 pub fn draw(world: World, canvas: HTMLCanvasElement) {
   frame = Frame(canvas)
-  size = world.lagoon.size
-  light = Light(world.time(), size, size.y / F32(frame.height) * 1.3)
+  size = world.habitat.lagoon.size
+  light = Light(world.habitat.time(), size, size.y / F32(frame.height) * 1.3)
   frame.render_to_screen(black, (edit pass) => {
     pass.camera = Camera2d { top_left: Vec2.zero(), size }
     pass.fill(pixel => seabed.color_at(pixel.position_2d(), light))
     pass.draw_quads(
-      gpu.Buffer.of(garden.corals(world)),
+      gpu.Buffer.of(garden.corals(world.habitat)),
       :premultiplied,
       piece => piece.quad(),
       (pixel, piece) => piece.color_at(pixel.position_2d(), light),

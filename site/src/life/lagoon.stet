@@ -9,6 +9,9 @@ import shading { Vec2, sqrt, vec2 }
 pub const steps_a_second = 60
 pub const step_seconds: F32 = 1.0 / 60.0
 
+// How often a fish makes up its mind.
+pub const thoughts_a_second = 4
+
 // How far down the window the sand begins.
 pub const horizon: F32 = 0.27
 

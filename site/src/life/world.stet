@@ -1,18 +1,104 @@
 // The whole reef. It's a plain value that needs no GPU, so tests can run it for minutes.
-import ./lagoon { Lagoon, step_seconds, steps_a_second }
-import ./stations { Stations }
+import shading { Vec2 }
+import ../rules/cleaner { Cleaner }
+import ../rules/ledger { ClientId }
+import ../rules/temptation { Freedom }
+import ./fish { Fish }
+import ./habitat { Habitat }
+import ./home
+import ./lagoon { Lagoon, steps_a_second, thoughts_a_second }
+import ./resident { Resident }
+import ./swimmer { Swimmer }
+import ./wrasse { Wrasse }
 
+// A grudge softens by one point in this many steps.
+const steps_to_forgive = 2 * steps_a_second
+
+// `wrasses` has every cleaner, with or without a station, by its index.
 pub type World {
-  pub readonly lagoon: Lagoon = Lagoon(),
-  pub readonly stations: Stations = Stations(),
-  steps: Int = 0,
+  pub readonly habitat: Habitat,
+  pub readonly wrasses: List<Wrasse>,
+  pub readonly residents: List<Resident>,
 }
 
-pub fn World.new() -> World { World {} }
+pub fn World.new(seed: Int) -> World {
+  var fish = List<Fish>()
+  residents = settle_residents(edit fish)
+  var habitat = Habitat(fish, seed)
+  for resident in residents {
+    for _ in 0..habitat.luck.below(7) { habitat.ledger.infest(resident.id) }
+  }
 
-pub fn World.resize(edit self, aspect: F32) { @lagoon = Lagoon(aspect) }
+  wrasses = Cleaner.all.map(keeper => Wrasse {
+    keeper,
+    body: Swimmer { at: habitat.foot(keeper) else Vec2.zero() },
+  })
 
-// The time in seconds. It starts again each hour, before an F32 gets too coarse for smooth motion.
-pub fn World.time(self) -> F32 { F32(@steps % (3600 * steps_a_second)) * step_seconds }
+  World { habitat, wrasses, residents }
+}
 
-pub fn World.step(edit self) { @steps += 1 }
+fn settle_residents(edit fish: List<Fish>) -> List<Resident> {
+  var residents = List<Resident>()
+  for patch in home.all {
+    for _ in 0..patch.residents {
+      resident = Resident { id: fish.size, home: patch }
+      fish.push(Fish(patch.species, resident.haunt(Lagoon(), 0)))
+      residents.push(resident)
+    }
+  }
+
+  residents
+}
+
+pub fn World.freedom(self, id: ClientId) -> Freedom {
+  resident = @residents.first_where(one => one.id == id) else return :traveling
+  resident.freedom(@habitat)
+}
+
+// ## What the viewer can do
+
+pub fn World.resize(edit self, aspect: F32) { @habitat.lagoon = Lagoon(aspect) }
+
+// ## Time
+
+pub fn World.run(edit self, seconds: Int) {
+  for _ in 0..seconds * steps_a_second { @step() }
+}
+
+pub fn World.step(edit self) {
+  if @habitat.steps % (steps_a_second / thoughts_a_second) == 0 { @think() }
+  if @habitat.steps % steps_to_forgive == 0 { @forgive() }
+  for resident in @residents {
+    @habitat.fish[resident.id].haunt = resident.haunt(@habitat.lagoon, @habitat.time())
+  }
+
+  @habitat.step()
+  for keeper in Cleaner.all { @tend_station(keeper) }
+}
+
+fn World.think(edit self) {
+  for resident in @residents { resident.think(edit @habitat) }
+}
+
+fn World.forgive(edit self) {
+  for id in 0..@habitat.fish.size {
+    for keeper in Cleaner.all { @habitat.ledger.forgive(id, keeper) }
+  }
+}
+
+fn World.tend_station(edit self, keeper: Cleaner) {
+  foot = @habitat.foot(keeper) else return
+  @habitat.ledger.call_next(keeper)
+  @wrasses[keeper.index()].swim(@habitat, foot)
+
+  id = @wrasses[keeper.index()].client_on_stage(@habitat) else return
+  freedom = @freedom(id)
+  service = @wrasses[keeper.index()].work(edit @habitat, id, freedom) else return
+  if service.mouthful == :slime { @react_to_bite(keeper) }
+}
+
+fn World.react_to_bite(edit self, biter: Cleaner) {
+  customers = @habitat.customers(biter)
+  for resident in @residents { resident.react_to_bite(edit @habitat, biter) }
+  @wrasses[biter.index()].lose_customers(customers - @habitat.customers(biter))
+}

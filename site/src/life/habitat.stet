@@ -1,0 +1,95 @@
+// What all of the reef's creatures share. It carries each fish on its errand, and keeps the
+// Ledger's queues in line with where the fish really are.
+import random { Rng }
+import shading { Vec2 }
+import ../rules/cleaner { Cleaner }
+import ../rules/ledger { ClientId, Ledger }
+import ./fish { Fish }
+import ./lagoon { Lagoon, step_seconds, steps_a_second }
+import ./queue
+import ./stations { Stations }
+
+// A fish has the same index in `fish` as in the ledger.
+pub data Habitat {
+  fish: List<Fish>,
+  ledger: Ledger,
+  luck: Rng,
+  lagoon: Lagoon = Lagoon(),
+  stations: Stations = Stations(),
+  steps: Int = 0,
+}
+
+pub fn Habitat.new(take fish: List<Fish>, seed: Int) -> Habitat {
+  Habitat { ledger: Ledger(fish.size), fish, luck: random.new(seed) }
+}
+
+// The time in seconds. It starts again each hour, before an F32 gets too coarse for smooth motion.
+pub fn Habitat.time(self) -> F32 { F32(@steps % (3600 * steps_a_second)) * step_seconds }
+
+// The foot of a cleaner's coral, if it has a station.
+pub fn Habitat.foot(self, keeper: Cleaner) -> Vec2? {
+  @lagoon.place((try @stations.of(keeper)).spot)
+}
+
+pub fn Habitat.parasites(self, id: ClientId) -> Int { @ledger.clients[id].parasites }
+
+pub fn Habitat.opinion(self, id: ClientId, of: Cleaner) -> Int { @ledger.clients[id].opinion(of) }
+
+pub fn Habitat.is_at(self, id: ClientId, keeper: Cleaner) -> Bool {
+  @ledger.clients[id].host() == keeper
+}
+
+// How many fish are at a station, or on their way there.
+pub fn Habitat.customers(self, keeper: Cleaner) -> Int { @fish.count(one => one.errand == keeper) }
+
+pub fn Habitat.step(edit self) {
+  @steps += 1
+  goals = @goals()
+  for id, goal in goals {
+    @swim(id, goal)
+    @attend(id)
+  }
+}
+
+// Where each fish wants to be.
+fn Habitat.goals(self) -> List<Vec2> {
+  var goals = @fish.map(one => one.haunt)
+  for station in @stations.open {
+    foot = @lagoon.place(station.spot)
+    var line = @ledger.queue(station.keeper)
+    for id, one in @fish {
+      if one.errand == station.keeper and not @is_at(id, station.keeper) { line.push(id) }
+    }
+
+    for rank, id in line { goals[id] = queue.place(foot, rank) }
+    if @ledger.served_by(station.keeper) is some(id) { goals[id] = queue.stage(foot) }
+  }
+
+  goals
+}
+
+fn Habitat.swim(edit self, id: ClientId, goal: Vec2) {
+  interest = @watched_stage(id) else goal
+  edit one = @fish[id]
+  one.body.swim(goal, one.species.speed * (1 + one.jolt + one.alarm * 0.5), interest)
+  one.jolt = max(one.jolt - step_seconds / 0.8, 0.0)
+  one.alarm = max(one.alarm - step_seconds / 1.4, 0.0)
+}
+
+fn Habitat.watched_stage(self, id: ClientId) -> Vec2? {
+  :waiting(keeper) = @ledger.clients[id].place else return none
+  queue.stage(try @foot(keeper))
+}
+
+// A fish is only in a queue while it wants to be, and is near enough to see. That matters when a
+// station is closed, or carried away from it.
+fn Habitat.attend(edit self, id: ClientId) {
+  if @fish[id].errand is some(keeper) and @foot(keeper) is some(foot) {
+    distance = (@fish[id].body.at - queue.center(foot)).length()
+    limit = if @is_at(id, keeper) { queue.sight } else { queue.arrival }
+    if distance < limit { @ledger.join(id, keeper) } else { @ledger.leave(id) }
+  } else {
+    @fish[id].errand = none
+    @ledger.leave(id)
+  }
+}

@@ -1,0 +1,56 @@
+import ./fish { Fish }
+
+// Only Nip is in reach of the first home. Pearl and Ziggy are in reach of the other.
+const captive_home = home.all[0]
+const choosy_home = home.all[3]
+
+// Two fish, with four parasites each.
+fn pair(patch: Home) -> (Habitat, List<Resident>) {
+  var habitat = Habitat(List.filled(2, Fish(patch.species, Lagoon().place(patch.spot))), 1)
+  for k in 0..8 { habitat.ledger.infest(k % 2) }
+  (habitat, List.filled_by(2, id => Resident { id, home: patch }))
+}
+
+// The first fish is bitten while the second watches.
+fn bite(edit habitat: Habitat, residents: [Resident], biter: Cleaner) {
+  for resident in residents {
+    habitat.fish[resident.id].errand = biter
+    habitat.ledger.join(resident.id, biter)
+  }
+
+  habitat.ledger.call_next(biter)
+  _ = habitat.ledger.nibble(
+    biter,
+    temptation.Temptation { greed: 100, wariness: 0, freedom: :captive },
+    0,
+  )
+  for resident in residents { resident.react_to_bite(edit habitat, biter) }
+}
+
+test "residents with a choice leave a cleaner that bites" {
+  var (habitat, residents) = pair(choosy_home)
+  expect residents[0].freedom(habitat) == :choosy
+  bite(edit habitat, residents, :ziggy)
+  expect habitat.customers(:pearl) == 2
+}
+
+test "residents with no choice stay, but put off their next visit" {
+  var (habitat, residents) = pair(captive_home)
+  expect residents[0].freedom(habitat) == :captive
+  residents[0].think(edit habitat)
+  expect habitat.fish[0].errand == :nip
+
+  bite(edit habitat, residents, :nip)
+  expect habitat.customers(:nip) == 2
+  habitat.fish[0].errand = none
+  residents[0].think(edit habitat)
+  expect habitat.fish[0].errand is none
+}
+
+test "a resident doesn't follow a station out of its reach" {
+  var (habitat, residents) = pair(captive_home)
+  residents[0].think(edit habitat)
+  habitat.stations.move(:nip, vec2(0.22, 0.89), habitat.lagoon)
+  residents[0].think(edit habitat)
+  expect habitat.fish[0].errand is none
+}

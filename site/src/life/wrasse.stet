@@ -1,0 +1,75 @@
+// A cleaner at work.
+import shading { Vec2, sin, vec2 }
+import ../rules/cleaner { Cleaner }
+import ../rules/client { Mouthful }
+import ../rules/ledger { ClientId }
+import ../rules/temptation { Freedom, Percent, Temptation }
+import ./habitat { Habitat }
+import ./lagoon { steps_a_second }
+import ./queue
+import ./swimmer { Swimmer }
+
+pub const length: F32 = 5.2
+
+const steps_a_mouthful = 36
+const wariness_a_walkout = 12
+
+// `effort` counts the steps that it has spent on its next mouthful.
+pub data Wrasse { keeper: Cleaner, body: Swimmer, wariness: Percent = 0, effort: Int = 0 }
+
+// One mouthful, and how it came about.
+pub data Service {
+  keeper: Cleaner,
+  mouthful: Mouthful,
+  freedom: Freedom,
+  spectators: Size,
+  at: Vec2,
+}
+
+pub fn Wrasse.temptation(self, freedom: Freedom) -> Temptation {
+  Temptation { greed: @keeper.greed, wariness: @wariness, freedom }
+}
+
+pub fn Wrasse.lose_customers(edit self, count: Size) {
+  @wariness = min(@wariness + count * wariness_a_walkout, 100)
+}
+
+// It darts at its client's next parasite, or dances over its coral to attract one.
+pub fn Wrasse.swim(edit self, habitat: Habitat, foot: Vec2) {
+  if habitat.steps % steps_a_second == 0 { @wariness = max(@wariness - 1, 0) }
+  if @client_on_stage(habitat) is some(id) {
+    left = habitat.parasites(id)
+    parasite = habitat.fish[id].parasite_place(max(left - 1, 0))
+    backing_off = 1.15 + sin(F32(@effort) / F32(steps_a_mouthful) * 5) * 0.4
+    side = vec2(if left / 2 % 2 == 0 { 2.4 } else { -2.4 }, -1)
+    @body.swim(parasite + side * backing_off, 34, parasite, agility: 14)
+  } else {
+    beat = habitat.time() + F32(@keeper.index())
+    dance = queue.stage(foot) + vec2(sin(beat * 1.1) * 4.5, sin(beat * 4.4) * 1.4 + 1)
+    @body.swim(dance, 60, dance, agility: 7)
+  }
+}
+
+// The client that it has called, once that one has swum up.
+pub fn Wrasse.client_on_stage(self, habitat: Habitat) -> ClientId? {
+  id = try habitat.ledger.served_by(@keeper)
+  stage = queue.stage(try habitat.foot(@keeper))
+  if (habitat.fish[id].body.at - stage).length() < 4 { id } else { none }
+}
+
+// Works on its client for one step, and returns the mouthful if it takes one.
+pub fn Wrasse.work(edit self, edit habitat: Habitat, id: ClientId, freedom: Freedom) -> Service? {
+  @effort = (@effort + 1) % steps_a_mouthful
+  if @effort > 0 { return none }
+
+  mouthful = try habitat.ledger.nibble(@keeper, @temptation(freedom), habitat.luck.below(100))
+  audience = habitat.ledger.queue(@keeper)
+  if mouthful == :slime {
+    habitat.fish[id].jolt = 1
+    habitat.fish[id].body.velocity = vec2(@body.facing * 22, -20)
+    for spectator in audience { habitat.fish[spectator].alarm = 1 }
+  }
+
+  nose = @body.at + @body.forward() * (length / 2)
+  Service { keeper: @keeper, mouthful, freedom, spectators: audience.size, at: nose }
+}
