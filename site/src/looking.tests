@@ -1,28 +1,46 @@
 // Helpers for the tests that open the page and look at its picture.
 import shading { Vec2 }
 import test_tabs { BrowserTab, TestColor, css, open_blank_tab, wait }
+import ./life/world { World }
 
 // The window's pixels for each of the lagoon's units.
 const scale = 5.0
 
+// A tab, and a twin of its world that's stepped alongside it. The twin says where to look.
+pub data Dive { tab: BrowserTab, twin: World }
+
 // Drawing is slow in a test, so it's off except in `develop`.
-pub fn open_reef() -> BrowserTab {
+pub fn Dive.new() -> Dive {
   tab = open_blank_tab()
   tab.add_gpu()
   tab.resize(880, 550)
   tab.visit("/")
   tab.set_gpu_drawing(false)
-  wait(50ms)
-  tab
+  wait(20ms)
+  Dive { tab, twin: World.opening() }
 }
 
-// Draws the reef as it is now.
-pub fn develop(tab: BrowserTab) {
-  tab.set_gpu_drawing(true)
-  wait(34ms)
-  tab.set_gpu_drawing(false)
+// Lets time pass, in twentieths of a second, until the twin is as it's wanted.
+pub fn Dive.wait_until(edit self, is_ready: fn(World) -> Bool) {
+  var ticks = 0
+  while ticks == 0 or not is_ready(@twin) {
+    for _ in 0..3 { @twin.step() }
+    ticks += 1
+    expect ticks < 5000
+  }
+
+  wait(50ms * ticks)
 }
 
-pub fn color(tab: BrowserTab, at: Vec2) -> TestColor {
-  tab.color_at(css("canvas"), F64(at.x) * scale, F64(at.y) * scale)
+// Draws the reef, which takes a twentieth of a second.
+pub fn Dive.develop(edit self) {
+  wait(30ms)
+  @tab.set_gpu_drawing(true)
+  wait(20ms)
+  @tab.set_gpu_drawing(false)
+  for _ in 0..3 { @twin.step() }
+}
+
+pub fn Dive.color(self, at: Vec2) -> TestColor {
+  @tab.color_at(css("canvas"), F64(at.x) * scale, F64(at.y) * scale)
 }

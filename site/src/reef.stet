@@ -8,7 +8,7 @@ import ./life/world { World }
 
 const step_ms = 1000.0 / F64(steps_a_second)
 
-pub var world = World(1)
+pub var world = World.opening()
 pub var has_gpu: Bool? = none
 var screen: HTMLCanvasElement? = none
 

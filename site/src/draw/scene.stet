@@ -4,6 +4,7 @@ import gpu
 import graphics { Frame }
 import shading { Camera2d, Vec2, black, gray, vec2 }
 import ../life/world { World }
+import ./figure
 import ./garden
 import ./light { Light }
 import ./seabed
@@ -20,6 +21,12 @@ pub fn draw(world: World, canvas: HTMLCanvasElement) {
       :premultiplied,
       piece => piece.quad(),
       (pixel, piece) => piece.color_at(pixel.position_2d(), light),
+    )
+    pass.draw_quads(
+      gpu.Buffer.of(figure.all(world)),
+      :premultiplied,
+      one => one.quad(),
+      (pixel, one) => one.color_at(pixel.uv, pixel.position_2d(), light),
     )
     pass.fill_with_alpha(:premultiplied, pixel => {
       vignette = (pixel.uv - vec2(0.5, 0.48)).length_squared()

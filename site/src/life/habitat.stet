@@ -1,7 +1,7 @@
 // What all of the reef's creatures share. It carries each fish on its errand, and keeps the
 // Ledger's queues in line with where the fish really are.
 import random { Rng }
-import shading { Vec2 }
+import shading { Vec2, vec2 }
 import ../rules/cleaner { Cleaner }
 import ../rules/ledger { ClientId, Ledger }
 import ./fish { Fish }
@@ -69,16 +69,20 @@ fn Habitat.goals(self) -> List<Vec2> {
 }
 
 fn Habitat.swim(edit self, id: ClientId, goal: Vec2) {
-  interest = @watched_stage(id) else goal
+  interest = @interest(id) else goal
   edit one = @fish[id]
   one.body.swim(goal, one.species.speed * (1 + one.jolt + one.alarm * 0.5), interest)
   one.jolt = max(one.jolt - step_seconds / 0.8, 0.0)
   one.alarm = max(one.alarm - step_seconds / 1.4, 0.0)
 }
 
-fn Habitat.watched_stage(self, id: ClientId) -> Vec2? {
-  :waiting(keeper) = @ledger.clients[id].place else return none
-  queue.stage(try @foot(keeper))
+// A spectator watches the stage, and a client holds its pose.
+fn Habitat.interest(self, id: ClientId) -> Vec2? {
+  match @ledger.clients[id].place {
+    :away => none
+    :waiting(keeper) => queue.stage(try @foot(keeper))
+    :served(_) => @fish[id].body.at + vec2(@fish[id].body.facing, -0.3)
+  }
 }
 
 // A fish is only in a queue while it wants to be, and is near enough to see. That matters when a

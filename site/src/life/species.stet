@@ -3,10 +3,10 @@
 
 // `length` is from nose to tail, and `speed` is how far it can swim in a second.
 pub table Species | title: Str      | plural: Str     | length: F32 | speed: F32 {
-  clownfish       | "Clownfish"     | "clownfish"     | 5.6         | 15
-  yellow_tang     | "Yellow tang"   | "yellow tangs"  | 6.2         | 17
-  butterflyfish   | "Butterflyfish" | "butterflyfish" | 6.2         | 16
-  anthias         | "Anthias"       | "anthias"       | 5.8         | 18
-  flame_angel     | "Flame angel"   | "flame angels"  | 5.8         | 16
-  grouper         | "Coral grouper" | "groupers"      | 9.5         | 14
+  clownfish       | "Clownfish"     | "clownfish"     | 6.4         | 15
+  yellow_tang     | "Yellow tang"   | "yellow tangs"  | 7.0         | 17
+  butterflyfish   | "Butterflyfish" | "butterflyfish" | 7.0         | 16
+  anthias         | "Anthias"       | "anthias"       | 6.6         | 18
+  flame_angel     | "Flame angel"   | "flame angels"  | 6.6         | 16
+  grouper         | "Coral grouper" | "groupers"      | 10.5        | 14
 }

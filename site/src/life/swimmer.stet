@@ -30,7 +30,10 @@ pub fn Swimmer.swim(edit self, goal: Vec2, top_speed: F32, interest: Vec2, agili
 }
 
 // The direction from its tail to its nose. It's shorter while the swimmer is turning around.
-pub fn Swimmer.forward(self) -> Vec2 { direction(@pitch) * vec2(@facing, @facing.abs()) }
+pub fn Swimmer.forward(self) -> Vec2 {
+  foreshortened = mix(0.3, 1, @facing.abs())
+  direction(@pitch * @facing) * foreshortened.copysign(@facing)
+}
 
 // The direction from its back to its belly.
 pub fn Swimmer.down(self) -> Vec2 { direction(@pitch * @facing).perpendicular() }

@@ -37,6 +37,13 @@ pub fn World.new(seed: Int) -> World {
   World { habitat, wrasses, residents }
 }
 
+// The reef that a viewer first sees, where the queues have already formed.
+pub fn World.opening() -> World {
+  var world = World(1)
+  world.run(5)
+  world
+}
+
 fn settle_residents(edit fish: List<Fish>) -> List<Resident> {
   var residents = List<Resident>()
   for patch in home.all {
