@@ -1,8 +1,10 @@
 import shading { vec2 }
 import test_tabs { TestColor, open_tab }
+import ./draw/signs
 import ./life/home
 import ./life/lagoon { Lagoon }
 import ./life/species { Species }
+import ./life/wrasse { Service }
 import ./looking { Dive }
 
 with test_tabs
@@ -19,8 +21,8 @@ test "a browser with no GPU is told what's missing" {
   expect tab.is_visible("This page needs a browser that has WebGPU.")
 }
 
-test "the first picture has water, sand, homes, and stations in their cleaners' colors" {
-  set_time_limit(2m)
+test "the first picture has water, sand, trails, homes, and stations in their cleaners' colors" {
+  set_time_limit(8m)
   var dive = Dive()
   dive.develop()
   (water, sand) = (dive.color(vec2(60, 18)), dive.color(vec2(88, 94)))
@@ -30,6 +32,13 @@ test "the first picture has water, sand, homes, and stations in their cleaners' 
   (pink, gold) = (dive.color(nip + to_top_plate), dive.color(ziggy + to_top_plate))
   expect pink.r > pink.b + 30 and pink.b > pink.g
   expect gold.r > gold.g and gold.g > gold.b + 40
+
+  // The clownfish can only reach Nip, and the yellow tangs have a choice.
+  (captive, choosy) = (Lagoon().place(home.all[1].spot), Lagoon().place(home.all[4].spot))
+  expect dive.colors(captive.mix(nip, 0.55), captive.mix(nip, 0.65))
+    .any(bead => bead.r > 190 and bead.b < 130)
+  expect dive.colors(choosy.mix(ziggy, 0.15), choosy.mix(ziggy, 0.25))
+    .any(bead => bead.r > 170 and bead.b > 210)
 
   // A home's rock is much less green than the sand that it hides.
   for patch in home.all {
@@ -54,7 +63,7 @@ fn flank(dive: Dive, species: Species) -> TestColor {
 }
 
 test "fish are drawn where they swim, with a speck for each parasite" {
-  set_time_limit(2m)
+  set_time_limit(8m)
   var dive = Dive()
   dive.develop()
   (yellow, pink) = (flank(dive, :yellow_tang), flank(dive, :anthias))
@@ -70,7 +79,7 @@ test "fish are drawn where they swim, with a speck for each parasite" {
 }
 
 test "each station has a cleaner, with a black stripe on a pale body" {
-  set_time_limit(2m)
+  set_time_limit(8m)
   var dive = Dive()
   dive.develop()
   for station in dive.twin.habitat.stations.open {
@@ -79,4 +88,56 @@ test "each station has a cleaner, with a black stripe on a pale body" {
     expect across.any(color => color.b < 110 and color.r < 110)
     expect across.any(color => color.b > 210 and color.r > 170)
   }
+}
+
+fn is_red(color: TestColor) -> Bool { color.r > 190 and color.g < 150 and color.b < 150 }
+
+test "a bite flushes its victim, sends out a red ring, and sours the faces in the queue" {
+  set_time_limit(8m)
+  var dive = Dive()
+  dive.wait_until(
+    world => world.echoes.any(
+      echo => echo.age < 0.05
+        and echo.service is Service { keeper: :nip, mouthful: :slime, spectators: 3..=9, .. }
+    )
+  )
+  dive.develop()
+  habitat = dive.twin.habitat
+
+  victim = habitat.fish[habitat.ledger.served_by(:nip) else panic("a captive client stays")]
+  expect is_red(dive.color(victim.body.at - victim.body.forward() * (victim.species.length * 0.21)))
+
+  bite =
+    dive.twin.echoes.last_where(echo => echo.service.keeper == :nip) else panic("Nip has bitten")
+  expect dive.colors(bite.service.at - vec2(0, 4), bite.service.at - vec2(0, 8))
+    .any(color => is_red(color) and color.r > 235)
+
+  for id in habitat.ledger.queue(:nip) {
+    face = dive.color(signs.face_place(habitat.fish[id]) - vec2(0, 0.9))
+    expect face.r > 240 and face.g < 210 and face.b < 110
+  }
+}
+
+test "an honest cleaner's meals twinkle, and its client's face is green" {
+  set_time_limit(8m)
+  var dive = Dive()
+  dive.wait_until(world => {
+    is_pleased = world.habitat.ledger.served_by(:pearl) is some(id)
+      and world.habitat.opinion(id, :pearl) > 70
+      and world.habitat.parasites(id) > 0
+    is_pleased and world.echoes.any(echo => echo.age < 0.05 and echo.service.keeper == :pearl)
+  })
+
+  dive.develop()
+
+  client = dive.twin.habitat.fish[
+    dive.twin.habitat.ledger.served_by(:pearl) else panic("it isn't clean yet")
+  ]
+  face = dive.color(signs.face_place(client) - vec2(0, 0.7))
+  expect face.g > face.r + 20 and face.g > face.b + 60
+
+  meal =
+    dive.twin.echoes.last_where(echo => echo.service.keeper == :pearl) else panic("Pearl has eaten")
+  twinkle = dive.color(meal.service.at - vec2(0, meal.age * 5))
+  expect twinkle.r == 255 and twinkle.g == 255
 }

@@ -44,3 +44,8 @@ pub fn Dive.develop(edit self) {
 pub fn Dive.color(self, at: Vec2) -> TestColor {
   @tab.color_at(css("canvas"), F64(at.x) * scale, F64(at.y) * scale)
 }
+
+// The colors at evenly spaced places along a line.
+pub fn Dive.colors(self, from: Vec2, to: Vec2) -> List<TestColor> {
+  List.filled_by(12, k => @color(from.mix(to, F32(k) / 11)))
+}

@@ -6,19 +6,23 @@ import ../rules/temptation { Freedom }
 import ./fish { Fish }
 import ./habitat { Habitat }
 import ./home
-import ./lagoon { Lagoon, steps_a_second, thoughts_a_second }
+import ./lagoon { Lagoon, step_seconds, steps_a_second, thoughts_a_second }
 import ./resident { Resident }
 import ./swimmer { Swimmer }
-import ./wrasse { Wrasse }
+import ./wrasse { Service, Wrasse }
 
 // A grudge softens by one point in this many steps.
 const steps_to_forgive = 2 * steps_a_second
+
+// A mouthful that was taken within the last second, and so still shows.
+pub data Echo { service: Service, age: F32 = 0 }
 
 // `wrasses` has every cleaner, with or without a station, by its index.
 pub type World {
   pub readonly habitat: Habitat,
   pub readonly wrasses: List<Wrasse>,
   pub readonly residents: List<Resident>,
+  pub readonly echoes: List<Echo> = [],
 }
 
 pub fn World.new(seed: Int) -> World {
@@ -79,6 +83,8 @@ pub fn World.step(edit self) {
     @habitat.fish[resident.id].haunt = resident.haunt(@habitat.lagoon, @habitat.time())
   }
 
+  for edit echo in @echoes { echo.age += step_seconds }
+  @echoes.retain(echo => echo.age < 1)
   @habitat.step()
   for keeper in Cleaner.all { @tend_station(keeper) }
 }
@@ -101,6 +107,7 @@ fn World.tend_station(edit self, keeper: Cleaner) {
   id = @wrasses[keeper.index()].client_on_stage(@habitat) else return
   freedom = @freedom(id)
   service = @wrasses[keeper.index()].work(edit @habitat, id, freedom) else return
+  @echoes.push(Echo { service })
   if service.mouthful == :slime { @react_to_bite(keeper) }
 }
 

@@ -1,0 +1,139 @@
+// Chooses the marks that show what's going on: who can go where, who is watching, and what they
+// make of it.
+import shading { Vec2, direction, rgb, sqrt, vec2, white }
+import ../life/fish { Fish }
+import ../life/habitat { Habitat }
+import ../life/home
+import ../life/lagoon { horizon }
+import ../life/queue
+import ../life/world { Echo, World }
+import ./mark { Mark }
+import ./tints
+
+const shade = rgb(0, 0.025, 0.08)
+const bite_red = rgb(1, 0.07, 0.09)
+
+pub fn on_sand(habitat: Habitat) -> List<Mark> {
+  var marks = trails(habitat)
+  for patch in home.all {
+    marks.push(Mark(:shadow, habitat.lagoon.place(patch.spot) + vec2(0, 1), 12, shade, 0.75))
+  }
+
+  for station in habitat.stations.open {
+    foot = habitat.lagoon.place(station.spot) + vec2(0, 1)
+    marks.push(Mark(:pool, foot, 30, rgb(0.1, 1, 0.8), 0.34))
+    marks.push(Mark(:shadow, foot, 16, shade, 0.9))
+  }
+
+  for one in habitat.fish {
+    below = one.body.at + vec2(0, 7)
+    if below.y > habitat.lagoon.size.y * (horizon + 0.05) {
+      marks.push(Mark(:shadow, below, one.species.length * 0.55, shade, 0.28))
+    }
+  }
+
+  marks
+}
+
+// A trail leads from each home to each station in its reach. It's amber if it's the only one.
+fn trails(habitat: Habitat) -> List<Mark> {
+  home.all.flat_map(patch => {
+    (from, choices) = (habitat.lagoon.place(patch.spot), habitat.stations.within_reach(patch))
+    color = if choices.size == 1 { rgb(1, 0.5, 0.06) } else { rgb(0.7, 1, 1) }
+    choices.map(
+      station => Mark(
+        :trail,
+        from,
+        0.5,
+        color,
+        0.8,
+        span: habitat.lagoon.place(station.spot) - from,
+      )
+    )
+  })
+}
+
+// Each fish at a station glows with its opinion, and each spectator has a line of sight.
+pub fn behind_fish(habitat: Habitat) -> List<Mark> {
+  var marks = List<Mark>()
+  for id, one in habitat.fish {
+    keeper = habitat.ledger.clients[id].host() else continue
+    foot = habitat.foot(keeper) else continue
+    marks.push(
+      Mark(
+        :glow,
+        one.body.at,
+        5.5 + one.species.length * 0.35,
+        tints.of_opinion(habitat.opinion(id, keeper)),
+        0.6,
+      )
+    )
+    if habitat.ledger.clients[id].place is :waiting(_) {
+      to_stage = queue.stage(foot) - one.body.at
+      marks.push(
+        Mark(
+          :ray,
+          one.body.at,
+          0.2 + one.alarm * 0.35,
+          white.mix(bite_red, sqrt(one.alarm)),
+          0.25 + one.alarm * 0.75,
+          span: to_stage,
+        )
+      )
+    }
+  }
+
+  marks
+}
+
+pub fn over_fish(world: World) -> List<Mark> {
+  faces(world.habitat) + world.echoes.flat_map(echo => of_echo(echo))
+}
+
+fn faces(habitat: Habitat) -> List<Mark> {
+  var marks = List<Mark>()
+  for id, one in habitat.fish {
+    shock = max(one.jolt, one.alarm)
+    host = habitat.ledger.clients[id].host()
+    if host is none and shock == 0 { continue }
+
+    // A fish that storms off still scowls for a moment.
+    opinion = host.map(keeper => habitat.opinion(id, keeper)) else 0
+    marks.push(
+      Mark(
+        :face,
+        face_place(one),
+        1.35 + shock * 0.8,
+        tints.of_opinion(opinion),
+        F32(opinion) / 100,
+      )
+    )
+  }
+
+  marks
+}
+
+pub fn face_place(one: Fish) -> Vec2 {
+  one.body.at + vec2(one.body.facing * -0.36, -0.2) * one.species.length - vec2(0, 1.2)
+}
+
+// A meal twinkles. A bite throws off slime, and a ring that spreads over the whole queue.
+fn of_echo(echo: Echo) -> List<Mark> {
+  (at, fading) = (echo.service.at, 1 - echo.age)
+  if echo.service.mouthful == :parasite {
+    return [
+      Mark(:sparkle, at - vec2(0, echo.age * 5), 1 + fading * 1.6, rgb(1, 0.95, 0.55), fading),
+    ]
+  }
+
+  spread = 1 - fading * fading
+  drops = List.filled_by(9, k => {
+    flung = direction(F32(k) * 2.4 + at.x) * (spread * (4 + F32(k) * 0.7))
+    Mark(:glow, at + flung, 1.3, rgb(1.6, 0.3, 0.5), fading)
+  })
+
+  drops + [
+    Mark(:glow, at, 13, bite_red, fading.powi(3) * 0.7),
+    Mark(:ring, at, 3 + spread * 25, bite_red, fading),
+  ]
+}
