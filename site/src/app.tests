@@ -70,6 +70,11 @@ test "fish are drawn where they swim, with a speck for each parasite" {
   expect yellow.r > 180 and yellow.g > 160 and yellow.b < 130
   expect pink.r > 180 and pink.g < 160 and pink.b > 100
 
+  // A blue tang's flank is where its yellow tail begins, so this looks at its belly.
+  traveler = dive.twin.habitat.fish[in_plain_view(dive, :blue_tang)].body
+  blue = dive.color(traveler.at + traveler.down() * 1.2 + traveler.forward() * 0.7)
+  expect blue.b > 200 and blue.g < 150 and blue.r < 110
+
   id = in_plain_view(dive, :yellow_tang)
   (tang, parasites) = (dive.twin.habitat.fish[id], dive.twin.habitat.parasites(id))
   expect 0 < parasites < 8
@@ -78,16 +83,23 @@ test "fish are drawn where they swim, with a speck for each parasite" {
   }
 }
 
-test "each station has a cleaner, with a black stripe on a pale body" {
+test "a cleaner dances over its station, with a black stripe on a pale body" {
   set_time_limit(8m)
   var dive = Dive()
+
+  // While it has a client, faces and sparkles may be in front of it.
+  dive.wait_until(world => {
+    world.habitat.ledger.served_by(:nip) is none
+      and world.echoes.all(echo => echo.service.keeper != :nip)
+      and world.wrasses[0].body.facing.abs() > 0.99
+  })
+
   dive.develop()
-  for station in dive.twin.habitat.stations.open {
-    body = dive.twin.wrasses[station.keeper.index()].body
-    across = List.filled_by(7, k => dive.color(body.at + body.down() * (F32(k - 3) * 0.15)))
-    expect across.any(color => color.b < 110 and color.r < 110)
-    expect across.any(color => color.b > 210 and color.r > 170)
-  }
+  body = dive.twin.wrasses[0].body
+  expect (body.at - nip).length() < 19
+  across = dive.colors(body.at - body.down() * 0.6, body.at + body.down() * 0.6)
+  expect across.any(color => color.b < 110 and color.r < 110)
+  expect across.any(color => color.b > 210 and color.r > 170)
 }
 
 fn is_red(color: TestColor) -> Bool { color.r > 190 and color.g < 150 and color.b < 150 }
@@ -105,7 +117,12 @@ test "a bite flushes its victim, sends out a red ring, and sours the faces in th
   habitat = dive.twin.habitat
 
   victim = habitat.fish[habitat.ledger.served_by(:nip) else panic("a captive client stays")]
-  expect is_red(dive.color(victim.body.at - victim.body.forward() * (victim.species.length * 0.21)))
+
+  // Drops of slime hide some of it.
+  expect dive.colors(
+    victim.body.at - victim.body.forward() * 2,
+    victim.body.at + victim.body.forward() * 2,
+  ).count(is_red) > 3
 
   bite =
     dive.twin.echoes.last_where(echo => echo.service.keeper == :nip) else panic("Nip has bitten")

@@ -68,8 +68,8 @@ pub fn Figure.color_at(self, uv: Vec2, at: Vec2, light: Light) -> Rgba? {
 
   paint = @with_parasites(bare, point, blur)
   lit = paint.rgb() * light.sun * (0.9 + noise(at * 0.3 + light.time * 0.5) * 0.3)
-  flush = rgb(1.6, 0.12, 0.1) * paint.a
-  lit.mix(flush, smoothstep(0.3, 1, @jolt) * 0.8).with_alpha(paint.a)
+  flush = rgb(1.6, 0.04, 0.04) * paint.a
+  lit.mix(flush, smoothstep(0.3, 1, @jolt) * 0.9).with_alpha(paint.a)
 }
 
 fn Figure.paint(self, point: Vec2, blur: F32) -> Rgba {

@@ -128,7 +128,7 @@ fn of_echo(echo: Echo) -> List<Mark> {
 
   spread = 1 - fading * fading
   drops = List.filled_by(9, k => {
-    flung = direction(F32(k) * 2.4 + at.x) * (spread * (4 + F32(k) * 0.7))
+    flung = direction(F32(k) * 2.4 + at.x) * (1.5 + spread * (4 + F32(k) * 0.7))
     Mark(:glow, at + flung, 1.3, rgb(1.6, 0.3, 0.5), fading)
   })
 

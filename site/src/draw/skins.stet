@@ -2,7 +2,7 @@
 // in half lengths, with the nose at x = 1 and y running down.
 import shading { Rgb, Vec2, rgb, sin, smoothstep, vec2 }
 import ../life/species { Species }
-import ./shapes { dots }
+import ./shapes { dots, ellipse }
 
 // `depth` is half the body's height, and `fins` is how far they stand out from it. `fork` is the
 // notch in the tail, which is negative for a round one. `snout` is how far the head tapers.
@@ -15,6 +15,10 @@ pub table build_of(species: Species) -> Build {
   :anthias       => Build { depth: 0.31, fins: 0.2, fork: 0.26, snout: 0.04 }
   :flame_angel   => Build { depth: 0.42, fins: 0.17, fork: -0.07, snout: 0.05 }
   :grouper       => Build { depth: 0.33, fins: 0.13, fork: -0.06, snout: 0.02 }
+  :blue_tang     => Build { depth: 0.42, fins: 0.15, fork: 0.08, snout: 0.04 }
+  :fusilier      => Build { depth: 0.25, fins: 0.08, fork: 0.24, snout: 0.02 }
+  :parrotfish    => Build { depth: 0.34, fins: 0.1, fork: 0.14, snout: 0 }
+  :triggerfish   => Build { depth: 0.39, fins: 0.25, fork: 0.25, snout: 0.1 }
 }
 
 pub const wrasse_build = Build { depth: 0.19, fins: 0.06, fork: -0.03, snout: 0.05 }
@@ -30,6 +34,10 @@ pub fn markings(species: Species, point: Vec2, on_fin: F32) -> Rgb {
     :butterflyfish => butterflyfish(point)
     :anthias => anthias(point, on_fin)
     :flame_angel => flame_angel(point, on_fin)
+    :blue_tang => blue_tang(point, on_fin)
+    :fusilier => fusilier(point)
+    :parrotfish => parrotfish(point, on_fin)
+    :triggerfish => triggerfish(point, on_fin)
     :grouper =>
       rgb(0.85, 0.06, 0.035).mix(rgb(0.2, 0.8, 1), within(dots(point * 7), 0.17) * (1 - on_fin))
   }
@@ -74,4 +82,31 @@ fn flame_angel(point: Vec2, on_fin: F32) -> Rgb {
     .mix(rgb(1, 0.5, 0.02), flank)
     .mix(ink, smoothstep(0.3, 0.6, sin(point.x * 27) * flank))
     .mix(rgb(0.16, 0.08, 1), on_fin * within(point.x + 0.36, 0.22))
+}
+
+fn blue_tang(point: Vec2, on_fin: F32) -> Rgb {
+  swirl = within(ellipse(point - vec2(0.03, -0.17), vec2(0.42, 0.13)), 0.05)
+  rgb(0.02, 0.13, 1.2)
+    .mix(ink, max(swirl, smoothstep(0.5, 0.8, on_fin)))
+    .mix(rgb(1, 0.85, 0.05), smoothstep(-0.4, -0.46, point.x + point.y.abs() * 0.8))
+}
+
+fn fusilier(point: Vec2) -> Rgb {
+  rgb(0.05, 0.5, 1.2)
+    .mix(chalk, smoothstep(-0.02, 0.2, point.y))
+    .mix(rgb(0.75, 1, 0.1), smoothstep(-0.07, -0.12, point.y + min(point.x, 0.0).powi(3) * 0.9))
+}
+
+fn parrotfish(point: Vec2, on_fin: F32) -> Rgb {
+  scales =
+    smoothstep(0.6, 1, sin(point.x * 30 + sin(point.y * 20).abs() * 3)) * within(point.x, 0.5)
+  rgb(0.03, 0.9, 0.4)
+    .mix(rgb(0.1, 0.85, 1), smoothstep(-0.1, 0.3, point.y))
+    .mix(rgb(0.8, 0.25, 1), max(scales * 0.6, within(on_fin - 0.5, 0.25)))
+    .mix(chalk, smoothstep(0.86, 0.9, point.x))
+}
+
+fn triggerfish(point: Vec2, on_fin: F32) -> Rgb {
+  rgb(0.32, 0.1, 1)
+    .mix(rgb(0.4, 0.85, 1.1), max(smoothstep(0.3, 0.9, point.x), smoothstep(0.6, 1, on_fin)))
 }

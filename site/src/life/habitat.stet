@@ -5,9 +5,12 @@ import shading { Vec2, vec2 }
 import ../rules/cleaner { Cleaner }
 import ../rules/ledger { ClientId, Ledger }
 import ./fish { Fish }
-import ./lagoon { Lagoon, step_seconds, steps_a_second }
+import ./lagoon { Lagoon, step_seconds, steps_a_second, thoughts_a_second }
 import ./queue
 import ./stations { Stations }
+
+// How long it takes a fish to pick up a parasite, on average.
+const seconds_a_parasite = 13
 
 // A fish has the same index in `fish` as in the ledger.
 pub data Habitat {
@@ -41,6 +44,23 @@ pub fn Habitat.is_at(self, id: ClientId, keeper: Cleaner) -> Bool {
 
 // How many fish are at a station, or on their way there.
 pub fn Habitat.customers(self, keeper: Cleaner) -> Int { @fish.count(one => one.errand == keeper) }
+
+// How many points of opinion a fish would give up to avoid this cleaner's queue.
+pub fn Habitat.cost_of_waiting(self, keeper: Cleaner) -> Int { @customers(keeper) * 6 }
+
+pub fn Habitat.hatch_parasites(edit self) {
+  for id, one in @fish {
+    if one.errand is none and @luck.below(seconds_a_parasite * thoughts_a_second) == 0 {
+      @ledger.infest(id)
+    }
+  }
+}
+
+pub fn Habitat.dismiss_clean_clients(edit self) {
+  for id, client in @ledger.clients {
+    if client.place is :served(_) and client.parasites == 0 { @fish[id].errand = none }
+  }
+}
 
 pub fn Habitat.step(edit self) {
   @steps += 1

@@ -7,8 +7,6 @@ import ./habitat { Habitat }
 import ./home { Home }
 import ./lagoon { Lagoon, thoughts_a_second }
 
-const seconds_a_parasite = 9
-
 pub data Resident { id: ClientId, home: Home }
 
 pub fn Resident.freedom(self, habitat: Habitat) -> Freedom {
@@ -25,11 +23,10 @@ pub fn Resident.haunt(self, lagoon: Lagoon, time: F32) -> Vec2 {
 pub fn Resident.think(self, edit habitat: Habitat) {
   if habitat.fish[@id].errand is some(keeper) {
     is_in_reach = habitat.stations.within_reach(@home).any(station => station.keeper == keeper)
-    if habitat.parasites(@id) == 0 or not is_in_reach { habitat.fish[@id].errand = none }
+    if not is_in_reach { habitat.fish[@id].errand = none }
     return
   }
 
-  if habitat.luck.below(seconds_a_parasite * thoughts_a_second) == 0 { habitat.ledger.infest(@id) }
   keeper = @favorite(habitat, except: none) else return
   if habitat.parasites(@id) >= unbearable_itch(habitat.opinion(@id, keeper)) {
     habitat.fish[@id].errand = keeper
@@ -44,7 +41,7 @@ fn Resident.favorite(self, habitat: Habitat, except: Cleaner?) -> Cleaner? {
   habitat.stations.within_reach(@home)
     .map(station => station.keeper)
     .filter(keeper => except != keeper)
-    .max_by(keeper => habitat.opinion(@id, keeper) - habitat.customers(keeper) * 6)
+    .max_by(keeper => habitat.opinion(@id, keeper) - habitat.cost_of_waiting(keeper))
 }
 
 // If it has anywhere else to go, it leaves a cleaner that bit it, or that it now trusts less than

@@ -9,4 +9,8 @@ pub table Species | title: Str      | plural: Str     | length: F32 | speed: F32
   anthias         | "Anthias"       | "anthias"       | 6.6         | 18
   flame_angel     | "Flame angel"   | "flame angels"  | 6.6         | 16
   grouper         | "Coral grouper" | "groupers"      | 10.5        | 14
+  blue_tang       | "Blue tang"     | "blue tangs"    | 7.4         | 22
+  fusilier        | "Fusilier"      | "fusiliers"     | 7.2         | 25
+  parrotfish      | "Parrotfish"    | "parrotfish"    | 9.8         | 20
+  triggerfish     | "Triggerfish"   | "triggerfish"   | 8.0         | 21
 }

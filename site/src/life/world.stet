@@ -5,9 +5,10 @@ import ../rules/ledger { ClientId }
 import ../rules/temptation { Freedom }
 import ./fish { Fish }
 import ./habitat { Habitat }
-import ./home
 import ./lagoon { Lagoon, step_seconds, steps_a_second, thoughts_a_second }
+import ./population
 import ./resident { Resident }
+import ./shoal { Shoal }
 import ./swimmer { Swimmer }
 import ./wrasse { Service, Wrasse }
 
@@ -22,15 +23,17 @@ pub type World {
   pub readonly habitat: Habitat,
   pub readonly wrasses: List<Wrasse>,
   pub readonly residents: List<Resident>,
+  pub readonly shoals: List<Shoal>,
   pub readonly echoes: List<Echo> = [],
 }
 
 pub fn World.new(seed: Int) -> World {
   var fish = List<Fish>()
-  residents = settle_residents(edit fish)
+  residents = population.add_residents(edit fish)
+  shoals = population.add_travelers(edit fish)
   var habitat = Habitat(fish, seed)
-  for resident in residents {
-    for _ in 0..habitat.luck.below(7) { habitat.ledger.infest(resident.id) }
+  for id in 0..habitat.fish.size {
+    for _ in 0..=habitat.luck.below(5) { habitat.ledger.infest(id) }
   }
 
   wrasses = Cleaner.all.map(keeper => Wrasse {
@@ -38,27 +41,14 @@ pub fn World.new(seed: Int) -> World {
     body: Swimmer { at: habitat.foot(keeper) else Vec2.zero() },
   })
 
-  World { habitat, wrasses, residents }
+  World { habitat, wrasses, residents, shoals }
 }
 
 // The reef that a viewer first sees, where the queues have already formed.
 pub fn World.opening() -> World {
   var world = World(1)
-  world.run(5)
+  world.run(12)
   world
-}
-
-fn settle_residents(edit fish: List<Fish>) -> List<Resident> {
-  var residents = List<Resident>()
-  for patch in home.all {
-    for _ in 0..patch.residents {
-      resident = Resident { id: fish.size, home: patch }
-      fish.push(Fish(patch.species, resident.haunt(Lagoon(), 0)))
-      residents.push(resident)
-    }
-  }
-
-  residents
 }
 
 pub fn World.freedom(self, id: ClientId) -> Freedom {
@@ -83,6 +73,7 @@ pub fn World.step(edit self) {
     @habitat.fish[resident.id].haunt = resident.haunt(@habitat.lagoon, @habitat.time())
   }
 
+  for edit shoal in @shoals { shoal.swim(edit @habitat) }
   for edit echo in @echoes { echo.age += step_seconds }
   @echoes.retain(echo => echo.age < 1)
   @habitat.step()
@@ -90,7 +81,10 @@ pub fn World.step(edit self) {
 }
 
 fn World.think(edit self) {
+  @habitat.hatch_parasites()
+  @habitat.dismiss_clean_clients()
   for resident in @residents { resident.think(edit @habitat) }
+  for edit shoal in @shoals { shoal.think(edit @habitat) }
 }
 
 fn World.forgive(edit self) {
@@ -114,5 +108,6 @@ fn World.tend_station(edit self, keeper: Cleaner) {
 fn World.react_to_bite(edit self, biter: Cleaner) {
   customers = @habitat.customers(biter)
   for resident in @residents { resident.react_to_bite(edit @habitat, biter) }
+  for edit shoal in @shoals { shoal.react_to_bite(edit @habitat, biter) }
   @wrasses[biter.index()].lose_customers(customers - @habitat.customers(biter))
 }

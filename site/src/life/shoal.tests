@@ -1,0 +1,56 @@
+import ../rules/temptation { Temptation }
+
+fn three_tangs() -> (Shoal, Habitat) {
+  var fish = List<Fish>()
+  shoal = Shoal(edit fish, :blue_tang, 3, side: -1, delay: 0)
+  var habitat = Habitat(fish, 1)
+  for id in shoal.members { habitat.ledger.infest(id) }
+  (shoal, habitat)
+}
+
+// No cleaner works here, so a queue never moves.
+fn run(edit shoal: Shoal, edit habitat: Habitat, seconds: Int) {
+  for step in 0..seconds * 60 {
+    if step % 15 == 0 { shoal.think(edit habitat) }
+    shoal.swim(edit habitat)
+    habitat.step()
+  }
+}
+
+fn bite(edit shoal: Shoal, edit habitat: Habitat) -> Cleaner {
+  :visiting(biter) = shoal.plan else panic("the shoal has chosen no cleaner")
+  expect habitat.ledger.spectators(biter) == 3
+  habitat.ledger.call_next(biter)
+  _ = habitat.ledger.nibble(biter, Temptation { greed: 100, wariness: 0, freedom: :traveling }, 0)
+  shoal.react_to_bite(edit habitat, biter)
+  biter
+}
+
+test "a bitten shoal takes its business elsewhere, and leaves when it trusts nobody" {
+  var (shoal, habitat) = three_tangs()
+  var biters = Set<Cleaner>()
+  for _ in 0..3 {
+    run(edit shoal, edit habitat, 15)
+    biters.add(bite(edit shoal, edit habitat))
+  }
+
+  expect biters.size == 3 and shoal.plan == :leaving
+  expect habitat.fish.all(one => one.errand is none)
+}
+
+test "a shoal chooses again when its station closes" {
+  var (shoal, habitat) = three_tangs()
+  run(edit shoal, edit habitat, 15)
+  :visiting(first) = shoal.plan else panic("the shoal has chosen no cleaner")
+  habitat.stations.close(first)
+  run(edit shoal, edit habitat, 8)
+  expect shoal.plan is :visiting(second) and second != first
+}
+
+test "a shoal gives up on a queue that never moves, and swims out of sight" {
+  var (shoal, habitat) = three_tangs()
+  run(edit shoal, edit habitat, 82)
+  expect shoal.plan == :leaving
+  while shoal.plan == :leaving { run(edit shoal, edit habitat, 1) }
+  expect habitat.fish.all(one => one.body.at.x < -5 or one.body.at.x > 181)
+}
