@@ -11,12 +11,17 @@ pub data Fish {
   body: Swimmer,
   haunt: Vec2,
   errand: Cleaner? = none,
+  is_eager: Bool = false,
   jolt: F32 = 0,
   alarm: F32 = 0,
 }
 
 pub fn Fish.new(species: Species, at: Vec2) -> Fish {
   Fish { species, body: Swimmer { at }, haunt: at }
+}
+
+pub fn Fish.top_speed(self) -> F32 {
+  @species.speed * (if @is_eager { 1.9 } else { 1 + @jolt + @alarm / 2 })
 }
 
 // Where a fish's nth parasite clings, forward and down from its middle, in half lengths.

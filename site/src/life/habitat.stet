@@ -34,6 +34,14 @@ pub fn Habitat.foot(self, keeper: Cleaner) -> Vec2? {
   @lagoon.place((try @stations.of(keeper)).spot)
 }
 
+// The cleaner whose queue is at this place.
+pub fn Habitat.keeper_near(self, at: Vec2) -> Cleaner? {
+  (keeper, distance) = try @stations.open
+    .map(station => (station.keeper, (queue.center(@lagoon.place(station.spot)) - at).length()))
+    .min_by(choice => choice.1)
+  if distance < queue.arrival { keeper } else { none }
+}
+
 pub fn Habitat.parasites(self, id: ClientId) -> Int { @ledger.clients[id].parasites }
 
 pub fn Habitat.opinion(self, id: ClientId, of: Cleaner) -> Int { @ledger.clients[id].opinion(of) }
@@ -91,7 +99,7 @@ fn Habitat.goals(self) -> List<Vec2> {
 fn Habitat.swim(edit self, id: ClientId, goal: Vec2) {
   interest = @interest(id) else goal
   edit one = @fish[id]
-  one.body.swim(goal, one.species.speed * (1 + one.jolt + one.alarm * 0.5), interest)
+  one.body.swim(goal, one.top_speed(), interest)
   one.jolt = max(one.jolt - step_seconds / 0.8, 0.0)
   one.alarm = max(one.alarm - step_seconds / 1.4, 0.0)
 }

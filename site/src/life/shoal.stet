@@ -16,7 +16,8 @@ const offing: F32 = 26
 // A shoal gives up on a queue after this many seconds.
 const longest_wait = 75
 
-pub type Plan = offshore | cruising | visiting(Cleaner) | leaving
+// A shoal is `herded` while the viewer holds out plankton, and `feeding` on any that's left behind.
+pub type Plan = offshore | cruising | herded(Vec2) | feeding(Vec2) | visiting(Cleaner) | leaving
 
 // Members that have no errand keep formation around `center`. `heading` is -1 for left and 1 for
 // right. `patience` counts down the thoughts until it changes its plan.
@@ -24,7 +25,7 @@ pub type Shoal {
   pub readonly species: Species,
   pub readonly members: List<ClientId>,
   pub readonly plan: Plan = :offshore,
-  center: Vec2,
+  pub center: Vec2,
   heading: F32,
   patience: Int,
 }
@@ -57,13 +58,20 @@ fn exit(lagoon: Lagoon, side: F32) -> F32 {
 
 pub fn Shoal.swim(edit self, edit habitat: Habitat) {
   way = @destination(habitat) - @center
-  @center += way.normalize_or_zero() * min(way.length(), @species.speed * 0.62 * step_seconds)
-  for rank, id in @members { habitat.fish[id].haunt = @formation(rank, habitat.time()) }
+  is_eager = @bait() is not none
+  pace = @species.speed * (if is_eager { 1.7 } else { 0.62 })
+  @center += way.normalize_or_zero() * min(way.length(), pace * step_seconds)
+  for rank, id in @members {
+    habitat.fish[id].haunt = @formation(rank, habitat.time())
+    habitat.fish[id].is_eager = is_eager
+  }
 }
 
 // It keeps to the open water. During a visit, those that are done circle there above the station.
 fn Shoal.destination(self, habitat: Habitat) -> Vec2 {
   phase = habitat.time() * 0.45 + F32(Int(@species)) * 2
+  if @bait() is some(at) { return at + direction(phase * 3) * vec2(6, 2) }
+
   lane = habitat.lagoon.size.y * (0.18 + sin(phase * 0.6) * 0.06)
   if @plan is :visiting(keeper) and habitat.foot(keeper) is some(foot) {
     return vec2(foot.x + sin(phase) * 17, lane)
@@ -85,7 +93,8 @@ pub fn Shoal.think(edit self, edit habitat: Habitat) {
   @patience = max(@patience - 1, 0)
   match @plan {
     :offshore => if @patience == 0 { @cruise(habitat.lagoon) }
-    :cruising => if @patience == 0 {
+    :herded(_) => {}
+    :cruising | :feeding(_) => if @patience == 0 {
       @go_to(edit habitat, @favorite(habitat, except: none), @members)
     }
     :visiting(keeper) => {
@@ -142,4 +151,37 @@ pub fn Shoal.react_to_bite(edit self, edit habitat: Habitat, biter: Cleaner) {
   if was_bitten or @trust(habitat, biter) < least_trust {
     @go_to(edit habitat, @favorite(habitat, except: biter), @unserved(habitat))
   }
+}
+
+// ## Being herded
+
+// Where the plankton is that it's after.
+pub fn Shoal.bait(self) -> Vec2? {
+  if @plan is :herded(at) | :feeding(at) { at } else { none }
+}
+
+// How hard it is to draw it to a place. A shoal that's in a queue only answers from close by.
+pub fn Shoal.reluctance(self, habitat: Habitat, at: Vec2) -> F32 {
+  distance = @members.map(id => (habitat.fish[id].body.at - at).length()).min()
+    else panic("a shoal has members")
+  if @plan is :visiting(_) and distance > 14 { distance + 60 } else { distance }
+}
+
+pub fn Shoal.follow(edit self, edit habitat: Habitat, bait: Vec2) {
+  for id in @members { habitat.fish[id].errand = none }
+  @plan = :herded(bait)
+}
+
+// If it's let go at a station, it queues there, whatever it thinks of the cleaner.
+pub fn Shoal.let_go(edit self, edit habitat: Habitat) {
+  :herded(bait) = @plan else return
+  if habitat.keeper_near(bait) is some(keeper) {
+    @visit(edit habitat, keeper)
+  } else {
+    @adopt(:feeding(bait), 6)
+  }
+}
+
+pub fn Shoal.visit(edit self, edit habitat: Habitat, keeper: Cleaner) {
+  @go_to(edit habitat, keeper, @members)
 }

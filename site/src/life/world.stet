@@ -7,6 +7,7 @@ import ./fish { Fish }
 import ./habitat { Habitat }
 import ./lagoon { Lagoon, step_seconds, steps_a_second, thoughts_a_second }
 import ./population
+import ./queue
 import ./resident { Resident }
 import ./shoal { Shoal }
 import ./swimmer { Swimmer }
@@ -58,7 +59,57 @@ pub fn World.freedom(self, id: ClientId) -> Freedom {
 
 // ## What the viewer can do
 
-pub fn World.resize(edit self, aspect: F32) { @habitat.lagoon = Lagoon(aspect) }
+// Every creature keeps its place in the window.
+pub fn World.resize(edit self, aspect: F32) {
+  reshaped = Lagoon(aspect)
+  if reshaped == @habitat.lagoon { return }
+
+  stretch = reshaped.size / @habitat.lagoon.size
+  for edit one in @habitat.fish { one.body.at *= stretch }
+  for edit worker in @wrasses { worker.body.at *= stretch }
+  for edit shoal in @shoals { shoal.center *= stretch }
+  @habitat.lagoon = reshaped
+}
+
+pub fn World.plant_station(edit self, spot: Vec2) -> Cleaner? {
+  keeper = try @habitat.stations.plant(spot, @habitat.lagoon)
+  @wrasses[keeper.index()].body = Swimmer { at: queue.stage(@habitat.lagoon.place(spot)) }
+  keeper
+}
+
+pub fn World.move_station(edit self, keeper: Cleaner, spot: Vec2) {
+  from = @habitat.foot(keeper) else return
+  @habitat.stations.move(keeper, spot, @habitat.lagoon)
+  to = @habitat.foot(keeper) else return
+  @wrasses[keeper.index()].body.at += to - from
+}
+
+pub fn World.close_station(edit self, keeper: Cleaner) { @habitat.stations.close(keeper) }
+
+// The index of the shoal that would answer a call from here.
+pub fn World.nearest_shoal(self, at: Vec2) -> Size {
+  List
+      .filled_by(@shoals.size, index => index)
+      .min_by(index => @shoals[index].reluctance(@habitat, at))
+    else panic("the reef has shoals")
+}
+
+pub fn World.lure_shoal(edit self, index: Size, at: Vec2) {
+  @shoals[index].follow(edit @habitat, at)
+}
+
+pub fn World.release_shoal(edit self, index: Size) { @shoals[index].let_go(edit @habitat) }
+
+// Sends a station the nearest shoal that isn't visiting it already.
+pub fn World.call_shoal(edit self, keeper: Cleaner) {
+  foot = @habitat.foot(keeper) else return
+  chosen = List
+      .filled_by(@shoals.size, index => index)
+      .filter(index => @shoals[index].plan != :visiting(keeper))
+      .min_by(index => @shoals[index].reluctance(@habitat, foot))
+    else return
+  @shoals[chosen].visit(edit @habitat, keeper)
+}
 
 // ## Time
 

@@ -1,3 +1,4 @@
+import shading { vec2 }
 import ./queue
 
 // This goes by what a viewer could see, and not by the ledger's own idea of who was there.
@@ -37,4 +38,49 @@ test "a cleaner grows wary when customers walk out" {
   }
 
   expect wariest > 10
+}
+
+// The bites that Nip's captive neighbors have felt.
+fn bites_on_the_left(world: World) -> Int {
+  world.residents
+    .filter(resident => resident.home.spot.x < 0.4)
+    .sum(
+      resident => world.habitat.ledger.clients[resident.id].memories.sum(
+        memory => memory.bites_felt
+      )
+    )
+}
+
+// Having a choice halves a client's risk, but rivals also split the audience between them.
+test "a rival next door spares a monopolist's neighbors over a third of their bites" {
+  seed = each(1, 2, 3)
+  var monopoly = World(seed), rivalry = World(seed)
+  expect rivalry.plant_station(vec2(0.22, 0.89)) is not none
+  rivalry.move_station(:pearl, vec2(0.3, 0.39))
+  monopoly.run(240)
+  rivalry.run(240)
+  expect bites_on_the_left(rivalry) * 3 < bites_on_the_left(monopoly) * 2
+}
+
+test "a steady audience of travelers spares them over half" {
+  seed = each(1, 2, 3)
+  var private = World(seed), watched = World(seed)
+  private.run(240)
+  for _ in 0..240 {
+    if watched.habitat.customers(:nip) < 10 { watched.call_shoal(:nip) }
+    watched.run(1)
+  }
+
+  expect bites_on_the_left(watched) * 2 < bites_on_the_left(private)
+}
+
+test "with no stations nobody is cleaned, and the reef recovers when one opens" {
+  var world = World(1)
+  for keeper in Cleaner.all { world.close_station(keeper) }
+  world.run(300)
+  expect world.habitat.ledger.clients.all(client => client.parasites == 8)
+
+  expect world.plant_station(vec2(0.5, 0.6)) == :nip
+  world.run(60)
+  expect world.habitat.ledger.meals_of(:nip) > 30
 }

@@ -1,0 +1,98 @@
+// Turns the viewer's presses and drags into changes to the world.
+import shading { Vec2, vec2 }
+import ../rules/cleaner { Cleaner }
+import ../rules/ledger { ClientId }
+import ./habitat { Habitat }
+import ./stations { Station }
+import ./world { World }
+
+// A press has to move this far to be a drag.
+const slack: F32 = 2
+
+// What the viewer has picked out to read about.
+pub type Subject = cleaner(Cleaner) | fish(ClientId)
+
+// A press is `undecided` while it may still be either a tap, or the start of herding a shoal.
+pub type Grip =
+  | empty
+  | seedling
+  | coral(keeper: Cleaner, offset: Vec2)
+  | undecided(start: Vec2)
+  | lure(shoal: Size)
+
+// `spot` is where the pointer is, if it's over the lagoon.
+pub type Hand {
+  pub readonly spot: Vec2? = none,
+  pub readonly grip: Grip = :empty,
+  pub subject: Subject? = none,
+}
+
+pub fn Hand.new() -> Hand { Hand {} }
+
+// Picks up a new station to plant, or puts it down again.
+pub fn Hand.toggle_seedling(edit self, world: World) {
+  if @grip == :seedling {
+    @grip = :empty
+  } else if @grip == :empty and world.habitat.stations.idle_cleaner() is not none {
+    @grip = :seedling
+  }
+}
+
+pub fn Hand.press(edit self, edit world: World, spot: Vec2) {
+  @release(edit world)
+  @spot = spot
+  at = world.habitat.lagoon.place(spot)
+  if @grip == :seedling {
+    keeper = world.plant_station(spot) else return
+    (@grip, @subject) = (:coral(keeper, Vec2.zero()), :cleaner(keeper))
+  } else if fish_at(world.habitat, at) is some(id) {
+    (@grip, @subject) = (:undecided(at), :fish(id))
+  } else if station_at(world.habitat, at) is some(station) {
+    (@grip, @subject) = (:coral(station.keeper, station.spot - spot), :cleaner(station.keeper))
+  } else if @subject is not none {
+    // A tap that puts a card away shouldn't also pull a shoal out of its queue.
+    (@grip, @subject) = (:undecided(at), none)
+  } else {
+    @grip = :lure(world.nearest_shoal(at))
+    @move(edit world, spot)
+  }
+}
+
+pub fn Hand.move(edit self, edit world: World, to: Vec2) {
+  // A drag goes on beyond the window's edge.
+  spot = to.max(vec2(0, 0)).min(vec2(1, 1))
+  @spot = spot
+  at = world.habitat.lagoon.place(spot)
+  if @grip is :undecided(start) and (at - start).length() > slack {
+    @grip = :lure(world.nearest_shoal(start))
+  }
+
+  match @grip {
+    :coral(keeper, offset) => world.move_station(keeper, spot + offset)
+    :lure(shoal) => world.lure_shoal(shoal, at)
+    :empty | :seedling | :undecided(_) => {}
+  }
+}
+
+pub fn Hand.release(edit self, edit world: World) {
+  if @grip is :lure(shoal) { world.release_shoal(shoal) }
+  if @grip != :seedling { @grip = :empty }
+}
+
+// Whether a press would pick something out.
+pub fn Hand.is_over_subject(self, habitat: Habitat) -> Bool {
+  at = habitat.lagoon.place(@spot else return false)
+  fish_at(habitat, at) is not none or station_at(habitat, at) is not none
+}
+
+fn fish_at(habitat: Habitat, at: Vec2) -> ClientId? {
+  distances = habitat.fish.map(one => (one.body.at - at).length() / one.species.length)
+  nearest = try distances.min()
+  if nearest < 0.42 { distances.find(nearest) } else { none }
+}
+
+fn station_at(habitat: Habitat, at: Vec2) -> Station? {
+  habitat.stations.open.first_where(station => {
+    (at - habitat.lagoon.place(station.spot) + vec2(0, 7)).length() < 12
+  })
+}

@@ -1,0 +1,105 @@
+const on_nip = vec2(0.24, 0.6)
+const open_water = vec2(0.3, 0.05)
+const open_sand = vec2(0.22, 0.89)
+
+fn tap(edit hand: Hand, edit world: World, spot: Vec2) {
+  hand.press(edit world, spot)
+  hand.release(edit world)
+}
+
+test "a shoal follows a press, and queues at the station where it's let go" {
+  var world = World(1), hand = Hand()
+  hand.press(edit world, open_water)
+  :lure(index) = hand.grip else panic("the press lured nothing")
+  members = copy world.shoals[index].members
+  hand.move(edit world, on_nip)
+  world.run(8)
+  expect members.all(id => (world.habitat.fish[id].body.at - vec2(42, 66)).length() < 22)
+  expect members.all(id => not world.habitat.is_at(id, :nip))
+
+  hand.release(edit world)
+  world.step()
+  expect members.all(id => world.habitat.is_at(id, :nip))
+}
+
+test "a shoal that's let go in open water feeds, and then chooses for itself" {
+  var world = World(1), hand = Hand()
+  tap(edit hand, edit world, open_water)
+  index = world.shoals.find_where(shoal => shoal.plan is :feeding(_)) else panic("none is feeding")
+  world.run(8)
+  expect world.shoals[index].plan is :visiting(_)
+}
+
+test "a tap reads about a traveler or puts its card away, and only a drag herds it" {
+  var world = World.opening(), hand = Hand()
+  (id, plan) = (world.shoals[0].members[0], world.shoals[0].plan)
+  spot = world.habitat.fish[id].body.at / world.habitat.lagoon.size
+  tap(edit hand, edit world, spot)
+  expect hand.subject == :fish(id) and world.shoals[0].plan == plan
+
+  tap(edit hand, edit world, open_water)
+  expect hand.subject is none and world.shoals.all(shoal => shoal.bait() is none)
+
+  hand.press(edit world, spot)
+  hand.move(edit world, open_water)
+  expect world.shoals[0].plan is :herded(_)
+}
+
+test "a station is dragged by the place where it's held, and its cleaner goes with it" {
+  var world = World(1), hand = Hand()
+  before = world.wrasses[0].body.at
+  hand.press(edit world, on_nip)
+  hand.move(edit world, on_nip + vec2(0.05, 0.1))
+  hand.release(edit world)
+  hand.move(edit world, open_sand)
+  expect world.habitat.foot(:nip) is some(foot) and (foot - vec2(51, 81.4)).length() < 0.1
+  expect (world.wrasses[0].body.at - before - vec2(8.8, 11)).length() < 0.1
+}
+
+test "a seedling stays in the hand until there's room for it" {
+  var world = World(1), hand = Hand()
+  hand.toggle_seedling(world)
+  tap(edit hand, edit world, open_water)
+  expect hand.grip == :seedling and world.habitat.stations.open.size == 3
+
+  tap(edit hand, edit world, open_sand)
+  expect hand.grip == :empty and hand.subject == :cleaner(:moss)
+  expect world.habitat.stations.of(:moss)?.spot == open_sand
+}
+
+type Gesture =
+  | press(u8, u8)
+  | move(u8, u8)
+  | release
+  | seedling
+  | close(Cleaner)
+  | call(Cleaner)
+  | resize(u8)
+
+test "whatever the viewer does, only fish near an open station queue, and no shoal stays held" (
+  gestures: List<Gesture>,
+) {
+  var world = World(1), hand = Hand()
+  for gesture in gestures {
+    match gesture {
+      :press(x, y) => hand.press(edit world, vec2(F32(x), F32(y)) / 255)
+      :move(x, y) => hand.move(edit world, vec2(F32(x), F32(y)) / 200 - 0.1)
+      :release => hand.release(edit world)
+      :seedling => hand.toggle_seedling(world)
+      :close(keeper) => world.close_station(keeper)
+      :call(keeper) => world.call_shoal(keeper)
+      :resize(width) => world.resize(0.3 + F32(width) / 80)
+    }
+
+    for _ in 0..10 { world.step() }
+    for id, client in world.habitat.ledger.clients {
+      keeper = client.host() else continue
+      expect world.habitat.foot(keeper) is some(foot)
+        and (world.habitat.fish[id].body.at - foot).length() < 40
+    }
+  }
+
+  hand.release(edit world)
+  expect world.shoals.all(shoal => shoal.plan is not :herded(_))
+  expect world.habitat.fish.all(one => one.body.at.is_finite())
+}
