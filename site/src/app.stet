@@ -1,16 +1,48 @@
 // The page: the reef's canvas, and the panels that lie over it.
 import browser
+import shading { Vec2, vec2 }
+import widgets/shortcuts
+import widgets/tooltips { Tooltips }
+import ./panels/toolbar { Toolbar }
 import ./reef
 
 view Page() {
-  <main class="dark">
-    <canvas
-      role="img"
-      aria-label="A coral lagoon, where fish queue at the stations of cleaner wrasses."
-      on.mount={reef.show_on(element)}
-    ></canvas>
+  var listener = shortcuts.Listener()
+
+  <main
+    class="dark"
+    on.keydown={if @listener.press(event, toolbar.commands) is some(order) { toolbar.obey(order) }}
+  >
+    <Water/>
+    <header class="masthead">
+      <h1>"The Reef's Cleaning Stations"</h1>
+      <p>
+        "Cleaners eat parasites, but would rather steal a bite of slime. They dare less when others are watching."
+      </p>
+    </header>
     if reef.has_gpu == false {
       <p class="alert no-gpu">"This page needs a browser that has WebGPU."</p>
+    } else {
+      <Toolbar/>
     }
+    <Tooltips/>
   </main>
+}
+
+view Water() {
+  <canvas
+    role="img"
+    aria-label="A coral lagoon, where fish queue at the stations of cleaner wrasses."
+    class.pointing={reef.hand.is_over_subject(reef.world.habitat)}
+    class.holding={reef.hand.grip != :empty}
+    on.mount={reef.show_on(element)}
+    on.pointerdown={if event.button == 0 { reef.press(spot_of(event)) }}
+    on.pointermove={reef.point(spot_of(event))}
+    on.pointerup={reef.release()}
+    on.pointercancel={reef.release()}
+  ></canvas>
+}
+
+fn spot_of(event: PointerEvent) -> Vec2 {
+  vec2(F32(event.x / max(event.width, 1.0)), F32(event.y / max(event.height, 1.0)))
 }

@@ -53,13 +53,20 @@ fn in_plain_view(dive: Dive, species: Species) -> Int {
   school.find_where(one => {
     neighbors = school.count(other => (other.body.at - one.body.at).length() < 4.5)
     one.species == species and one.body.facing.abs() > 0.95 and one.jolt == 0 and neighbors == 1
-  }) else panic("no {species.name} is in plain view")
+  }) else panic("none of that kind is in plain view")
 }
 
 // The color of a fish's flank, behind where its parasites cling.
 fn flank(dive: Dive, species: Species) -> TestColor {
   one = dive.twin.habitat.fish[in_plain_view(dive, species)]
   dive.color(one.body.at - one.body.forward() * (one.species.length * 0.21))
+}
+
+// A blue tang's flank is where its yellow tail begins, so this looks at its belly.
+fn expect_blue_tang(dive: Dive) {
+  body = dive.twin.habitat.fish[in_plain_view(dive, :blue_tang)].body
+  blue = dive.color(body.at + body.down() * 1.2 + body.forward() * 0.7)
+  expect blue.b > 200 and blue.g < 150 and blue.r < 110
 }
 
 test "fish are drawn where they swim, with a speck for each parasite" {
@@ -70,10 +77,7 @@ test "fish are drawn where they swim, with a speck for each parasite" {
   expect yellow.r > 180 and yellow.g > 160 and yellow.b < 130
   expect pink.r > 180 and pink.g < 160 and pink.b > 100
 
-  // A blue tang's flank is where its yellow tail begins, so this looks at its belly.
-  traveler = dive.twin.habitat.fish[in_plain_view(dive, :blue_tang)].body
-  blue = dive.color(traveler.at + traveler.down() * 1.2 + traveler.forward() * 0.7)
-  expect blue.b > 200 and blue.g < 150 and blue.r < 110
+  expect_blue_tang(dive)
 
   id = in_plain_view(dive, :yellow_tang)
   (tang, parasites) = (dive.twin.habitat.fish[id], dive.twin.habitat.parasites(id))
@@ -157,4 +161,43 @@ test "an honest cleaner's meals twinkle, and its client's face is green" {
     dive.twin.echoes.last_where(echo => echo.service.keeper == :pearl) else panic("Pearl has eaten")
   twinkle = dive.color(meal.service.at - vec2(0, meal.age * 5))
   expect twinkle.r == 255 and twinkle.g == 255
+}
+
+test "a shoal follows golden plankton to a station, and queues there" {
+  set_time_limit(8m)
+  var dive = Dive()
+  dive.press(dive.twin.habitat.fish[dive.twin.shoals[0].members[0]].body.at)
+  dive.point(vec2(25, 55))
+  expect dive.tab.is_visible("Let go at a station, and the blue tangs will queue there.")
+  dive.develop()
+  plankton = dive.color(vec2(25, 55))
+  expect plankton.r > 200 and plankton.g > 200
+
+  dive.release()
+  dive.wait_until(
+    world => world.shoals[0].members.all(
+      id => world.habitat.is_at(id, :nip) and world.habitat.fish[id].body.velocity.length() < 8
+    )
+  )
+  dive.develop()
+  expect_blue_tang(dive)
+}
+
+test "a seedling is gray where it can't grow, and green for Moss where it's planted" {
+  set_time_limit(8m)
+  var dive = Dive()
+  dive.tab.click("Plant a station")
+  dive.press(vec2(100, 20))
+  dive.release()
+  dive.develop()
+  gray = dive.color(vec2(100, 20) + to_top_plate)
+  expect gray.r > 100 and (gray.g - gray.b).abs() < 25
+  expect is_red(dive.color(vec2(82, 14)))
+
+  dive.press(vec2(56, 43))
+  dive.release()
+  dive.point(vec2(100, 20))
+  dive.develop()
+  green = dive.color(vec2(56, 43) + to_top_plate)
+  expect green.g > green.r and green.g > green.b + 20
 }

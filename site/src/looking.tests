@@ -1,13 +1,14 @@
 // Helpers for the tests that open the page and look at its picture.
 import shading { Vec2 }
 import test_tabs { BrowserTab, TestColor, css, open_blank_tab, wait }
+import ./life/hand { Hand }
 import ./life/world { World }
 
 // The window's pixels for each of the lagoon's units.
 const scale = 5.0
 
 // A tab, and a twin of its world that's stepped alongside it. The twin says where to look.
-pub data Dive { tab: BrowserTab, twin: World }
+pub data Dive { tab: BrowserTab, twin: World, hand: Hand = Hand() }
 
 // Drawing is slow in a test, so it's off except in `develop`.
 pub fn Dive.new() -> Dive {
@@ -48,4 +49,20 @@ pub fn Dive.color(self, at: Vec2) -> TestColor {
 // The colors at evenly spaced places along a line.
 pub fn Dive.colors(self, from: Vec2, to: Vec2) -> List<TestColor> {
   List.filled_by(12, k => @color(from.mix(to, F32(k) / 11)))
+}
+
+pub fn Dive.point(edit self, at: Vec2) {
+  @tab.point_at(css("canvas"), F64(at.x) * scale, F64(at.y) * scale)
+  @hand.move(edit @twin, at / @twin.habitat.lagoon.size)
+}
+
+pub fn Dive.press(edit self, at: Vec2) {
+  @point(at)
+  @tab.pointer_down()
+  @hand.press(edit @twin, at / @twin.habitat.lagoon.size)
+}
+
+pub fn Dive.release(edit self) {
+  @tab.pointer_up()
+  @hand.release(edit @twin)
 }

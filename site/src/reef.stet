@@ -1,16 +1,46 @@
-// The page's state: the world, and the task that keeps it moving and on the screen.
+// The page's state: the world, the viewer's hand, and the task that keeps them on the screen.
 import browser
 import gpu
 import graphics
+import shading { Vec2 }
 import ./draw/scene
+import ./life/hand { Hand }
 import ./life/lagoon { steps_a_second }
 import ./life/world { World }
 
 const step_ms = 1000.0 / F64(steps_a_second)
 
+pub table Pace | speed: F64 {
+  paused       | 0.0
+  normal       | 1.0
+  fast         | 4.0
+}
+
 pub var world = World.opening()
+pub var hand = Hand()
+pub var pace = Pace.normal
 pub var has_gpu: Bool? = none
 var screen: HTMLCanvasElement? = none
+
+// ## Input
+
+pub fn press(spot: Vec2) { @hand.press(edit @world, spot) }
+
+pub fn point(spot: Vec2) { @hand.move(edit @world, spot) }
+
+pub fn release() { @hand.release(edit @world) }
+
+pub fn toggle_seedling() { @hand.toggle_seedling(@world) }
+
+pub fn put_away() {
+  if @hand.grip == :seedling { toggle_seedling() } else { @hand.subject = none }
+}
+
+pub fn toggle_pace(chosen: Pace) {
+  @pace = if @pace == chosen { :normal } else { chosen }
+}
+
+// ## Frames
 
 pub fn show_on(canvas: HTMLCanvasElement) { @screen = canvas }
 
@@ -35,7 +65,7 @@ task play {
     now = await Window.next_frame()
 
     // Steps are all the same length. A hidden tab gets no frames, so the gap is limited.
-    unspent_ms += min(now - last_frame, 250.0)
+    unspent_ms += min(now - last_frame, 250.0) * @pace.speed
     last_frame = now
     graphics.resize_to_display(canvas, most_pixels: 3_000_000)
     @world.resize(F32(max(canvas.width, 1)) / F32(max(canvas.height, 1)))
@@ -44,6 +74,6 @@ task play {
       unspent_ms -= step_ms
     }
 
-    scene.draw(@world, canvas)
+    scene.draw(@world, @hand, canvas)
   }
 }

@@ -3,16 +3,18 @@ import browser
 import gpu
 import graphics { Frame, RenderPass }
 import shading { Camera2d, Vec2, black, gray, vec2 }
+import ../life/hand { Hand }
 import ../life/world { World }
 import ./coral { Coral }
 import ./figure { Figure }
 import ./garden
+import ./handiwork
 import ./light { Light }
 import ./mark { Mark }
 import ./seabed
 import ./signs
 
-pub fn draw(world: World, canvas: HTMLCanvasElement) {
+pub fn draw(world: World, hand: Hand, canvas: HTMLCanvasElement) {
   frame = Frame(canvas)
   size = world.habitat.lagoon.size
   light = Light(world.habitat.time(), size, size.y / F32(frame.height) * 1.3)
@@ -20,11 +22,15 @@ pub fn draw(world: World, canvas: HTMLCanvasElement) {
     pass.camera = Camera2d { top_left: Vec2.zero(), size }
     pass.fill(pixel => seabed.color_at(pixel.position_2d(), light))
     draw_marks(edit pass, signs.on_sand(world.habitat), light)
-    draw_corals(edit pass, garden.corals(world.habitat), light)
+    draw_corals(
+      edit pass,
+      garden.corals(world.habitat) + handiwork.corals(world.habitat, hand),
+      light,
+    )
     draw_marks(edit pass, signs.behind_fish(world.habitat), light)
     draw_figures(edit pass, figure.all(world), light)
     draw_sunbeams(edit pass, light)
-    draw_marks(edit pass, signs.over_fish(world), light)
+    draw_marks(edit pass, signs.over_fish(world) + handiwork.marks(world, hand), light)
   })
 }
 

@@ -1,0 +1,72 @@
+// The buttons along the bottom, their shortcuts, and a hint about what to do next.
+import icons { Icon }
+import widgets/shortcuts { Command }
+import ../life/hand { Hand }
+import ../life/world { World }
+import ../reef
+
+pub type Order = plant | pause | hurry | cancel
+
+pub const commands: List<Command<Order>> = [
+  Command { id: :plant, label: "Plant a station", keys: "n" },
+  Command { id: :pause, label: "Pause", keys: "p" },
+  Command { id: :hurry, label: "Fast forward", keys: "f" },
+  Command { id: :cancel, label: "Put away a card or a new station", keys: "escape" },
+]
+
+pub fn obey(order: Order) {
+  match order {
+    :plant => reef.toggle_seedling()
+    :pause => reef.toggle_pace(:paused)
+    :hurry => reef.toggle_pace(:fast)
+    :cancel => reef.put_away()
+  }
+}
+
+fn hint(world: World, hand: Hand) -> Text {
+  match hand.grip {
+    :seedling => "Press on open sand. Residents can only reach a station near their home."
+    :coral(_, _) => "An amber trail leads from a home that has no other cleaner in reach."
+    :lure(shoal) =>
+      "Let go at a station, and the {world.shoals[shoal].species.plural} will queue there."
+    :empty | :undecided(_) if world.habitat.stations.open.is_empty() =>
+      "There's nowhere to be cleaned. Plant a station."
+    :empty | :undecided(_) => "Drag through the water to herd a shoal. Drag a station to move it. Tap a fish or a station to meet it."
+  }
+}
+
+pub view Toolbar() {
+  <footer class="toolbar">
+    <p class="hint">{hint(reef.world, reef.hand)}</p>
+    <div class="glass row">
+      <button
+        class="primary"
+        aria-pressed={reef.hand.grip == :seedling}
+        disabled={reef.world.habitat.stations.idle_cleaner() is none}
+        on.click={obey(:plant)}
+      >
+        <Icon name={icons.sprout}/>"Plant a station"
+      </button>
+      <button
+        class="ghost icon"
+        aria-label="Pause"
+        data-tip="Pause"
+        data-tip-keys="P"
+        aria-pressed={reef.pace == :paused}
+        on.click={obey(:pause)}
+      >
+        <Icon name={icons.pause}/>
+      </button>
+      <button
+        class="ghost icon"
+        aria-label="Fast forward"
+        data-tip="Fast forward"
+        data-tip-keys="F"
+        aria-pressed={reef.pace == :fast}
+        on.click={obey(:hurry)}
+      >
+        <Icon name={icons.fast_forward}/>
+      </button>
+    </div>
+  </footer>
+}
