@@ -29,3 +29,40 @@ canvas.holding { cursor: grabbing; }
 .toolbar .row { --gap: 4px; flex: none; padding: 5px; pointer-events: auto; }
 .toolbar [aria-pressed="true"] { background: #ffd36b; color: #1d1500; }
 .hint { margin: 0 10px; }
+
+small { color: #a9d3e2; font-size: 11.5px; }
+
+.label {
+  position: fixed;
+  translate: -50% -100%;
+  display: grid;
+  gap: 0;
+  justify-items: center;
+  padding: 3px 10px;
+  border-radius: 10px;
+  font-size: 13.5px;
+  line-height: 1.25;
+  white-space: nowrap;
+  cursor: pointer;
+}
+.label[aria-pressed="true"] { border-color: white; }
+.label.inert { pointer-events: none; opacity: 0.75; }
+.audience { font-size: 12px; font-variant-numeric: tabular-nums; }
+
+.panel { position: fixed; top: 12px; right: 12px; width: 290px; padding: 12px 14px; font-size: 13px; }
+.panel h2 { margin: 0 0 2px; font-size: 19px; }
+.panel h3 { margin: 10px 0 5px; font-size: 12px; font-weight: 400; line-height: 1.3; color: #a9d3e2; }
+.panel p { margin: 0; }
+.put-away { position: absolute; top: 8px; right: 8px; }
+
+.risks { display: flex; align-items: end; gap: 3px; height: 88px; margin: 0 0 10px; padding: 0; font-size: 11px; }
+.risks li { flex: 1; display: grid; margin: 0; text-align: center; color: #a9d3e2; }
+.risks .column { border-radius: 3px 3px 0 0; background: #4b8aa6; transition: height 0.3s; }
+.risks .now { color: white; font-weight: 700; }
+.risks .now .column { background: #ff6b6b; }
+
+.bars { margin: 0; padding: 0; }
+.bars li { display: grid; grid-template-columns: 1fr 30% 2.5em; align-items: center; gap: 6px; margin: 1px 0; }
+.track { height: 7px; border-radius: 4px; background: rgb(255 255 255 / 0.12); overflow: hidden; }
+.track span { display: block; height: 100%; background: #ff6b6b; transition: width 0.3s; }
+.figure { text-align: right; font-variant-numeric: tabular-nums; }

@@ -3,6 +3,8 @@ import browser
 import shading { Vec2, vec2 }
 import widgets/shortcuts
 import widgets/tooltips { Tooltips }
+import ./panels/cards { SubjectCard }
+import ./panels/labels { Labels }
 import ./panels/toolbar { Toolbar }
 import ./reef
 
@@ -23,6 +25,8 @@ view Page() {
     if reef.has_gpu == false {
       <p class="alert no-gpu">"This page needs a browser that has WebGPU."</p>
     } else {
+      <Labels/>
+      <SubjectCard/>
       <Toolbar/>
     }
     <Tooltips/>

@@ -10,9 +10,11 @@ const scale = 5.0
 // A tab, and a twin of its world that's stepped alongside it. The twin says where to look.
 pub data Dive { tab: BrowserTab, twin: World, hand: Hand = Hand() }
 
-// Drawing is slow in a test, so it's off except in `develop`.
-pub fn Dive.new() -> Dive {
+// Drawing is slow in a test, so it's off except in `develop`. A still dive asks for reduced motion,
+// so its reef begins paused, and is exactly like the twin.
+pub fn Dive.new(is_still: Bool = false) -> Dive {
   tab = open_blank_tab()
+  tab.set_reduced_motion(is_still)
   tab.add_gpu()
   tab.resize(880, 550)
   tab.visit("/")

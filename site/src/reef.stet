@@ -6,7 +6,9 @@ import shading { Vec2 }
 import ./draw/scene
 import ./life/hand { Hand }
 import ./life/lagoon { steps_a_second }
+import ./life/reports
 import ./life/world { World }
+import ./rules/cleaner { Cleaner }
 
 const step_ms = 1000.0 / F64(steps_a_second)
 
@@ -18,7 +20,8 @@ pub table Pace | speed: F64 {
 
 pub var world = World.opening()
 pub var hand = Hand()
-pub var pace = Pace.normal
+pub var pace: Pace = if Window.matches_media("(prefers-reduced-motion: reduce)") { :paused } else { :normal }
+pub live stations = reports.all(@world)
 pub var has_gpu: Bool? = none
 var screen: HTMLCanvasElement? = none
 
@@ -32,8 +35,19 @@ pub fn release() { @hand.release(edit @world) }
 
 pub fn toggle_seedling() { @hand.toggle_seedling(@world) }
 
+pub fn meet(keeper: Cleaner) { @hand.subject = :cleaner(keeper) }
+
+pub fn close_card() { @hand.subject = none }
+
+pub fn call_shoal(keeper: Cleaner) { @world.call_shoal(keeper) }
+
+pub fn close_station(keeper: Cleaner) {
+  @world.close_station(keeper)
+  close_card()
+}
+
 pub fn put_away() {
-  if @hand.grip == :seedling { toggle_seedling() } else { @hand.subject = none }
+  if @hand.grip == :seedling { toggle_seedling() } else { close_card() }
 }
 
 pub fn toggle_pace(chosen: Pace) {

@@ -19,3 +19,9 @@ pub fn of_opinion(opinion: Int) -> Rgb {
   extreme = if opinion < neutral { rgb(1, 0.06, 0.07) } else { rgb(0.1, 0.95, 0.22) }
   rgb(1, 0.78, 0.1).mix(extreme, F32((opinion - neutral).abs()) / F32(neutral))
 }
+
+// A color's red, green and blue, as CSS's `rgb` takes them.
+pub fn for_css(color: Rgb) -> (u8, u8, u8) {
+  packed = color.opaque().to_packed()
+  (u8.wrap(packed), u8.wrap(packed >> 8), u8.wrap(packed >> 16))
+}

@@ -13,7 +13,7 @@ pub const all: List<Home> = [
   Home { species: :grouper, spot: vec2(0.36, 0.89), residents: 2 },
   Home { species: :butterflyfish, spot: vec2(0.58, 0.83), residents: 4 },
   Home { species: :yellow_tang, spot: vec2(0.77, 0.41), residents: 5 },
-  Home { species: :flame_angel, spot: vec2(0.93, 0.93), residents: 3 },
+  Home { species: :flame_angel, spot: vec2(0.935, 0.89), residents: 3 },
 ]
 
 pub fn Home.reaches(self, spot: Vec2) -> Bool { (spot - @spot).length() <= reach }

@@ -52,8 +52,10 @@ pub fn World.opening() -> World {
   world
 }
 
+pub fn World.resident(self, id: ClientId) -> Resident? { @residents.first_where(one => one.id == id) }
+
 pub fn World.freedom(self, id: ClientId) -> Freedom {
-  resident = @residents.first_where(one => one.id == id) else return :traveling
+  resident = @resident(id) else return :traveling
   resident.freedom(@habitat)
 }
 

@@ -23,12 +23,13 @@ pub fn obey(order: Order) {
   }
 }
 
-fn hint(world: World, hand: Hand) -> Text {
+fn hint(world: World, hand: Hand, is_paused: Bool) -> Text {
   match hand.grip {
     :seedling => "Press on open sand. Residents can only reach a station near their home."
     :coral(_, _) => "An amber trail leads from a home that has no other cleaner in reach."
     :lure(shoal) =>
       "Let go at a station, and the {world.shoals[shoal].species.plural} will queue there."
+    :empty | :undecided(_) if is_paused => "The reef is paused."
     :empty | :undecided(_) if world.habitat.stations.open.is_empty() =>
       "There's nowhere to be cleaned. Plant a station."
     :empty | :undecided(_) => "Drag through the water to herd a shoal. Drag a station to move it. Tap a fish or a station to meet it."
@@ -37,7 +38,7 @@ fn hint(world: World, hand: Hand) -> Text {
 
 pub view Toolbar() {
   <footer class="toolbar">
-    <p class="hint">{hint(reef.world, reef.hand)}</p>
+    <p class="hint">{hint(reef.world, reef.hand, reef.pace == :paused)}</p>
     <div class="glass row">
       <button
         class="primary"

@@ -1,0 +1,39 @@
+// What the panels say about a station.
+import shading { Vec2, vec2 }
+import ../rules/cleaner { Cleaner }
+import ../rules/temptation { Freedom, Percent, Temptation }
+import ./queue
+import ./stations { Market, Station }
+import ./world { World }
+
+// `spot` is where its label goes. An idle cleaner's `temptation` is toward a captive client.
+pub data Report {
+  key keeper: Cleaner,
+  spot: Vec2,
+  market: Market,
+  has_client: Bool,
+  spectators: Size,
+  temptation: Temptation,
+  meals: Int,
+  bites: Int,
+}
+
+pub fn all(world: World) -> List<Report> { world.habitat.stations.open.map(station => of_station(world, station)) }
+
+fn of_station(world: World, station: Station) -> Report {
+  (habitat, keeper) = (world.habitat, station.keeper)
+  client = habitat.ledger.served_by(keeper)
+  freedom: Freedom = client.map(id => world.freedom(id)) else :captive
+  Report {
+    keeper,
+    spot: (queue.stage(habitat.lagoon.place(station.spot)) - vec2(0, 6)) / habitat.lagoon.size,
+    market: habitat.stations.market(station),
+    has_client: client is some(_),
+    spectators: habitat.ledger.spectators(keeper),
+    temptation: world.wrasses[keeper.index()].temptation(freedom),
+    meals: habitat.ledger.meals_of(keeper),
+    bites: habitat.ledger.clients.sum(fish => fish.memory(keeper).bites_felt),
+  }
+}
+
+pub fn Report.risk(self) -> Percent { @temptation.bite_chance(@spectators) }

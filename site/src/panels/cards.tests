@@ -1,0 +1,62 @@
+import shading { vec2 }
+import test_tabs { css }
+import ../looking { Dive }
+
+with test_tabs
+
+test "a label and a card tell of a cleaner's audience and diet, and the card can close its station" {
+  set_time_limit(8m)
+  dive = Dive(is_still: true)
+  tab = dive.tab
+  expect tab.texts(css(".label small")) == ["Monopoly", "Competition", "Competition"]
+  expect tab.texts(css(".audience"))
+    == ["4 watching · 15% bite risk", "7 watching · 1% bite risk", "1 watching · 7% bite risk"]
+
+  // Nip's coral stands at (211, 352), and its client hangs some 80 pixels above that.
+  box = tab.bounding_boxes(css(".label"))[0]
+  expect (box.x + box.width / 2.0 - 211.0).abs() < 2.0 and 230.0 < box.y + box.height < 255.0
+
+  tab.click(css(".label b", text: "Nip"))
+  expect tab.texts(css(".subject p, .subject h3")) == [
+    "Shameless, and at ease",
+    "10 meals earned, 2 bites stolen",
+    "Chance of biting a resident with no choice, by how many are watching",
+  ]
+  expect tab.texts(css(".risk")).join(" ") == "55% 33% 23% 18% 15% 12% 11% 9% 8%"
+  expect tab.texts(css(".now .watchers")) == ["4"]
+
+  tab.click(css(".label b", text: "Pearl"))
+  tab.click("Close station")
+  expect tab.count(css(".subject")) == 0
+  expect tab.texts(css(".label b")) == ["Nip", "Ziggy"]
+  expect tab.texts(css(".label small")) == ["Monopoly", "Monopoly"]
+}
+
+test "a fish's card tells of its choices, its parasites and its opinions" {
+  set_time_limit(8m)
+  var dive = Dive(is_still: true)
+  id = dive.twin.habitat.ledger.clients.find_where(
+    fish => fish.memory(:nip).bites_felt < fish.memory(:nip).bites_seen
+  ) else panic("nobody has seen Nip bite")
+  client = copy dive.twin.habitat.ledger.clients[id]
+  dive.press(dive.twin.habitat.fish[id].body.at)
+  dive.release()
+
+  memory = client.memory(:nip)
+  expect dive.tab.texts(css(".subject p"))
+    == ["A resident that can only reach Nip", client.parasites.with_noun("parasite", "parasites")]
+  expect dive.tab.texts(css(".subject small"))
+    == ["felt {memory.bites_felt}, saw {memory.bites_seen}", "felt 0, saw 0", "felt 0, saw 0"]
+  expect dive.tab.texts(css(".subject .figure")) == ["{memory.opinion}", "50", "50"]
+
+  dive.tab.press("escape")
+  expect dive.tab.count(css(".subject")) == 0
+}
+
+test "a fish's situation depends on the stations in its reach" {
+  var world = World(1)
+  expect situation(world, 11) == "A resident with a choice of 2 cleaners"
+  expect situation(world, 23) == "A traveler, free to go anywhere"
+  world.move_station(:nip, vec2(0.22, 0.89))
+  expect situation(world, 0) == "A resident with no cleaner in reach"
+}

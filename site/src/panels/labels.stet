@@ -1,0 +1,31 @@
+// The label that floats over each station.
+import ../draw/tints
+import ../life/reports { Report }
+import ../reef
+import ../rules/cleaner { Cleaner }
+
+pub view Labels() {
+  for report in reef.stations {
+    <button
+      class="plain glass label"
+      class.inert={reef.hand.grip != :empty}
+      style.left="{F64(report.spot.x) * 100.0}%"
+      style.top="{F64(report.spot.y) * 100.0}%"
+      aria-pressed={reef.hand.subject == :cleaner(report.keeper)}
+      on.click={reef.meet(report.keeper)}
+    >
+      <span><Name keeper={report.keeper}/> " " <small>{report.market.title}</small></span>
+      <span class="audience">{audience(report)}</span>
+    </button>
+  }
+}
+
+fn audience(report: Report) -> Text {
+  if report.has_client { "{report.spectators} watching · {report.risk()}% bite risk" } else { "No client" }
+}
+
+// A cleaner's name, in its color.
+pub view Name(keeper: Cleaner) {
+  (red, green, blue) = tints.for_css(tints.of_cleaner(keeper))
+  <b style.color="rgb({red} {green} {blue})">{keeper.title}</b>
+}
