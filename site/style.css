@@ -66,3 +66,33 @@ small { color: #a9d3e2; font-size: 11.5px; }
 .track { height: 7px; border-radius: 4px; background: rgb(255 255 255 / 0.12); overflow: hidden; }
 .track span { display: block; height: 100%; background: #ff6b6b; transition: width 0.3s; }
 .figure { text-align: right; font-variant-numeric: tabular-nums; }
+
+.notes { padding: 9px 14px; }
+.notes summary { min-height: 0; margin: 0; padding: 0; font-size: 12.5px; font-weight: 600; }
+.comparisons { display: grid; gap: 7px 18px; margin-top: 5px; }
+
+.guide { width: 36rem; }
+.guide p { margin: 0; }
+.guide b { color: #8ff5dc; }
+
+.toasts { --toasts-inset: 104px auto auto 20px; }
+.toast { padding-block: 5px; background: rgb(3 30 52 / 0.8); font-size: 13px; }
+
+/* On a phone, the panels give up as much of the window as they can. */
+@media (max-width: 720px), (max-height: 480px) {
+  .masthead { top: 9px; left: 12px; }
+  .masthead h1 { font-size: 20px; }
+  .masthead p, .notes .track { display: none; }
+  .notes .bars li { grid-template-columns: 1fr auto; font-size: 12px; }
+  .comparisons { grid-template-columns: 1fr 1fr; }
+  .panel { width: 350px; max-height: calc(100% - 110px); overflow-y: auto; }
+  .label { padding: 1px 6px; font-size: 11px; }
+  .label small, .audience { font-size: 10px; }
+  .hint { font-size: 12px; }
+  .toasts { --toasts-inset: auto auto 104px 12px; }
+}
+
+@media (max-width: 720px) {
+  .panel { top: 40px; width: min(350px, 100% - 24px); }
+  .toolbar { flex-direction: column; align-items: center; text-align: center; }
+}

@@ -2,8 +2,10 @@
 import browser
 import shading { Vec2, vec2 }
 import widgets/shortcuts
+import widgets/toasts { ToastList }
 import widgets/tooltips { Tooltips }
 import ./panels/cards { SubjectCard }
+import ./panels/field_notes { FieldNotes }
 import ./panels/labels { Labels }
 import ./panels/toolbar { Toolbar }
 import ./reef
@@ -26,9 +28,10 @@ view Page() {
       <p class="alert no-gpu">"This page needs a browser that has WebGPU."</p>
     } else {
       <Labels/>
-      <SubjectCard/>
+      if reef.hand.subject is some(subject) { <SubjectCard subject={subject}/> } else { <FieldNotes/> }
       <Toolbar/>
     }
+    <ToastList/>
     <Tooltips/>
   </main>
 }

@@ -3,6 +3,7 @@ import browser
 import gpu
 import graphics
 import shading { Vec2 }
+import widgets/toasts
 import ./draw/scene
 import ./life/hand { Hand }
 import ./life/lagoon { steps_a_second }
@@ -88,6 +89,7 @@ task play {
       unspent_ms -= step_ms
     }
 
+    if @world.news.take() is some(walkout) { toasts.show(walkout.headline()) }
     scene.draw(@world, @hand, canvas)
   }
 }

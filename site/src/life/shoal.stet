@@ -145,12 +145,21 @@ fn Shoal.favorite(self, habitat: Habitat, except: Cleaner?) -> Cleaner? {
 }
 
 // It walks out if one of its own was bitten, or if what it saw has cost the cleaner its trust.
-pub fn Shoal.react_to_bite(edit self, edit habitat: Habitat, biter: Cleaner) {
-  if @plan != :visiting(biter) or not @members.any(id => habitat.is_at(id, biter)) { return }
+pub fn Shoal.react_to_bite(edit self, edit habitat: Habitat, biter: Cleaner) -> Walkout? {
+  if @plan != :visiting(biter) or not @members.any(id => habitat.is_at(id, biter)) { return none }
   was_bitten = @members.any(id => habitat.ledger.served_by(biter) == id)
-  if was_bitten or @trust(habitat, biter) < least_trust {
-    @go_to(edit habitat, @favorite(habitat, except: biter), @unserved(habitat))
-  }
+  if not was_bitten and @trust(habitat, biter) >= least_trust { return none }
+
+  rival = @favorite(habitat, except: biter)
+  @go_to(edit habitat, rival, @unserved(habitat))
+  Walkout { species: @species, biter, rival }
+}
+
+pub data Walkout { species: Species, biter: Cleaner, rival: Cleaner? }
+
+pub fn Walkout.headline(self) -> Text {
+  sequel = @rival.map(keeper => "went to {keeper.title}") else "left the lagoon"
+  "The {@species.plural} walked out on {@biter.title}, and {sequel}."
 }
 
 // ## Being herded

@@ -22,7 +22,15 @@ fn bite(edit shoal: Shoal, edit habitat: Habitat) -> Cleaner {
   expect habitat.ledger.spectators(biter) == 3
   habitat.ledger.call_next(biter)
   _ = habitat.ledger.nibble(biter, Temptation { greed: 100, wariness: 0, freedom: :traveling }, 0)
-  shoal.react_to_bite(edit habitat, biter)
+  sequel = if habitat.stations.open.count(station => shoal.trust(habitat, station.keeper) == 50)
+      == 0 {
+    "left the lagoon."
+  } else {
+    "went to "
+  }
+
+  walkout = shoal.react_to_bite(edit habitat, biter) else panic("the shoal stayed")
+  expect walkout.headline().starts_with("The blue tangs walked out on {biter.title}, and {sequel}")
   biter
 }
 

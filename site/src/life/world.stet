@@ -6,10 +6,11 @@ import ../rules/temptation { Freedom }
 import ./fish { Fish }
 import ./habitat { Habitat }
 import ./lagoon { Lagoon, step_seconds, steps_a_second, thoughts_a_second }
+import ./notes { Notes }
 import ./population
 import ./queue
 import ./resident { Resident }
-import ./shoal { Shoal }
+import ./shoal { Shoal, Walkout }
 import ./swimmer { Swimmer }
 import ./wrasse { Service, Wrasse }
 
@@ -19,13 +20,16 @@ const steps_to_forgive = 2 * steps_a_second
 // A mouthful that was taken within the last second, and so still shows.
 pub data Echo { service: Service, age: F32 = 0 }
 
-// `wrasses` has every cleaner, with or without a station, by its index.
+// `wrasses` has every cleaner, with or without a station, by its index. `news` is the latest
+// walkout that hasn't been announced.
 pub type World {
   pub readonly habitat: Habitat,
   pub readonly wrasses: List<Wrasse>,
   pub readonly residents: List<Resident>,
   pub readonly shoals: List<Shoal>,
   pub readonly echoes: List<Echo> = [],
+  pub readonly notes: Notes = Notes(),
+  pub news: Walkout? = none,
 }
 
 pub fn World.new(seed: Int) -> World {
@@ -49,10 +53,13 @@ pub fn World.new(seed: Int) -> World {
 pub fn World.opening() -> World {
   var world = World(1)
   world.run(12)
+  world.news = none
   world
 }
 
-pub fn World.resident(self, id: ClientId) -> Resident? { @residents.first_where(one => one.id == id) }
+pub fn World.resident(self, id: ClientId) -> Resident? {
+  @residents.first_where(one => one.id == id)
+}
 
 pub fn World.freedom(self, id: ClientId) -> Freedom {
   resident = @resident(id) else return :traveling
@@ -155,12 +162,16 @@ fn World.tend_station(edit self, keeper: Cleaner) {
   freedom = @freedom(id)
   service = @wrasses[keeper.index()].work(edit @habitat, id, freedom) else return
   @echoes.push(Echo { service })
+  @notes.record(service)
   if service.mouthful == :slime { @react_to_bite(keeper) }
 }
 
 fn World.react_to_bite(edit self, biter: Cleaner) {
   customers = @habitat.customers(biter)
   for resident in @residents { resident.react_to_bite(edit @habitat, biter) }
-  for edit shoal in @shoals { shoal.react_to_bite(edit @habitat, biter) }
+  for edit shoal in @shoals {
+    if shoal.react_to_bite(edit @habitat, biter) is some(walkout) { @news = walkout }
+  }
+
   @wrasses[biter.index()].lose_customers(customers - @habitat.customers(biter))
 }

@@ -1,4 +1,5 @@
 import shading { vec2 }
+import ./notes { Audience }
 import ./queue
 
 // This goes by what a viewer could see, and not by the ledger's own idea of who was there.
@@ -83,4 +84,17 @@ test "with no stations nobody is cleaned, and the reef recovers when one opens" 
   expect world.plant_station(vec2(0.5, 0.6)) == :nip
   world.run(60)
   expect world.habitat.ledger.meals_of(:nip) > 30
+}
+
+test "left to itself, the reef treats a watched client better, and a captive one worst" {
+  var world = World(each(1, 2, 3))
+  world.run(300)
+  [some(alone), some(few), some(crowd)] = Audience.all.map(
+    audience => world.notes.bite_rate_before(audience)
+  ) else panic("an audience is missing")
+  expect alone > few > crowd
+  [some(captive), some(choosy), some(traveling)] = Freedom.all.map(
+    freedom => world.notes.bite_rate_for(freedom)
+  ) else panic("a kind of client is missing")
+  expect captive > 2 * max(choosy, traveling)
 }

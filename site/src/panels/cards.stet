@@ -1,6 +1,7 @@
 // The card about the cleaner or the fish that the viewer has picked out.
 import icons { Icon }
 import ../draw/tints
+import ../life/hand { Subject }
 import ../life/reports { Report }
 import ../life/world { World }
 import ../reef
@@ -12,15 +13,14 @@ import ./labels { Name }
 
 const largest_audience_charted = 8
 
-pub view SubjectCard() {
-  match reef.hand.subject {
-    some(:cleaner(keeper)) => {
+pub view SubjectCard(subject: Subject) {
+  match subject {
+    :cleaner(keeper) => {
       if reef.stations.first_where(report => report.keeper == keeper) is some(report) {
         <CleanerCard report={report}/>
       }
     }
-    some(:fish(id)) => <FishCard id={id}/>
-    none => {}
+    :fish(id) => <FishCard id={id}/>
   }
 }
 

@@ -4,21 +4,26 @@ import widgets/shortcuts { Command }
 import ../life/hand { Hand }
 import ../life/world { World }
 import ../reef
+import ./guide { Guide }
 
-pub type Order = plant | pause | hurry | cancel
+pub type Order = plant | pause | hurry | explain | cancel
 
 pub const commands: List<Command<Order>> = [
   Command { id: :plant, label: "Plant a station", keys: "n" },
   Command { id: :pause, label: "Pause", keys: "p" },
   Command { id: :hurry, label: "Fast forward", keys: "f" },
+  Command { id: :explain, label: "Field guide", keys: "?" },
   Command { id: :cancel, label: "Put away a card or a new station", keys: "escape" },
 ]
+
+var shows_guide = false
 
 pub fn obey(order: Order) {
   match order {
     :plant => reef.toggle_seedling()
     :pause => reef.toggle_pace(:paused)
     :hurry => reef.toggle_pace(:fast)
+    :explain => @shows_guide = true
     :cancel => reef.put_away()
   }
 }
@@ -68,6 +73,16 @@ pub view Toolbar() {
       >
         <Icon name={icons.fast_forward}/>
       </button>
+      <button
+        class="ghost icon"
+        aria-label="Field guide"
+        data-tip="Field guide"
+        data-tip-keys="?"
+        on.click={obey(:explain)}
+      >
+        <Icon name={icons.book_open}/>
+      </button>
     </div>
   </footer>
+  if @shows_guide { <Guide on.close={@shows_guide = false}/> }
 }

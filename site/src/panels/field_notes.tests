@@ -1,0 +1,32 @@
+import test_tabs { css }
+import ../looking { Dive }
+
+with test_tabs
+
+test "the field notes show the world's bite rates, and a walkout makes the news" {
+  set_time_limit(8m)
+  var dive = Dive()
+  expect dive.tab.count(css(".toast")) == 0
+  dive.wait_until(world => world.news is not none)
+  dive.wait_until(_ => true)
+
+  walkout = dive.twin.news else panic("a shoal has walked out")
+  expect dive.tab.has_text(
+    css(".toast"),
+    "The {walkout.species.plural} walked out on {walkout.biter.title}",
+  )
+
+  notes = dive.twin.notes
+  rates = Audience.all.map(audience => notes.bite_rate_before(audience))
+    + Freedom.all.map(freedom => notes.bite_rate_for(freedom))
+  expect dive.tab.texts(css(".notes .figure"))
+    == rates.map(rate => rate.map(percent => "{percent}%") else "–")
+  expect dive.tab.texts(css(".notes li > :first-child")) == [
+    "Nobody watching",
+    "1 to 3 watching",
+    "4 or more watching",
+    "Residents, no choice",
+    "Residents, a choice",
+    "Travelers",
+  ]
+}

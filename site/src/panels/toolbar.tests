@@ -1,0 +1,44 @@
+import test_tabs { css, role, wait }
+import ../looking { Dive }
+
+with test_tabs
+
+test "fast forward is four times as fast, and neither a pause nor a lost GPU changes the reef" {
+  set_time_limit(8m)
+  var dive = Dive(is_still: true)
+  tab = dive.tab
+  expect tab.is_visible("The reef is paused.")
+  tab.click(css(".label b", text: "Nip"))
+  tab.click("Call a shoal")
+  tab.click("Fast forward")
+  wait(2s)
+  tab.press("p")
+  wait(1s)
+  tab.lose_gpu(missing_for: 1s)
+  wait(1s)
+
+  dive.twin.call_shoal(:nip)
+  dive.twin.run(8)
+  ledger = dive.twin.habitat.ledger
+  expect ledger.spectators(:nip) > 4
+  expect tab.texts(css(".audience"))[0].starts_with("{ledger.spectators(:nip)} watching")
+  expect tab.texts(css(".diet"))[0].starts_with("{ledger.meals_of(:nip)} meals")
+
+  wait(2s)
+  dive.develop()
+  expect dive.color(dive.twin.habitat.lagoon.size * 0.1).b > 100
+}
+
+test "keys pick up a seedling, put it down, and open the field guide" {
+  set_time_limit(8m)
+  tab = Dive().tab
+  tab.press("n")
+  expect tab.attribute("Plant a station", "aria-pressed") == "true"
+  tab.press("escape")
+  expect tab.attribute("Plant a station", "aria-pressed") == "false"
+
+  tab.press("?")
+  expect tab.has_text(role(:dialog), "A red ring is a stolen bite.")
+  tab.click("Back to the reef")
+  expect tab.count(role(:dialog)) == 0
+}
