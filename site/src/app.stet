@@ -28,7 +28,11 @@ view Page() {
       <p class="alert no-gpu">"This page needs a browser that has WebGPU."</p>
     } else {
       <Labels/>
-      if reef.hand.subject is some(subject) { <SubjectCard subject={subject}/> } else { <FieldNotes/> }
+      if reef.hand.subject is some(subject) {
+        <SubjectCard subject={subject}/>
+      } else {
+        <FieldNotes/>
+      }
       <Toolbar/>
     }
     <ToastList/>

@@ -4,8 +4,10 @@ import ./draw/signs
 import ./life/home
 import ./life/lagoon { Lagoon }
 import ./life/species { Species }
-import ./life/wrasse { Service }
+import ./life/world { Echo, World }
 import ./looking { Dive }
+import ./rules/cleaner { Cleaner }
+import ./rules/client { Mouthful }
 
 with test_tabs
 
@@ -24,7 +26,7 @@ test "a browser with no GPU is told what's missing" {
 test "the first picture has water, sand, trails, homes, and stations in their cleaners' colors" {
   set_time_limit(8m)
   var dive = Dive()
-  dive.develop()
+  dive.draw()
   (water, sand) = (dive.color(vec2(60, 18)), dive.color(vec2(88, 94)))
   expect water.b > water.g + 20 and water.g > water.r + 40
   expect (sand.b - sand.g).abs() < 20 and sand.g > sand.r + 40
@@ -47,44 +49,65 @@ test "the first picture has water, sand, trails, homes, and stations in their cl
   }
 }
 
-// A fish of this kind that's side on, and that no other is in front of.
-fn in_plain_view(dive: Dive, species: Species) -> Int {
-  school = dive.twin.habitat.fish
+// ## Creatures
+
+// A calm fish of this kind that's in the window and side on, with nothing in front of it.
+fn in_plain_view(world: World, species: Species) -> Size? {
+  school = world.habitat.fish
   school.find_where(one => {
-    neighbors = school.count(other => (other.body.at - one.body.at).length() < 4.5)
-    one.species == species and one.body.facing.abs() > 0.95 and one.jolt == 0 and neighbors == 1
-  }) else panic("none of that kind is in plain view")
+    is_posing =
+      one.body.facing.abs() > 0.95 and one.jolt + one.alarm == 0 and 12 < one.body.at.x < 164
+    one.species == species
+      and is_posing
+      and school.count(other => (other.body.at - one.body.at).length() < 5 + species.length / 4)
+        == 1
+      and world.wrasses.all(worker => (worker.body.at - one.body.at).length() > 12)
+  })
 }
 
-// The color of a fish's flank, behind where its parasites cling.
-fn flank(dive: Dive, species: Species) -> TestColor {
-  one = dive.twin.habitat.fish[in_plain_view(dive, species)]
-  dive.color(one.body.at - one.body.forward() * (one.species.length * 0.21))
+// The color of such a fish, at a point that's measured forward and down in its own lengths.
+fn skin(dive: Dive, species: Species, forward: F32, down: F32) -> TestColor {
+  id = in_plain_view(dive.twin, species) else panic("none of that kind is in plain view")
+  body = dive.twin.habitat.fish[id].body
+  dive.color(body.at + (body.forward() * forward + body.down() * down) * species.length)
 }
 
-// A blue tang's flank is where its yellow tail begins, so this looks at its belly.
-fn expect_blue_tang(dive: Dive) {
-  body = dive.twin.habitat.fish[in_plain_view(dive, :blue_tang)].body
-  blue = dive.color(body.at + body.down() * 1.2 + body.forward() * 0.7)
-  expect blue.b > 200 and blue.g < 150 and blue.r < 110
-}
+fn is_red(color: TestColor) -> Bool { color.r > 190 and color.g < 150 and color.b < 150 }
+
+fn is_blue(color: TestColor) -> Bool { color.b > 200 and color.g < 150 and color.r < 110 }
 
 test "fish are drawn where they swim, with a speck for each parasite" {
   set_time_limit(8m)
   var dive = Dive()
-  dive.develop()
-  (yellow, pink) = (flank(dive, :yellow_tang), flank(dive, :anthias))
+  dive.draw_when(world => {
+    in_plain_view(world, :yellow_tang) is some(id)
+      and 1 < world.habitat.parasites(id) < 8
+      and in_plain_view(world, :anthias) is not none
+      and in_plain_view(world, :blue_tang) is not none
+  })
+
+  (yellow, pink) = (skin(dive, :yellow_tang, -0.21, 0), skin(dive, :anthias, -0.21, 0))
   expect yellow.r > 180 and yellow.g > 160 and yellow.b < 130
   expect pink.r > 180 and pink.g < 160 and pink.b > 100
+  expect is_blue(skin(dive, :blue_tang, 0.1, 0.16))
 
-  expect_blue_tang(dive)
-
-  id = in_plain_view(dive, :yellow_tang)
+  id = in_plain_view(dive.twin, :yellow_tang) else panic("one was waited for")
   (tang, parasites) = (dive.twin.habitat.fish[id], dive.twin.habitat.parasites(id))
-  expect 0 < parasites < 8
   for nth in 0..8 {
     expect (dive.color(tang.parasite_place(nth)).r < 170) == (nth < parasites)
   }
+}
+
+test "the manta and the turtle pass through" {
+  set_time_limit(8m)
+  var dive = Dive()
+  dive.draw_when(world => in_plain_view(world, :manta) is not none)
+  manta = skin(dive, :manta, -0.16, 0)
+  expect manta.b > manta.g + 25 and manta.g < 135 and manta.r > 50
+
+  dive.draw_when(world => in_plain_view(world, :turtle) is not none)
+  turtle = skin(dive, :turtle, -0.21, 0)
+  expect turtle.g > turtle.b + 20
 }
 
 test "a cleaner dances over its station, with a black stripe on a pale body" {
@@ -92,13 +115,12 @@ test "a cleaner dances over its station, with a black stripe on a pale body" {
   var dive = Dive()
 
   // While it has a client, faces and sparkles may be in front of it.
-  dive.wait_until(world => {
+  dive.draw_when(world => {
     world.habitat.ledger.served_by(:nip) is none
-      and world.echoes.all(echo => echo.service.keeper != :nip)
+      and latest_echo(world, :nip) is none
       and world.wrasses[0].body.facing.abs() > 0.99
   })
 
-  dive.develop()
   body = dive.twin.wrasses[0].body
   expect (body.at - nip).length() < 19
   across = dive.colors(body.at - body.down() * 0.6, body.at + body.down() * 0.6)
@@ -106,98 +128,108 @@ test "a cleaner dances over its station, with a black stripe on a pale body" {
   expect across.any(color => color.b > 210 and color.r > 170)
 }
 
-fn is_red(color: TestColor) -> Bool { color.r > 190 and color.g < 150 and color.b < 150 }
+// ## Service
+
+fn latest_echo(world: World, keeper: Cleaner) -> Echo? {
+  world.echoes.last_where(echo => echo.service.keeper == keeper)
+}
+
+fn has_just_taken(world: World, keeper: Cleaner, mouthful: Mouthful) -> Bool {
+  latest_echo(world, keeper) is some(echo)
+    and echo.service.mouthful == mouthful
+    and 0.04 < echo.age < 0.09
+}
 
 test "a bite flushes its victim, sends out a red ring, and sours the faces in the queue" {
   set_time_limit(8m)
   var dive = Dive()
-  dive.wait_until(
-    world => world.echoes.any(
-      echo => echo.age < 0.05
-        and echo.service is Service { keeper: :nip, mouthful: :slime, spectators: 3..=9, .. }
-    )
-  )
-  dive.develop()
-  habitat = dive.twin.habitat
+  dive.draw_when(world => {
+    audience = world.habitat.ledger.queue(:nip)
+    has_just_taken(world, :nip, :slime)
+      and audience.size >= 3
+      and audience.any(id => world.habitat.opinion(id, :nip) < 38)
+      and world.habitat.ledger.served_by(:nip) is some(id)
+      and world.habitat.fish[id].jolt > 0.8
+  })
 
-  victim = habitat.fish[habitat.ledger.served_by(:nip) else panic("a captive client stays")]
+  habitat = dive.twin.habitat
+  victim = habitat.fish[habitat.ledger.served_by(:nip) else panic("one was waited for")].body
 
   // Drops of slime hide some of it.
-  expect dive.colors(
-    victim.body.at - victim.body.forward() * 2,
-    victim.body.at + victim.body.forward() * 2,
-  ).count(is_red) > 3
+  expect dive.colors(victim.at - victim.forward() * 2, victim.at + victim.forward() * 2)
+      .count(is_red)
+    > 3
 
-  bite =
-    dive.twin.echoes.last_where(echo => echo.service.keeper == :nip) else panic("Nip has bitten")
+  bite = latest_echo(dive.twin, :nip) else panic("one was waited for")
   expect dive.colors(bite.service.at - vec2(0, 4), bite.service.at - vec2(0, 8))
     .any(color => is_red(color) and color.r > 235)
 
   for id in habitat.ledger.queue(:nip) {
     face = dive.color(signs.face_place(habitat.fish[id]) - vec2(0, 0.9))
-    expect face.r > 240 and face.g < 210 and face.b < 110
+    expect face.b < 135 and (face.r > 240 and face.g < 210) == (habitat.opinion(id, :nip) <= 40)
   }
 }
 
 test "an honest cleaner's meals twinkle, and its client's face is green" {
   set_time_limit(8m)
   var dive = Dive()
-  dive.wait_until(world => {
-    is_pleased = world.habitat.ledger.served_by(:pearl) is some(id)
+  dive.draw_when(world => {
+    has_just_taken(world, :pearl, :parasite)
+      and world.habitat.ledger.served_by(:pearl) is some(id)
       and world.habitat.opinion(id, :pearl) > 70
-      and world.habitat.parasites(id) > 0
-    is_pleased and world.echoes.any(echo => echo.age < 0.05 and echo.service.keeper == :pearl)
   })
 
-  dive.develop()
-
-  client = dive.twin.habitat.fish[
-    dive.twin.habitat.ledger.served_by(:pearl) else panic("it isn't clean yet")
-  ]
+  habitat = dive.twin.habitat
+  client = habitat.fish[habitat.ledger.served_by(:pearl) else panic("one was waited for")]
   face = dive.color(signs.face_place(client) - vec2(0, 0.7))
   expect face.g > face.r + 20 and face.g > face.b + 60
 
-  meal =
-    dive.twin.echoes.last_where(echo => echo.service.keeper == :pearl) else panic("Pearl has eaten")
+  meal = latest_echo(dive.twin, :pearl) else panic("one was waited for")
   twinkle = dive.color(meal.service.at - vec2(0, meal.age * 5))
   expect twinkle.r == 255 and twinkle.g == 255
 }
 
+// ## The viewer's hand
+
 test "a shoal follows golden plankton to a station, and queues there" {
   set_time_limit(8m)
   var dive = Dive()
-  dive.press(dive.twin.habitat.fish[dive.twin.shoals[0].members[0]].body.at)
+  tang = in_plain_view(dive.twin, :blue_tang) else panic("the reef opens with blue tangs")
+  dive.press(dive.twin.habitat.fish[tang].body.at)
   dive.point(vec2(25, 55))
   expect dive.tab.is_visible("Let go at a station, and the blue tangs will queue there.")
-  dive.develop()
+  dive.draw()
   plankton = dive.color(vec2(25, 55))
   expect plankton.r > 200 and plankton.g > 200
 
   dive.release()
-  dive.wait_until(
-    world => world.shoals[0].members.all(
-      id => world.habitat.is_at(id, :nip) and world.habitat.fish[id].body.velocity.length() < 8
-    )
+  dive.draw_when(
+    world => in_plain_view(world, :blue_tang) is some(id) and world.habitat.is_at(id, :nip)
   )
-  dive.develop()
-  expect_blue_tang(dive)
+  expect is_blue(skin(dive, :blue_tang, 0.1, 0.16))
 }
 
 test "a seedling is gray where it can't grow, and green for Moss where it's planted" {
   set_time_limit(8m)
   var dive = Dive()
+  (open_water, open_sand) = (vec2(100, 20), vec2(56, 43))
   dive.tab.click("Plant a station")
-  dive.press(vec2(100, 20))
+  dive.hand.toggle_seedling(dive.twin)
+  dive.press(open_water)
   dive.release()
-  dive.develop()
-  gray = dive.color(vec2(100, 20) + to_top_plate)
+  dive.draw()
+  gray = dive.color(open_water + to_top_plate)
   expect gray.r > 100 and (gray.g - gray.b).abs() < 25
-  expect is_red(dive.color(vec2(82, 14)))
+  expect is_red(dive.color(open_water - vec2(18, 6)))
 
-  dive.press(vec2(56, 43))
+  dive.press(open_sand)
   dive.release()
-  dive.point(vec2(100, 20))
-  dive.develop()
-  green = dive.color(vec2(56, 43) + to_top_plate)
+  dive.point(open_water)
+  dive.draw_when(
+    world => world.habitat.fish.all(
+      one => (one.body.at - open_sand - to_top_plate).length() > one.species.length
+    )
+  )
+  green = dive.color(open_sand + to_top_plate)
   expect green.g > green.r and green.g > green.b + 20
 }

@@ -10,8 +10,8 @@ const scale = 5.0
 // A tab, and a twin of its world that's stepped alongside it. The twin says where to look.
 pub data Dive { tab: BrowserTab, twin: World, hand: Hand = Hand() }
 
-// Drawing is slow in a test, so it's off except in `develop`. A still dive asks for reduced motion,
-// so its reef begins paused, and is exactly like the twin.
+// Drawing is slow in a test, so it's off until it's asked for. A still dive asks for reduced
+// motion, so its reef begins paused, and is exactly like the twin.
 pub fn Dive.new(is_still: Bool = false) -> Dive {
   tab = open_blank_tab()
   tab.set_reduced_motion(is_still)
@@ -24,7 +24,7 @@ pub fn Dive.new(is_still: Bool = false) -> Dive {
 }
 
 // Lets time pass, in twentieths of a second, until the twin is as it's wanted.
-pub fn Dive.wait_until(edit self, is_ready: fn(World) -> Bool) {
+pub fn Dive.wait_until(edit self, is_ready: fn(World) -> Bool, draws: Bool = false) {
   var ticks = 0
   while ticks == 0 or not is_ready(@twin) {
     for _ in 0..3 { @twin.step() }
@@ -32,17 +32,21 @@ pub fn Dive.wait_until(edit self, is_ready: fn(World) -> Bool) {
     expect ticks < 5000
   }
 
-  wait(50ms * ticks)
-}
-
-// Draws the reef, which takes a twentieth of a second.
-pub fn Dive.develop(edit self) {
-  wait(30ms)
-  @tab.set_gpu_drawing(true)
+  // Frames are slow too, so most of a long wait has few of them.
+  seconds = (ticks - 1) / 20
+  @tab.set_frame_rate(5)
+  wait(1s * seconds)
+  @tab.set_frame_rate(60)
+  wait(50ms * (ticks - seconds * 20) - 20ms)
+  @tab.set_gpu_drawing(draws)
   wait(20ms)
   @tab.set_gpu_drawing(false)
-  for _ in 0..3 { @twin.step() }
 }
+
+// Draws the reef at the first moment when the twin is as it's wanted.
+pub fn Dive.draw_when(edit self, is_ready: fn(World) -> Bool) { @wait_until(is_ready, draws: true) }
+
+pub fn Dive.draw(edit self) { @draw_when(_ => true) }
 
 pub fn Dive.color(self, at: Vec2) -> TestColor {
   @tab.color_at(css("canvas"), F64(at.x) * scale, F64(at.y) * scale)

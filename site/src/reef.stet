@@ -21,7 +21,13 @@ pub table Pace | speed: F64 {
 
 pub var world = World.opening()
 pub var hand = Hand()
-pub var pace: Pace = if Window.matches_media("(prefers-reduced-motion: reduce)") { :paused } else { :normal }
+
+pub var pace: Pace = if Window.matches_media("(prefers-reduced-motion: reduce)") {
+  :paused
+} else {
+  :normal
+}
+
 pub live stations = reports.all(@world)
 pub var has_gpu: Bool? = none
 var screen: HTMLCanvasElement? = none

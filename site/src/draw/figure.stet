@@ -7,6 +7,7 @@ import ../life/world { World }
 import ../life/wrasse { Wrasse }
 import ../rules/client { max_parasites }
 import ./finned
+import ./giants
 import ./light { Light }
 import ./shapes { coat, cover }
 import ./skins { Build }
@@ -26,12 +27,12 @@ pub data Figure {
   jolt: F32 = 0,
 }
 
-// The clients from far to near, and then the cleaners, which nothing should hide.
+// The clients from large to small, and then the cleaners, which nothing should hide.
 pub fn all(world: World) -> List<Figure> {
   habitat = world.habitat
   clients =
     List.filled_by(habitat.fish.size, id => of_client(habitat.fish[id], habitat.parasites(id)))
-  clients.sorted_by(figure => figure.body.at.y)
+  clients.sorted_by(figure => -figure.size)
     + habitat.stations.open.map(station => of_cleaner(world.wrasses[station.keeper.index()]))
 }
 
@@ -73,6 +74,9 @@ pub fn Figure.color_at(self, uv: Vec2, at: Vec2, light: Light) -> Rgba? {
 }
 
 fn Figure.paint(self, point: Vec2, blur: F32) -> Rgba {
+  if @species == :manta { return giants.manta(point, @body.stroke, blur) }
+  if @species == :turtle { return giants.turtle(point, @body.stroke, blur) }
+
   straight = finned.straighten(point, @body.stroke)
   skin = match @species {
     some(species) => skins.markings(species, straight, finned.on_fin(straight, @build))

@@ -8,17 +8,19 @@ import ./shapes { dots, ellipse }
 // notch in the tail, which is negative for a round one. `snout` is how far the head tapers.
 pub data Build { depth: F32, fins: F32, fork: F32, snout: F32 }
 
+// The turtle and the manta need no build or markings here, since giants.stet paints them.
 pub table build_of(species: Species) -> Build {
-  :clownfish     => Build { depth: 0.39, fins: 0.15, fork: -0.08, snout: 0 }
-  :yellow_tang   => Build { depth: 0.48, fins: 0.26, fork: 0.04, snout: 0.2 }
-  :butterflyfish => Build { depth: 0.52, fins: 0.19, fork: -0.02, snout: 0.3 }
-  :anthias       => Build { depth: 0.31, fins: 0.2, fork: 0.26, snout: 0.04 }
-  :flame_angel   => Build { depth: 0.42, fins: 0.17, fork: -0.07, snout: 0.05 }
-  :grouper       => Build { depth: 0.33, fins: 0.13, fork: -0.06, snout: 0.02 }
-  :blue_tang     => Build { depth: 0.42, fins: 0.15, fork: 0.08, snout: 0.04 }
-  :fusilier      => Build { depth: 0.25, fins: 0.08, fork: 0.24, snout: 0.02 }
-  :parrotfish    => Build { depth: 0.34, fins: 0.1, fork: 0.14, snout: 0 }
-  :triggerfish   => Build { depth: 0.39, fins: 0.25, fork: 0.25, snout: 0.1 }
+  :clownfish        => Build { depth: 0.39, fins: 0.15, fork: -0.08, snout: 0 }
+  :yellow_tang      => Build { depth: 0.48, fins: 0.26, fork: 0.04, snout: 0.2 }
+  :butterflyfish    => Build { depth: 0.52, fins: 0.19, fork: -0.02, snout: 0.3 }
+  :anthias          => Build { depth: 0.31, fins: 0.2, fork: 0.26, snout: 0.04 }
+  :flame_angel      => Build { depth: 0.42, fins: 0.17, fork: -0.07, snout: 0.05 }
+  :grouper          => Build { depth: 0.33, fins: 0.13, fork: -0.06, snout: 0.02 }
+  :blue_tang        => Build { depth: 0.42, fins: 0.15, fork: 0.08, snout: 0.04 }
+  :fusilier         => Build { depth: 0.25, fins: 0.08, fork: 0.24, snout: 0.02 }
+  :parrotfish       => Build { depth: 0.34, fins: 0.1, fork: 0.14, snout: 0 }
+  :triggerfish      => Build { depth: 0.39, fins: 0.25, fork: 0.25, snout: 0.1 }
+  :turtle or :manta => Build { depth: 0, fins: 0, fork: 0, snout: 0 }
 }
 
 pub const wrasse_build = Build { depth: 0.19, fins: 0.06, fork: -0.03, snout: 0.05 }
@@ -38,6 +40,7 @@ pub fn markings(species: Species, point: Vec2, on_fin: F32) -> Rgb {
     :fusilier => fusilier(point)
     :parrotfish => parrotfish(point, on_fin)
     :triggerfish => triggerfish(point, on_fin)
+    :turtle | :manta => ink
     :grouper =>
       rgb(0.85, 0.06, 0.035).mix(rgb(0.2, 0.8, 1), within(dots(point * 7), 0.17) * (1 - on_fin))
   }

@@ -21,8 +21,10 @@ pub fn add_residents(edit fish: List<Fish>) -> List<Resident> {
 pub fn add_travelers(edit fish: List<Fish>) -> List<Shoal> {
   [
     Shoal(edit fish, :blue_tang, 6, side: 1, delay: 0),
-    Shoal(edit fish, :fusilier, 8, side: -1, delay: 6),
+    Shoal(edit fish, :fusilier, 8, side: -1, delay: 2),
     Shoal(edit fish, :parrotfish, 4, side: 1, delay: 30),
     Shoal(edit fish, :triggerfish, 5, side: -1, delay: 52),
+    Shoal(edit fish, :manta, 1, side: -1, delay: 7),
+    Shoal(edit fish, :turtle, 1, side: 1, delay: 20),
   ]
 }

@@ -18,7 +18,9 @@ pub data Report {
   bites: Int,
 }
 
-pub fn all(world: World) -> List<Report> { world.habitat.stations.open.map(station => of_station(world, station)) }
+pub fn all(world: World) -> List<Report> {
+  world.habitat.stations.open.map(station => of_station(world, station))
+}
 
 fn of_station(world: World, station: Station) -> Report {
   (habitat, keeper) = (world.habitat, station.keeper)
@@ -28,7 +30,7 @@ fn of_station(world: World, station: Station) -> Report {
     keeper,
     spot: (queue.stage(habitat.lagoon.place(station.spot)) - vec2(0, 6)) / habitat.lagoon.size,
     market: habitat.stations.market(station),
-    has_client: client is some(_),
+    has_client: client is not none,
     spectators: habitat.ledger.spectators(keeper),
     temptation: world.wrasses[keeper.index()].temptation(freedom),
     meals: habitat.ledger.meals_of(keeper),

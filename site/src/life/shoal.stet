@@ -159,7 +159,7 @@ pub data Walkout { species: Species, biter: Cleaner, rival: Cleaner? }
 
 pub fn Walkout.headline(self) -> Text {
   sequel = @rival.map(keeper => "went to {keeper.title}") else "left the lagoon"
-  "The {@species.plural} walked out on {@biter.title}, and {sequel}."
+  "The {@species.party} walked out on {@biter.title}, and {sequel}."
 }
 
 // ## Being herded

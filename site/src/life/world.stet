@@ -49,10 +49,11 @@ pub fn World.new(seed: Int) -> World {
   World { habitat, wrasses, residents, shoals }
 }
 
-// The reef that a viewer first sees, where the queues have already formed.
+// The reef that a viewer first sees, where the cleaners already have reputations and the field
+// notes have enough to go by. The seed and the time were picked for a lively first picture.
 pub fn World.opening() -> World {
-  var world = World(1)
-  world.run(12)
+  var world = World(37)
+  world.run(121)
   world.news = none
   world
 }

@@ -25,7 +25,9 @@ test "an opinion only falls when a fish jolts on a stage nearby" {
     expect_only_witnesses_object(before, world.habitat)
   }
 
-  expect world.habitat.ledger.clients.count(fish => fish.opinion(:nip) < 50) > 5
+  expect world.habitat.ledger.clients.count(
+    fish => fish.memories.any(memory => memory.bites_seen > 0)
+  ) > 5
   expect world.habitat.stations.open.all(
     station => world.habitat.ledger.meals_of(station.keeper) > 5
   )

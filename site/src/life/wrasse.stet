@@ -41,7 +41,7 @@ pub fn Wrasse.swim(edit self, habitat: Habitat, foot: Vec2) {
     left = habitat.parasites(id)
     parasite = habitat.fish[id].parasite_place(max(left - 1, 0))
     backing_off = 1.15 + sin(F32(@effort) / F32(steps_a_mouthful) * 5) * 0.4
-    side = vec2(if left / 2 % 2 == 0 { 2.8 } else { -2.8 }, -1.2)
+    side = vec2(if left / 2 % 2 == 0 { 2.8 } else { -2.8 }, 1.3)
     @body.swim(parasite + side * backing_off, 34, parasite, agility: 14)
   } else {
     beat = habitat.time() + F32(@keeper.index())

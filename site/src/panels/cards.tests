@@ -10,7 +10,7 @@ test "a label and a card tell of a cleaner's audience and diet, and the card can
   tab = dive.tab
   expect tab.texts(css(".label small")) == ["Monopoly", "Competition", "Competition"]
   expect tab.texts(css(".audience"))
-    == ["4 watching · 15% bite risk", "7 watching · 1% bite risk", "1 watching · 7% bite risk"]
+    == ["2 watching · 18% bite risk", "5 watching · 1% bite risk", "5 watching · 4% bite risk"]
 
   // Nip's coral stands at (211, 352), and its client hangs some 80 pixels above that.
   box = tab.bounding_boxes(css(".label"))[0]
@@ -18,12 +18,12 @@ test "a label and a card tell of a cleaner's audience and diet, and the card can
 
   tab.click(css(".label b", text: "Nip"))
   expect tab.texts(css(".subject p, .subject h3")) == [
-    "Shameless, and at ease",
-    "10 meals earned, 2 bites stolen",
+    "Shameless, and a little wary",
+    "124 meals earned, 15 bites stolen",
     "Chance of biting a resident with no choice, by how many are watching",
   ]
-  expect tab.texts(css(".risk")).join(" ") == "55% 33% 23% 18% 15% 12% 11% 9% 8%"
-  expect tab.texts(css(".now .watchers")) == ["4"]
+  expect tab.texts(css(".risk")).join(" ") == "44% 26% 18% 14% 12% 10% 8% 7% 6%"
+  expect tab.texts(css(".now .watchers")) == ["2"]
 
   tab.click(css(".label b", text: "Pearl"))
   tab.click("Close station")

@@ -13,7 +13,7 @@ test "the field notes show the world's bite rates, and a walkout makes the news"
   walkout = dive.twin.news else panic("a shoal has walked out")
   expect dive.tab.has_text(
     css(".toast"),
-    "The {walkout.species.plural} walked out on {walkout.biter.title}",
+    "The {walkout.species.party} walked out on {walkout.biter.title}",
   )
 
   notes = dive.twin.notes

@@ -21,11 +21,16 @@ pub view Labels() {
 }
 
 fn audience(report: Report) -> Text {
-  if report.has_client { "{report.spectators} watching · {report.risk()}% bite risk" } else { "No client" }
+  if report.has_client {
+    "{report.spectators} watching · {report.risk()}% bite risk"
+  } else {
+    "No client"
+  }
 }
 
 // A cleaner's name, in its color.
 pub view Name(keeper: Cleaner) {
   (red, green, blue) = tints.for_css(tints.of_cleaner(keeper))
+
   <b style.color="rgb({red} {green} {blue})">{keeper.title}</b>
 }

@@ -33,7 +33,7 @@ fn hint(world: World, hand: Hand, is_paused: Bool) -> Text {
     :seedling => "Press on open sand. Residents can only reach a station near their home."
     :coral(_, _) => "An amber trail leads from a home that has no other cleaner in reach."
     :lure(shoal) =>
-      "Let go at a station, and the {world.shoals[shoal].species.plural} will queue there."
+      "Let go at a station, and the {world.shoals[shoal].species.party} will queue there."
     :empty | :undecided(_) if is_paused => "The reef is paused."
     :empty | :undecided(_) if world.habitat.stations.open.is_empty() =>
       "There's nowhere to be cleaned. Plant a station."

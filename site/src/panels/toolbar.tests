@@ -25,7 +25,7 @@ test "fast forward is four times as fast, and neither a pause nor a lost GPU cha
   expect tab.texts(css(".diet"))[0].starts_with("{ledger.meals_of(:nip)} meals")
 
   wait(2s)
-  dive.develop()
+  dive.draw()
   expect dive.color(dive.twin.habitat.lagoon.size * 0.1).b > 100
 }
 
