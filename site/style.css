@@ -11,7 +11,7 @@ canvas.pointing { cursor: pointer; }
 canvas.holding { cursor: grabbing; }
 
 .glass {
-  background: rgb(3 30 52 / 0.8);
+  background: rgb(3 30 52 / 0.88);
   border: 1px solid rgb(160 235 255 / 0.16);
   border-radius: 14px;
   box-shadow: 0 6px 24px rgb(0 15 35 / 0.25);
@@ -27,6 +27,7 @@ canvas.holding { cursor: grabbing; }
 
 .toolbar { inset: auto 12px 12px; display: flex; align-items: end; justify-content: space-between; gap: 6px 20px; }
 .toolbar .row { --gap: 4px; flex: none; padding: 5px; pointer-events: auto; }
+.toolbar .ghost { color: #d5f1fa; }
 .toolbar [aria-pressed="true"] { background: #ffd36b; color: #1d1500; }
 .hint { margin: 0 10px; }
 
@@ -53,18 +54,20 @@ small { color: #a9d3e2; font-size: 11.5px; }
 .panel h2 { margin: 0 0 2px; font-size: 19px; }
 .panel h3 { margin: 10px 0 5px; font-size: 12px; font-weight: 400; line-height: 1.3; color: #a9d3e2; }
 .panel p { margin: 0; }
+.panel .row button { background: rgb(160 235 255 / 0.18); }
+.panel .row button:hover { background: rgb(160 235 255 / 0.3); }
 .put-away { position: absolute; top: 8px; right: 8px; }
 
 .risks { display: flex; align-items: end; gap: 3px; height: 88px; margin: 0 0 10px; padding: 0; font-size: 11px; }
 .risks li { flex: 1; display: grid; margin: 0; text-align: center; color: #a9d3e2; }
-.risks .column { border-radius: 3px 3px 0 0; background: #4b8aa6; transition: height 0.3s; }
+.risks .column { border-radius: 3px 3px 0 0; background: #4b8aa6; }
 .risks .now { color: white; font-weight: 700; }
 .risks .now .column { background: #ff6b6b; }
 
 .bars { margin: 0; padding: 0; }
 .bars li { display: grid; grid-template-columns: 1fr 30% 2.5em; align-items: center; gap: 6px; margin: 1px 0; }
 .track { height: 7px; border-radius: 4px; background: rgb(255 255 255 / 0.12); overflow: hidden; }
-.track span { display: block; height: 100%; background: #ff6b6b; transition: width 0.3s; }
+.track span { display: block; height: 100%; background: #ff6b6b; }
 .figure { text-align: right; font-variant-numeric: tabular-nums; }
 
 .notes { padding: 9px 14px; }
@@ -75,8 +78,8 @@ small { color: #a9d3e2; font-size: 11.5px; }
 .guide p { margin: 0; }
 .guide b { color: #8ff5dc; }
 
-.toasts { --toasts-inset: 104px auto auto 20px; }
-.toast { padding-block: 5px; background: rgb(3 30 52 / 0.8); font-size: 13px; }
+.toasts { --toasts-inset: 104px auto auto 20px; width: min(27rem, 100% - 24px); }
+.toast { padding-block: 5px; background: rgb(3 30 52 / 0.88); font-size: 13px; }
 
 /* On a phone, the panels give up as much of the window as they can. */
 @media (max-width: 720px), (max-height: 480px) {
@@ -93,6 +96,6 @@ small { color: #a9d3e2; font-size: 11.5px; }
 }
 
 @media (max-width: 720px) {
-  .panel { top: 40px; width: min(350px, 100% - 24px); }
+  .panel { top: 40px; width: calc(100% - 24px); }
   .toolbar { flex-direction: column; align-items: center; text-align: center; }
 }

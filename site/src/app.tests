@@ -1,5 +1,5 @@
 import shading { vec2 }
-import test_tabs { TestColor, open_tab }
+import test_tabs { TestColor, open_tab, wait }
 import ./draw/signs
 import ./life/home
 import ./life/lagoon { Lagoon }
@@ -232,4 +232,22 @@ test "a seedling is gray where it can't grow, and green for Moss where it's plan
   )
   green = dive.color(open_sand + to_top_plate)
   expect green.g > green.r and green.g > green.b + 20
+}
+
+// ## Night
+
+test "at night the water is dark, and the coral glows" {
+  set_time_limit(8m)
+  var dive = Dive()
+  dive.tab.click("Fast forward")
+  dive.tab.set_frame_rate(4)
+  wait(58s)
+  dive.tab.click("Pause")
+  dive.tab.set_frame_rate(60)
+  wait(250ms)
+  dive.draw()
+
+  (water, coral) = (dive.colors(vec2(20, 4), vec2(50, 4)), dive.color(nip + to_top_plate))
+  expect water.all(color => 40 < color.b < 170 and color.g < 110)
+  expect coral.r > 140
 }

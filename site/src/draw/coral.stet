@@ -30,8 +30,13 @@ pub fn Coral.color_at(self, at: Vec2, light: Light) -> Rgba? {
 
   if paint.a < 0.004 { return none }
   dapple = 0.85 + noise(at * 0.3 + light.time * 0.5) * 0.35
-  light.shade(paint.rgb() / paint.a * dapple, @ground).opaque() * paint.a
+  color = paint.rgb() / paint.a * dapple
+  fluorescence = color * color * (light.night * smoothstep(0.22, 0.5, @ground.y / light.size.y))
+  (light.shade(color, @ground) + fluorescence).opaque() * paint.a
 }
+
+// The color of its growing tips and rims, which stays dark on a silhouette.
+fn Coral.pale(self) -> Rgb { white * max(@color.r, max(@color.g, @color.b)) }
 
 fn Coral.rock(self, point: Vec2, blur: F32) -> Rgba {
   lumps = noise(point * 3 + @seed)
@@ -61,7 +66,7 @@ fn Coral.staghorn(self, point: Vec2, blur: F32) -> Rgba {
   }
 
   tinted =
-    (@color * (0.35 + point.y * 0.6)).mix(white, smoothstep(1.05, 1.7, point.length()) * 0.55)
+    (@color * (0.35 + point.y * 0.6)).mix(@pale(), smoothstep(1.05, 1.7, point.length()) * 0.55)
   coat(transparent, tinted * (0.65 - outline * 9), cover(outline, blur))
 }
 
@@ -84,7 +89,7 @@ fn Coral.tubes(self, point: Vec2, blur: F32) -> Rgba {
     brightness = (0.25 + point.y / top.y * 0.6) * (0.6 - wall * 4) + noise(point * 22) * 0.12
     mouth = ellipse(point - top - vec2(0, 0.07), vec2(0.125, 0.065))
     paint = coat(paint, @color * brightness, cover(wall, blur))
-    paint = coat(paint, @color.mix(white, 0.3), cover(mouth - 0.035, blur))
+    paint = coat(paint, @color.mix(@pale(), 0.3), cover(mouth - 0.035, blur))
     paint = coat(paint, @color * 0.1, cover(mouth, blur))
   }
 
@@ -98,8 +103,7 @@ fn Coral.plates(self, point: Vec2, blur: F32) -> Rgba {
     offset = point - vec2(sin(F32(k) * 2.6 + @seed) * 0.18, 0.25 + F32(k) * 0.28)
     plate = ellipse(offset + vec2(0, sin(offset.x * 13 + @seed) * 0.018), vec2(width, width * 0.22))
     underside = max(offset.x.abs() * 0.4 - offset.y - width * 0.42, offset.y)
-    top = (@color * (0.45 + dots(point * vec2(13, 24)) * 0.6)).mix(
-      white,
+    top = (@color * (0.45 + dots(point * vec2(13, 24)) * 0.6)).mix(@pale(),
       smoothstep(-0.05, 0.02, plate) * 0.5,
     )
     paint = coat(coat(paint, @color * 0.14, cover(underside, blur)), top, cover(plate, blur))
@@ -117,7 +121,7 @@ fn Coral.anemone(self, point: Vec2, blur: F32, time: F32) -> Rgba {
     length = (0.95 - F32(k) * 0.018) * (1 - spread * spread * 0.3)
     tentacle = limb(point, root, root + heading * length, 0.04, 0.06)
     along = (point - root).length() / length
-    color = (@color * (0.25 + along * 0.7)).mix(white, smoothstep(0.85, 1.1, along) * 0.7)
+    color = (@color * (0.25 + along * 0.7)).mix(@pale(), smoothstep(0.85, 1.1, along) * 0.7)
     paint = coat(paint, color * (0.7 - tentacle * 7), cover(tentacle, blur))
   }
 

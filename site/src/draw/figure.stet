@@ -68,7 +68,9 @@ pub fn Figure.color_at(self, uv: Vec2, at: Vec2, light: Light) -> Rgba? {
   if bare.a < 0.004 { return none }
 
   paint = @with_parasites(bare, point, blur)
-  lit = paint.rgb() * light.sun * (0.9 + noise(at * 0.3 + light.time * 0.5) * 0.3)
+
+  // Fish keep most of their color after dark, so that the queues can still be read.
+  lit = paint.rgb() * light.sun.mix(white, 0.8) * (0.9 + noise(at * 0.3 + light.time * 0.5) * 0.3)
   flush = rgb(1.6, 0.04, 0.04) * paint.a
   lit.mix(flush, smoothstep(0.3, 1, @jolt) * 0.9).with_alpha(paint.a)
 }

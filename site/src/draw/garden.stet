@@ -18,7 +18,7 @@ const grass_green = rgb(0.12, 0.62, 0.3)
 
 // Every coral in the lagoon, from far to near.
 pub fn corals(habitat: Habitat) -> List<Coral> {
-  var all = far_reef(habitat.lagoon) + meadow(habitat.lagoon)
+  var all = far_reef(habitat.lagoon) + meadow(habitat.lagoon) + near_reef(habitat.lagoon)
   for index, patch in home.all {
     all += thicket(habitat.lagoon.place(patch.spot), 5.2, index * 50)
   }
@@ -83,13 +83,31 @@ fn pick<T: Copy>(choices: [T], seed: Int) -> T {
 
 fn far_reef(lagoon: Lagoon) -> List<Coral> {
   var reef = List<Coral>()
-  for k in 0..(lagoon.size.x / 9).to_int_clamped(0, 60) + 1 {
-    nearness = random(k + 70).powi(2)
-    ground = vec2((F32(k) + random(k)) * 9 - 3, lagoon.size.y * (horizon + 0.012 + nearness * 0.07))
-    reef += thicket(ground, 1.9 + nearness * 1.9, 1000 + k * 31)
+  for k in 0..(lagoon.size.x / 4.5).to_int_clamped(0, 90) + 1 {
+    x = (F32(k) + random(k)) * 4.5 - 3
+
+    // The reef curves toward the viewer at both sides, like the wall of a bay.
+    nearness = random(k + 70) * (0.3 + (x / lagoon.size.x * 2 - 1).powi(2) * 0.8)
+    ground = vec2(x, lagoon.size.y * (horizon + 0.004 + nearness * 0.075))
+    reef += thicket(ground, 1.7 + nearness * 3.6, 1000 + k * 31)
   }
 
   reef
+}
+
+// Dark shapes that rise from below the window's edge, and frame the picture.
+fn near_reef(lagoon: Lagoon) -> List<Coral> {
+  List.filled_by((lagoon.size.x / 7).to_int_clamped(0, 60) + 1, k => {
+    ground = vec2((F32(k) + random(k + 40)) * 7 - 3, lagoon.size.y + 2.5)
+    piece = wild(
+      if k % 2 == 0 { :grass } else { pick(tall_forms, k) },
+      ground,
+      Vec2.zero(),
+      3.4 + random(k) * 3,
+      k,
+    )
+    Coral { ..piece, color: rgb(0.003, 0.035, 0.08) + piece.color * 0.02 }
+  })
 }
 
 // Tufts of seagrass, with a stray coral here and there.

@@ -5,7 +5,7 @@ import ./shapes { coat, cover, limb }
 import ./skins { ink }
 
 // A shadow and a pool lie flat on the sand. A trail and a ray run from one place to another.
-pub type Symbol = shadow | pool | glow | ring | sparkle | face | trail | ray
+pub type Symbol = shadow | pool | glow | ring | bubble | sparkle | face | trail | ray
 
 // `amount` is how happy a face is, and how strong any other mark is, from 0 to 1. `span` goes from
 // `at` to the other end of a trail or a ray.
@@ -26,7 +26,7 @@ pub fn Mark.quad(self) -> Quad {
   match @symbol {
     :shadow | :pool => Quad.rectangle(@at, vec2(2, 0.7) * @radius, 0)
     :trail | :ray => Quad.stroke(@at, @at + @span, @radius)
-    :glow | :ring | :sparkle | :face => Quad.square(@at, @radius)
+    :glow | :ring | :bubble | :sparkle | :face => Quad.square(@at, @radius)
   }
 }
 
@@ -40,6 +40,8 @@ pub fn Mark.color_at(self, uv: Vec2, at: Vec2, light: Light) -> Rgba {
     :glow => @color.with_alpha(0.7) * (falloff * falloff * @amount)
     :ring =>
       @color.opaque() * (cover((point.length() - 0.9).abs() - 0.25 / @radius, blur) * @amount)
+    :bubble => @color.opaque()
+      * (cover(point.length() - 0.85, blur) * (0.15 + point.length_squared()) * @amount)
     :sparkle => @color.with_alpha(0) * (star(point) * @amount)
     :face => @face(point, blur)
     :trail => @color.opaque() * (@beads(at, point.y, light) * @amount)

@@ -6,6 +6,7 @@ import shading { Camera2d, Vec2, black, gray, vec2 }
 import ../life/hand { Hand }
 import ../life/world { World }
 import ./coral { Coral }
+import ./drifters
 import ./figure { Figure }
 import ./garden
 import ./handiwork
@@ -21,12 +22,13 @@ pub fn draw(world: World, hand: Hand, canvas: HTMLCanvasElement) {
   frame.render_to_screen(black, (edit pass) => {
     pass.camera = Camera2d { top_left: Vec2.zero(), size }
     pass.fill(pixel => seabed.color_at(pixel.position_2d(), light))
-    draw_marks(edit pass, signs.on_sand(world.habitat), light)
+    draw_marks(edit pass, drifters.fry(light) + signs.on_sand(world.habitat), light)
     draw_corals(
       edit pass,
       garden.corals(world.habitat) + handiwork.corals(world.habitat, hand),
       light,
     )
+    draw_marks(edit pass, drifters.motes(light) + drifters.bubbles(light), light)
     draw_marks(edit pass, signs.behind_fish(world.habitat), light)
     draw_figures(edit pass, figure.all(world), light)
     draw_sunbeams(edit pass, light)

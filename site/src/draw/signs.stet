@@ -10,7 +10,7 @@ import ../life/world { Echo, World }
 import ./mark { Mark }
 import ./tints
 
-const shade = rgb(0, 0.025, 0.08)
+const shade = rgb(0, 0.012, 0.05)
 const bite_red = rgb(1, 0.07, 0.09)
 
 pub fn on_sand(habitat: Habitat) -> List<Mark> {
