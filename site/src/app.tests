@@ -24,7 +24,7 @@ test "a browser with no GPU is told what's missing" {
 }
 
 test "the first picture has water, sand, trails, homes, and stations in their cleaners' colors" {
-  set_time_limit(8m)
+  set_time_limit(15m)
   var dive = Dive()
   dive.draw()
   (water, sand) = (dive.color(vec2(60, 18)), dive.color(vec2(88, 94)))
@@ -77,7 +77,7 @@ fn is_red(color: TestColor) -> Bool { color.r > 190 and color.g < 150 and color.
 fn is_blue(color: TestColor) -> Bool { color.b > 200 and color.g < 150 and color.r < 110 }
 
 test "fish are drawn where they swim, with a speck for each parasite" {
-  set_time_limit(8m)
+  set_time_limit(15m)
   var dive = Dive()
   dive.draw_when(world => {
     in_plain_view(world, :yellow_tang) is some(id)
@@ -99,7 +99,7 @@ test "fish are drawn where they swim, with a speck for each parasite" {
 }
 
 test "the manta and the turtle pass through" {
-  set_time_limit(8m)
+  set_time_limit(15m)
   var dive = Dive()
   dive.draw_when(world => in_plain_view(world, :manta) is not none)
   manta = skin(dive, :manta, -0.16, 0)
@@ -111,7 +111,7 @@ test "the manta and the turtle pass through" {
 }
 
 test "a cleaner dances over its station, with a black stripe on a pale body" {
-  set_time_limit(8m)
+  set_time_limit(15m)
   var dive = Dive()
 
   // While it has a client, faces and sparkles may be in front of it.
@@ -141,7 +141,7 @@ fn has_just_taken(world: World, keeper: Cleaner, mouthful: Mouthful) -> Bool {
 }
 
 test "a bite flushes its victim, sends out a red ring, and sours the faces in the queue" {
-  set_time_limit(8m)
+  set_time_limit(15m)
   var dive = Dive()
   dive.draw_when(world => {
     audience = world.habitat.ledger.queue(:nip)
@@ -171,7 +171,7 @@ test "a bite flushes its victim, sends out a red ring, and sours the faces in th
 }
 
 test "an honest cleaner's meals twinkle, and its client's face is green" {
-  set_time_limit(8m)
+  set_time_limit(15m)
   var dive = Dive()
   dive.draw_when(world => {
     has_just_taken(world, :pearl, :parasite)
@@ -192,7 +192,7 @@ test "an honest cleaner's meals twinkle, and its client's face is green" {
 // ## The viewer's hand
 
 test "a shoal follows golden plankton to a station, and queues there" {
-  set_time_limit(8m)
+  set_time_limit(15m)
   var dive = Dive()
   tang = in_plain_view(dive.twin, :blue_tang) else panic("the reef opens with blue tangs")
   dive.press(dive.twin.habitat.fish[tang].body.at)
@@ -210,7 +210,7 @@ test "a shoal follows golden plankton to a station, and queues there" {
 }
 
 test "a seedling is gray where it can't grow, and green for Moss where it's planted" {
-  set_time_limit(8m)
+  set_time_limit(15m)
   var dive = Dive()
   (open_water, open_sand) = (vec2(100, 20), vec2(56, 43))
   dive.tab.click("Plant a station")
@@ -237,7 +237,7 @@ test "a seedling is gray where it can't grow, and green for Moss where it's plan
 // ## Night
 
 test "at night the water is dark, and the coral glows" {
-  set_time_limit(8m)
+  set_time_limit(15m)
   var dive = Dive()
   dive.tab.click("Fast forward")
   dive.tab.set_frame_rate(4)

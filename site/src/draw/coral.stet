@@ -103,7 +103,8 @@ fn Coral.plates(self, point: Vec2, blur: F32) -> Rgba {
     offset = point - vec2(sin(F32(k) * 2.6 + @seed) * 0.18, 0.25 + F32(k) * 0.28)
     plate = ellipse(offset + vec2(0, sin(offset.x * 13 + @seed) * 0.018), vec2(width, width * 0.22))
     underside = max(offset.x.abs() * 0.4 - offset.y - width * 0.42, offset.y)
-    top = (@color * (0.45 + dots(point * vec2(13, 24)) * 0.6)).mix(@pale(),
+    top = (@color * (0.45 + dots(point * vec2(13, 24)) * 0.6)).mix(
+      @pale(),
       smoothstep(-0.05, 0.02, plate) * 0.5,
     )
     paint = coat(coat(paint, @color * 0.14, cover(underside, blur)), top, cover(plate, blur))

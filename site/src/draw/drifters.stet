@@ -42,7 +42,15 @@ pub fn bubbles(light: Light) -> List<Mark> {
       age = modulo(light.time + F32(index) * 7.3 - F32(k) * 0.3, 20)
       if age > 6 { continue }
       at = patch.spot * light.size + vec2(sin(age * 3 + F32(k) * 2) * 0.7, -5 - age * 5)
-      marks.push(Mark(:bubble, at, 0.35 + random(k) * 0.45, light.sun * rgb(0.5, 1.1, 1.3), smoothstep(6, 3, age) * 0.7))
+      marks.push(
+        Mark(
+          :bubble,
+          at,
+          0.35 + random(k) * 0.45,
+          light.sun * rgb(0.5, 1.1, 1.3),
+          smoothstep(6, 3, age) * 0.7,
+        )
+      )
     }
   }
 

@@ -38,12 +38,20 @@ pub fn Hand.toggle_seedling(edit self, world: World) {
   }
 }
 
+// The station that a press would plant.
+pub fn Hand.planting_site(self, habitat: Habitat) -> Station? {
+  if @grip != :seedling { return none }
+  keeper = try habitat.stations.idle_cleaner()
+  Station { keeper, spot: try habitat.stations.room_near(keeper, try @spot, habitat.lagoon) }
+}
+
 pub fn Hand.press(edit self, edit world: World, spot: Vec2) {
   @release(edit world)
   @spot = spot
   at = world.habitat.lagoon.place(spot)
   if @grip == :seedling {
-    keeper = world.plant_station(spot) else return
+    site = @planting_site(world.habitat) else return
+    keeper = world.plant_station(site.spot) else return
     (@grip, @subject) = (:coral(keeper, Vec2.zero()), :cleaner(keeper))
   } else if fish_at(world.habitat, at) is some(id) {
     (@grip, @subject) = (:undecided(at), :fish(id))
@@ -68,7 +76,11 @@ pub fn Hand.move(edit self, edit world: World, to: Vec2) {
   }
 
   match @grip {
-    :coral(keeper, offset) => world.move_station(keeper, spot + offset)
+    :coral(keeper, offset) => {
+      room =
+        world.habitat.stations.room_near(keeper, spot + offset, world.habitat.lagoon) else return
+      world.move_station(keeper, room)
+    }
     :lure(shoal) => world.lure_shoal(shoal, at)
     :empty | :seedling | :undecided(_) => {}
   }

@@ -67,6 +67,15 @@ test "a seedling stays in the hand until there's room for it" {
   expect world.habitat.stations.of(:moss)?.spot == open_sand
 }
 
+test "a station that's put too near another slides clear of it" {
+  var world = World(1), hand = Hand()
+  crowded = vec2(0.26, 0.47)
+  expect not world.habitat.stations.has_room(:moss, crowded, world.habitat.lagoon)
+  hand.toggle_seedling(world)
+  tap(edit hand, edit world, crowded)
+  expect world.habitat.stations.of(:moss) is some(station) and 0.38 < station.spot.y < 0.42
+}
+
 type Gesture =
   | press(u8, u8)
   | move(u8, u8)

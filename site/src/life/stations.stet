@@ -1,5 +1,5 @@
 // Where the cleaning stations stand, and so who has a monopoly and who has a rival.
-import shading { Vec2, vec2 }
+import shading { Vec2, direction, sqrt, vec2 }
 import ../rules/cleaner { Cleaner }
 import ./home { Home }
 import ./lagoon { Lagoon }
@@ -59,6 +59,17 @@ pub fn Stations.has_room(self, keeper: Cleaner, spot: Vec2, lagoon: Lagoon) -> B
     and @open.all(
       other => other.keeper == keeper or is_beyond(at - lagoon.place(other.spot), vec2(34, 26))
     )
+}
+
+// A spot with room that's as near as can be to the one that was asked for, so that the viewer
+// needn't aim well. It tries a spiral of them, out to about the width of a station's coral.
+pub fn Stations.room_near(self, keeper: Cleaner, spot: Vec2, lagoon: Lagoon) -> Vec2? {
+  for k in 0..800 {
+    nearby = spot + direction(F32(k) * 2.4) * (sqrt(F32(k)) * 0.6) / lagoon.size
+    if @has_room(keeper, nearby, lagoon) { return nearby }
+  }
+
+  none
 }
 
 fn is_beyond(offset: Vec2, clearance: Vec2) -> Bool { (offset / clearance).length() >= 1 }
