@@ -41,16 +41,33 @@ view Page() {
 }
 
 view Water() {
+  // There's only one hand, so other fingers are ignored while this one is down.
+  var finger: Int? = none
+
+  fn is_in_charge(event: PointerEvent) -> Bool { @finger is none or @finger == event.id }
+
+  fn press(event: PointerEvent) {
+    if event.button != 0 or not is_in_charge(event) { return }
+    @finger = event.id
+    reef.press(spot_of(event))
+  }
+
+  fn lift(event: PointerEvent) {
+    if not is_in_charge(event) { return }
+    @finger = none
+    reef.release()
+  }
+
   <canvas
     role="img"
     aria-label="A coral lagoon, where fish queue at the stations of cleaner wrasses."
     class.pointing={reef.hand.is_over_subject(reef.world.habitat)}
     class.holding={reef.hand.grip != :empty}
     on.mount={reef.show_on(element)}
-    on.pointerdown={if event.button == 0 { reef.press(spot_of(event)) }}
-    on.pointermove={reef.point(spot_of(event))}
-    on.pointerup={reef.release()}
-    on.pointercancel={reef.release()}
+    on.pointerdown={press(event)}
+    on.pointermove={if is_in_charge(event) { reef.point(spot_of(event)) }}
+    on.pointerup={lift(event)}
+    on.pointercancel={lift(event)}
   ></canvas>
 }
 

@@ -1,5 +1,5 @@
 import shading { vec2 }
-import test_tabs { TestColor, open_tab, wait }
+import test_tabs { TestColor, css, open_blank_tab, open_tab, wait }
 import ./draw/signs
 import ./life/home
 import ./life/lagoon { Lagoon }
@@ -232,6 +232,31 @@ test "a seedling is gray where it can't grow, and green for Moss where it's plan
   )
   green = dive.color(open_sand + to_top_plate)
   expect green.g > green.r and green.g > green.b + 20
+}
+
+test "on a phone the panels fit, and a second finger doesn't drop the shoal" {
+  set_time_limit(15m)
+  tab = open_blank_tab()
+  tab.add_gpu()
+  tab.add_touch_screen()
+  tab.resize(390, 800)
+  tab.visit("/")
+  tab.set_gpu_drawing(false)
+  wait(100ms)
+  boxes = tab.bounding_boxes(css(".glass"))
+  expect boxes.size == 5
+  for index, box in boxes {
+    expect box.x >= 0.0 and box.x + box.width <= 390.0 and box.y + box.height <= 800.0
+    expect not boxes[..index].any(other => other.overlaps(box))
+  }
+
+  tab.finger_down(css("canvas"), 200.0, 250.0)
+  tab.finger_move(css("canvas"), 150.0, 260.0)
+  tab.finger_down(css("canvas"), 180.0, 580.0, finger: 2)
+  tab.finger_up(finger: 2)
+  expect tab.has_text(css(".hint"), "Let go at a station")
+  tab.finger_up()
+  expect tab.has_text(css(".hint"), "Drag through the water")
 }
 
 // ## Night
