@@ -24,9 +24,11 @@ pub type Ledger {
     }
   }
 
-spec fn no_opinion_falls(before: [Client], after: [Client]) -> Bool {
+// Only `nibble` may take a parasite or lower an opinion, so every other change claims this.
+spec fn nobody_loses_anything(before: [Client], after: [Client]) -> Bool {
   before.size == after.size and every id, fish in before {
-    every host: Cleaner { after[id].opinion(host) >= fish.opinion(host) }
+    after[id].parasites >= fish.parasites
+      and every host: Cleaner { after[id].opinion(host) >= fish.opinion(host) }
   }
 }
 
@@ -61,7 +63,7 @@ pub fn Ledger.queue(self, host: Cleaner) -> List<ClientId> {
 // A parasite hatches on a client, unless it has no room for another.
 pub fn Ledger.infest(edit self, id: ClientId) {
   require id < @clients.size
-  claim no_opinion_falls(old @clients, @clients) and @meals == old @meals
+  claim nobody_loses_anything(old @clients, @clients) and @meals == old @meals
 
   if @clients[id].parasites == max_parasites { return }
   @clients[id].parasites += 1
@@ -71,7 +73,7 @@ pub fn Ledger.infest(edit self, id: ClientId) {
 // A client goes to the back of a queue, unless it's at that station already.
 pub fn Ledger.join(edit self, id: ClientId, host: Cleaner) {
   require id < @clients.size
-  claim no_opinion_falls(old @clients, @clients) and @meals == old @meals
+  claim nobody_loses_anything(old @clients, @clients) and @meals == old @meals
   claim @clients[id].host() == host
 
   if @clients[id].host() == host { return }
@@ -82,7 +84,7 @@ pub fn Ledger.join(edit self, id: ClientId, host: Cleaner) {
 
 pub fn Ledger.leave(edit self, id: ClientId) {
   require id < @clients.size
-  claim no_opinion_falls(old @clients, @clients) and @meals == old @meals
+  claim nobody_loses_anything(old @clients, @clients) and @meals == old @meals
   claim @clients[id].place == :away
 
   @clients[id].place = :away
@@ -90,7 +92,16 @@ pub fn Ledger.leave(edit self, id: ClientId) {
 
 // A cleaner that's free starts to serve the client that has waited longest.
 pub fn Ledger.call_next(edit self, host: Cleaner) {
-  claim no_opinion_falls(old @clients, @clients) and @meals == old @meals
+  claim nobody_loses_anything(old @clients, @clients) and @meals == old @meals
+
+  // It never drops a client, or stays idle while someone waits.
+  claim every id, fish in old @clients {
+    if fish.place is :served(_) { @clients[id].place == fish.place }
+  }
+
+  claim if (old @clients).any(fish => fish.place == :waiting(host)) {
+    @clients.any(fish => fish.place == :served(host))
+  }
 
   if @served_by(host) is not none { return }
   first = @queue(host).first() else return
@@ -99,7 +110,7 @@ pub fn Ledger.call_next(edit self, host: Cleaner) {
 
 pub fn Ledger.forgive(edit self, id: ClientId, host: Cleaner) {
   require id < @clients.size
-  claim no_opinion_falls(old @clients, @clients) and @meals == old @meals
+  claim nobody_loses_anything(old @clients, @clients) and @meals == old @meals
 
   @clients[id] = @clients[id].softened(host)
 }
