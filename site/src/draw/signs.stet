@@ -40,16 +40,8 @@ fn trails(habitat: Habitat) -> List<Mark> {
   home.all.flat_map(patch => {
     (from, choices) = (habitat.lagoon.place(patch.spot), habitat.stations.within_reach(patch))
     color = if choices.size == 1 { rgb(1, 0.5, 0.06) } else { rgb(0.7, 1, 1) }
-    choices.map(
-      station => Mark(
-        :trail,
-        from,
-        0.5,
-        color,
-        0.8,
-        span: habitat.lagoon.place(station.spot) - from,
-      )
-    )
+    ends = choices.map(station => habitat.lagoon.place(station.spot))
+    ends.map(to => Mark(:trail, from, 0.5, color, 0.8, span: to - from))
   })
 }
 
@@ -57,33 +49,22 @@ fn trails(habitat: Habitat) -> List<Mark> {
 pub fn behind_fish(habitat: Habitat) -> List<Mark> {
   var marks = List<Mark>()
   for id, one in habitat.fish {
-    keeper = habitat.ledger.clients[id].host() else continue
+    client = habitat.ledger.clients[id]
+    keeper = client.host() else continue
     foot = habitat.foot(keeper) else continue
-    marks.push(
-      Mark(
-        :glow,
-        one.body.at,
-        5.5 + one.species.length * 0.35,
-        tints.of_opinion(habitat.opinion(id, keeper)),
-        0.6,
-      )
-    )
-    if habitat.ledger.clients[id].place is :waiting(_) {
-      to_stage = queue.stage(foot) - one.body.at
-      marks.push(
-        Mark(
-          :ray,
-          one.body.at,
-          0.2 + one.alarm * 0.35,
-          white.mix(bite_red, sqrt(one.alarm)),
-          0.25 + one.alarm * 0.75,
-          span: to_stage,
-        )
-      )
-    }
+    color = tints.of_opinion(client.opinion(keeper))
+    marks.push(Mark(:glow, one.body.at, 5.5 + one.species.length * 0.35, color, 0.6))
+    if client.place is :waiting(_) { marks.push(line_of_sight(one, queue.stage(foot))) }
   }
 
   marks
+}
+
+// It flares red when the spectator sees a bite.
+fn line_of_sight(spectator: Fish, stage: Vec2) -> Mark {
+  (from, alarm) = (spectator.body.at, spectator.alarm)
+  color = white.mix(bite_red, sqrt(alarm))
+  Mark(:ray, from, 0.2 + alarm * 0.35, color, 0.25 + alarm * 0.75, span: stage - from)
 }
 
 pub fn over_fish(world: World) -> List<Mark> {
@@ -99,15 +80,8 @@ fn faces(habitat: Habitat) -> List<Mark> {
 
     // A fish that storms off still scowls for a moment.
     opinion = host.map(keeper => habitat.opinion(id, keeper)) else 0
-    marks.push(
-      Mark(
-        :face,
-        face_place(one),
-        1.35 + shock * 0.8,
-        tints.of_opinion(opinion),
-        F32(opinion) / 100,
-      )
-    )
+    radius = 1.35 + shock * 0.8
+    marks.push(Mark(:face, face_place(one), radius, tints.of_opinion(opinion), F32(opinion) / 100))
   }
 
   marks

@@ -96,13 +96,13 @@ pub fn World.move_station(edit self, keeper: Cleaner, spot: Vec2) {
 
 pub fn World.close_station(edit self, keeper: Cleaner) { @habitat.stations.close(keeper) }
 
-// The index of the shoal that would answer a call from here.
-pub fn World.nearest_shoal(self, at: Vec2) -> Size {
-  List
-      .filled_by(@shoals.size, index => index)
-      .min_by(index => @shoals[index].reluctance(@habitat, at))
-    else panic("the reef has shoals")
+// The shoals' indexes, starting with the one that would most readily answer a call from here.
+fn World.shoals_by_readiness(self, at: Vec2) -> List<Size> {
+  indexes = List.filled_by(@shoals.size, index => Size(index))
+  indexes.sorted_by(index => @shoals[index].reluctance(@habitat, at))
 }
+
+pub fn World.nearest_shoal(self, at: Vec2) -> Size { @shoals_by_readiness(at)[0] }
 
 pub fn World.lure_shoal(edit self, index: Size, at: Vec2) {
   @shoals[index].follow(edit @habitat, at)
@@ -113,10 +113,7 @@ pub fn World.release_shoal(edit self, index: Size) { @shoals[index].let_go(edit 
 // Sends a station the nearest shoal that isn't visiting it already.
 pub fn World.call_shoal(edit self, keeper: Cleaner) {
   foot = @habitat.foot(keeper) else return
-  chosen = List
-      .filled_by(@shoals.size, index => index)
-      .filter(index => @shoals[index].plan != :visiting(keeper))
-      .min_by(index => @shoals[index].reluctance(@habitat, foot))
+  chosen = @shoals_by_readiness(foot).first_where(index => @shoals[index].plan != :visiting(keeper))
     else return
   @shoals[chosen].visit(edit @habitat, keeper)
 }

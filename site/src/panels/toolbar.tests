@@ -42,3 +42,19 @@ test "keys pick up a seedling, put it down, and open the field guide" {
   tab.click("Back to the reef")
   expect tab.count(role(:dialog)) == 0
 }
+
+test "a reef whose stations are all closed is still drawn, and asks for one" {
+  set_time_limit(8m)
+  var dive = Dive()
+  for name in ["Nip", "Pearl", "Ziggy"] {
+    dive.tab.click(css(".label b", text: name))
+    dive.tab.click("Close station")
+  }
+
+  wait(2s)
+  dive.draw()
+  expect dive.tab.is_visible("There's nowhere to be cleaned. Plant a station.")
+  bare_sand =
+    dive.color(dive.twin.habitat.foot(:nip) else panic("the twin's station is still open"))
+  expect bare_sand.g > bare_sand.r + 40
+}
