@@ -54,3 +54,19 @@ test "a resident doesn't follow a station out of its reach" {
   residents[0].think(edit habitat)
   expect habitat.fish[0].errand is none
 }
+
+test "a resident goes to the cleaner that it has watched treating another fish well" {
+  var (habitat, residents) = pair(choosy_home)
+  honest = each(Cleaner.pearl, Cleaner.ziggy)
+  for id in 0..2 { habitat.ledger.join(id, honest) }
+  habitat.ledger.call_next(honest)
+  _ = habitat.ledger.nibble(
+    honest,
+    temptation.Temptation { greed: 0, wariness: 0, freedom: :choosy },
+    0,
+  )
+  habitat.ledger.leave(1)
+
+  residents[1].think(edit habitat)
+  expect habitat.fish[1].errand == honest
+}

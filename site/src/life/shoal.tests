@@ -62,3 +62,14 @@ test "a shoal gives up on a queue that never moves, and swims out of sight" {
   while shoal.plan == :leaving { run(edit shoal, edit habitat, 1) }
   expect habitat.fish.all(one => one.body.at.x < -5 or one.body.at.x > 181)
 }
+
+test "a shoal goes to the cleaner that it has seen doing honest work" {
+  var (shoal, habitat) = three_tangs()
+  honest = each(Cleaner.nip, Cleaner.pearl, Cleaner.ziggy)
+  for id in shoal.members { habitat.ledger.join(id, honest) }
+  habitat.ledger.call_next(honest)
+  _ = habitat.ledger.nibble(honest, Temptation { greed: 0, wariness: 0, freedom: :traveling }, 0)
+
+  run(edit shoal, edit habitat, 7)
+  expect shoal.plan == :visiting(honest)
+}

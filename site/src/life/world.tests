@@ -100,3 +100,11 @@ test "left to itself, the reef treats a watched client better, and a captive one
   ) else panic("a kind of client is missing")
   expect captive > 2 * max(choosy, traveling)
 }
+
+test "with no new bites, every grudge fades within 100 seconds" {
+  var world = World.opening()
+  expect world.habitat.ledger.clients.any(fish => fish.opinion(:nip) < 40)
+  world.close_station(:nip)
+  world.run(100)
+  expect world.habitat.ledger.clients.all(fish => fish.opinion(:nip) >= 50)
+}
