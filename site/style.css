@@ -74,8 +74,8 @@ small { color: #a9d3e2; font-size: 11.5px; }
 .notes summary { min-height: 0; margin: 0; padding: 0; font-size: 12.5px; font-weight: 600; }
 .comparisons { display: grid; gap: 7px 18px; margin-top: 5px; }
 
-.guide { width: 36rem; }
-.guide p { margin: 0; }
+.guide { width: 38rem; background: #062438; }
+.guide p { margin: 0 0 0.7em; color: inherit; }
 .guide b { color: #8ff5dc; }
 
 .toasts { --toasts-inset: 104px auto auto 20px; width: min(27rem, 100% - 24px); }

@@ -88,7 +88,7 @@ fn faces(habitat: Habitat) -> List<Mark> {
 }
 
 pub fn face_place(one: Fish) -> Vec2 {
-  one.body.at + vec2(one.body.facing * -0.36, -0.2) * one.species.length - vec2(0, 1.2)
+  one.body.at + vec2(one.body.facing * -0.36, -0.2) * min(one.species.length, 12.0) - vec2(0, 1.2)
 }
 
 // A meal twinkles. A bite throws off slime, and a ring that spreads over the whole queue.
