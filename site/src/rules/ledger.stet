@@ -2,6 +2,7 @@
 // through these methods, so its rules hold however the fish swim and whatever the viewer does.
 import ./cleaner { Cleaner }
 import ./client { Client, Mouthful, max_parasites }
+import ./memory { neutral }
 import ./temptation { Temptation }
 
 pub type ClientId = Size
@@ -23,13 +24,36 @@ pub type Ledger {
       if one.place is :served(_) and one.place == other.place { i == j }
     }
   }
+  // Whoever joins a queue next comes after all who are waiting.
+  claim every fish in @clients {
+    if fish.place is :waiting(_) { fish.ticket < @next_ticket }
+  }
+  // Only a mouthful takes a parasite, lowers an opinion, or counts as a meal or a bite.
+  claim every method except [nibble] {
+    nobody_loses_anything(old @clients, @clients) and @meals == old @meals
+  }
+  // A fish keeps its place and its turn until it joins a queue, leaves, or is called.
+  claim every method except [join, leave, call_next] { nobody_moves(old @clients, @clients) }
 
-// Only `nibble` may take a parasite or lower an opinion, so every other change claims this.
 spec fn nobody_loses_anything(before: [Client], after: [Client]) -> Bool {
   before.size == after.size and every id, fish in before {
-    after[id].parasites >= fish.parasites
-      and every host: Cleaner { after[id].opinion(host) >= fish.opinion(host) }
+    after[id].parasites >= fish.parasites and every host: Cleaner {
+      (was, now) = (fish.memory(host), after[id].memory(host))
+      now.opinion >= was.opinion
+        and now.bites_felt == was.bites_felt
+        and now.bites_seen == was.bites_seen
+    }
   }
+}
+
+spec fn nobody_moves(before: [Client], after: [Client]) -> Bool {
+  before.size == after.size and every id, fish in before {
+    after[id].place == fish.place and after[id].ticket == fish.ticket
+  }
+}
+
+spec fn nobody_else_changes(before: [Client], after: [Client], than: ClientId) -> Bool {
+  before.size == after.size and every id, fish in before { id == than or after[id] == fish }
 }
 
 pub fn Ledger.new(client_count: Size) -> Ledger {
@@ -50,6 +74,18 @@ pub fn Ledger.spectators(self, host: Cleaner) -> Size {
 
 // Those who are waiting, in the order that they came.
 pub fn Ledger.queue(self, host: Cleaner) -> List<ClientId> {
+  claim result.size == @spectators(host)
+  claim every id in result { id < @clients.size and @clients[id].place == :waiting(host) }
+  claim every id, fish in @clients {
+    if fish.place == :waiting(host) { result.has(id) }
+  }
+
+  claim every later in 0..result.size {
+    every earlier in 0..later {
+      @clients[result[earlier]].ticket <= @clients[result[later]].ticket
+    }
+  }
+
   var waiting = List<ClientId>()
   for id, fish in @clients {
     if fish.place == :waiting(host) { waiting.push(id) }
@@ -63,7 +99,10 @@ pub fn Ledger.queue(self, host: Cleaner) -> List<ClientId> {
 // A parasite hatches on a client, unless it has no room for another.
 pub fn Ledger.infest(edit self, id: ClientId) {
   require id < @clients.size
-  claim nobody_loses_anything(old @clients, @clients) and @meals == old @meals
+  spec fish = old @clients[id]
+  claim nobody_else_changes(old @clients, @clients, than: id)
+  claim @clients[id].parasites == min(fish.parasites + 1, max_parasites)
+  claim @clients[id].memories == fish.memories
 
   if @clients[id].parasites == max_parasites { return }
   @clients[id].parasites += 1
@@ -73,8 +112,17 @@ pub fn Ledger.infest(edit self, id: ClientId) {
 // A client goes to the back of a queue, unless it's at that station already.
 pub fn Ledger.join(edit self, id: ClientId, host: Cleaner) {
   require id < @clients.size
-  claim nobody_loses_anything(old @clients, @clients) and @meals == old @meals
+  spec fish = old @clients[id]
+  claim nobody_else_changes(old @clients, @clients, than: id)
   claim @clients[id].host() == host
+  claim if fish.place == :waiting(host) or fish.place == :served(host) {
+    @clients[id] == fish
+  } else {
+    @clients[id] == Client { ..fish, place: :waiting(host), ticket: @clients[id].ticket }
+      and every other in old @clients {
+        if other.place is :waiting(_) { other.ticket < @clients[id].ticket }
+      }
+  }
 
   if @clients[id].host() == host { return }
   @clients[id].place = :waiting(host)
@@ -84,15 +132,24 @@ pub fn Ledger.join(edit self, id: ClientId, host: Cleaner) {
 
 pub fn Ledger.leave(edit self, id: ClientId) {
   require id < @clients.size
-  claim nobody_loses_anything(old @clients, @clients) and @meals == old @meals
-  claim @clients[id].place == :away
+  claim nobody_else_changes(old @clients, @clients, than: id)
+  claim @clients[id] == Client { ..old @clients[id], place: :away }
 
   @clients[id].place = :away
 }
 
 // A cleaner that's free starts to serve the client that has waited longest.
 pub fn Ledger.call_next(edit self, host: Cleaner) {
-  claim nobody_loses_anything(old @clients, @clients) and @meals == old @meals
+  // Nothing changes but that a fish goes from the front of this cleaner's queue to its stage.
+  claim every id, fish in old @clients {
+    if @clients[id] != fish {
+      fish.place == :waiting(host)
+        and @clients[id] == Client { ..fish, place: :served(host) }
+        and every other in old @clients {
+          if other.place == :waiting(host) { fish.ticket <= other.ticket }
+        }
+    }
+  }
 
   // It never drops a client, or stays idle while someone waits.
   claim every id, fish in old @clients {
@@ -108,9 +165,17 @@ pub fn Ledger.call_next(edit self, host: Cleaner) {
   @clients[first].place = :served(host)
 }
 
+// A grudge against this cleaner softens by one point.
 pub fn Ledger.forgive(edit self, id: ClientId, host: Cleaner) {
   require id < @clients.size
-  claim nobody_loses_anything(old @clients, @clients) and @meals == old @meals
+  spec fish = old @clients[id]
+  claim nobody_else_changes(old @clients, @clients, than: id)
+  claim @clients[id].parasites == fish.parasites
+  claim every judged: Cleaner {
+    @clients[id].opinion(judged)
+      == fish.opinion(judged)
+        + (if judged == host and fish.opinion(host) < neutral { 1 } else { 0 })
+  }
 
   @clients[id] = @clients[id].softened(host)
 }
@@ -156,6 +221,17 @@ pub fn Ledger.nibble(edit self, host: Cleaner, temptation: Temptation, roll: Rol
   claim every id, fish in before {
     if result == :slime and (fish.place == :served(host) or fish.place == :waiting(host)) {
       @clients[id].opinion(host) < fish.opinion(host) or @clients[id].opinion(host) == 0
+    }
+  }
+
+  // The client remembers it as a bite that it felt, and the queue as one that they saw.
+  claim every id, fish in before {
+    every biter: Cleaner {
+      (was, now) = (fish.memory(biter), @clients[id].memory(biter))
+      bites = if result == :slime and biter == host { 1 } else { 0 }
+      now.bites_felt == was.bites_felt + (if fish.place == :served(host) { bites } else { 0 })
+        and now.bites_seen
+          == was.bites_seen + (if fish.place == :waiting(host) { bites } else { 0 })
     }
   }
 
