@@ -50,6 +50,11 @@ pub fn Habitat.is_at(self, id: ClientId, keeper: Cleaner) -> Bool {
   @ledger.clients[id].host() == keeper
 }
 
+// Whether a cleaner has a station, and a fish is less than this far from its center.
+fn Habitat.is_near(self, id: ClientId, keeper: Cleaner, limit: F32) -> Bool {
+  @foot(keeper) is some(foot) and (@fish[id].body.at - queue.center(foot)).length() < limit
+}
+
 // How many fish are at a station, or on their way there.
 pub fn Habitat.customers(self, keeper: Cleaner) -> Int { @fish.count(one => one.errand == keeper) }
 
@@ -113,15 +118,22 @@ fn Habitat.interest(self, id: ClientId) -> Vec2? {
   }
 }
 
-// A fish is only in a queue while it wants to be, and is near enough to see. That matters when a
-// station is closed, or carried away from it.
+// A fish is only in a queue while it wants to be, and is near enough to see.
 fn Habitat.attend(edit self, id: ClientId) {
-  if @fish[id].errand is some(keeper) and @foot(keeper) is some(foot) {
-    distance = (@fish[id].body.at - queue.center(foot)).length()
+  if @fish[id].errand is some(keeper) and @foot(keeper) is not none {
     limit = if @is_at(id, keeper) { queue.sight } else { queue.arrival }
-    if distance < limit { @ledger.join(id, keeper) } else { @ledger.leave(id) }
+    if @is_near(id, keeper, limit) { @ledger.join(id, keeper) } else { @ledger.leave(id) }
   } else {
     @fish[id].errand = none
     @ledger.leave(id)
+  }
+}
+
+// A station that's closed, or carried away, loses its queue at once. That can't be left to the next
+// step, since the reef may be paused.
+pub fn Habitat.dismiss_out_of_sight(edit self) {
+  for id in 0..@fish.size {
+    keeper = @ledger.clients[id].host() else continue
+    if not @is_near(id, keeper, queue.sight) { @ledger.leave(id) }
   }
 }

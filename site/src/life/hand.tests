@@ -85,10 +85,19 @@ type Gesture =
   | call(Cleaner)
   | resize(u8)
 
+fn expect_queues_near_stations(habitat: Habitat) {
+  for id, client in habitat.ledger.clients {
+    keeper = client.host() else continue
+    expect habitat.foot(keeper) is some(foot) and (habitat.fish[id].body.at - foot).length() < 40
+  }
+}
+
 test "whatever the viewer does, only fish near an open station queue, and no shoal stays held" (
   gestures: List<Gesture>,
+  is_busy: Bool,
 ) {
   var world = World(1), hand = Hand()
+  if is_busy { world.run(15) }
   for gesture in gestures {
     match gesture {
       :press(x, y) => hand.press(edit world, vec2(F32(x), F32(y)) / 255)
@@ -100,12 +109,10 @@ test "whatever the viewer does, only fish near an open station queue, and no sho
       :resize(width) => world.resize(0.3 + F32(width) / 80)
     }
 
+    // The reef may be paused, so this can't wait for the next step.
+    expect_queues_near_stations(world.habitat)
     for _ in 0..10 { world.step() }
-    for id, client in world.habitat.ledger.clients {
-      keeper = client.host() else continue
-      expect world.habitat.foot(keeper) is some(foot)
-        and (world.habitat.fish[id].body.at - foot).length() < 40
-    }
+    expect_queues_near_stations(world.habitat)
   }
 
   hand.release(edit world)

@@ -79,6 +79,7 @@ pub fn World.resize(edit self, aspect: F32) {
   for edit worker in @wrasses { worker.body.at *= stretch }
   for edit shoal in @shoals { shoal.center *= stretch }
   @habitat.lagoon = reshaped
+  @habitat.dismiss_out_of_sight()
 }
 
 pub fn World.plant_station(edit self, spot: Vec2) -> Cleaner? {
@@ -92,9 +93,13 @@ pub fn World.move_station(edit self, keeper: Cleaner, spot: Vec2) {
   @habitat.stations.move(keeper, spot, @habitat.lagoon)
   to = @habitat.foot(keeper) else return
   @wrasses[keeper.index()].body.at += to - from
+  @habitat.dismiss_out_of_sight()
 }
 
-pub fn World.close_station(edit self, keeper: Cleaner) { @habitat.stations.close(keeper) }
+pub fn World.close_station(edit self, keeper: Cleaner) {
+  @habitat.stations.close(keeper)
+  @habitat.dismiss_out_of_sight()
+}
 
 // The shoals' indexes, starting with the one that would most readily answer a call from here.
 fn World.shoals_by_readiness(self, at: Vec2) -> List<Size> {

@@ -1,6 +1,7 @@
 import shading { vec2 }
 import ./notes { Audience }
 import ./queue
+import ./reports
 
 // This goes by what a viewer could see, and not by the ledger's own idea of who was there.
 fn expect_only_witnesses_object(before: Habitat, after: Habitat) {
@@ -107,4 +108,27 @@ test "with no new bites, every grudge fades within 100 seconds" {
   world.close_station(:nip)
   world.run(100)
   expect world.habitat.ledger.clients.all(fish => fish.opinion(:nip) >= 50)
+}
+
+test "while the reef is paused, a station that's carried off or planted anew has no audience" {
+  var world = World.opening()
+  far_away = vec2(0.9, 0.45)
+  expect world.habitat.ledger.spectators(:nip) == 2
+  if each(true, false) {
+    world.move_station(:nip, far_away)
+  } else {
+    world.close_station(:nip)
+    expect world.plant_station(far_away) == :nip
+  }
+
+  labels = reports.all(world).sorted_by(report => report.keeper.index())
+  expect labels.map(report => (report.has_client, Int(report.spectators)))
+    == [(false, 0), (true, 5), (true, 5)]
+}
+
+test "a station that's only nudged keeps its client, and its queue in order" {
+  var world = World.opening()
+  before = copy world.habitat
+  world.move_station(:nip, vec2(0.26, 0.66))
+  expect world.habitat.foot(:nip) != before.foot(:nip) and world.habitat.ledger == before.ledger
 }
