@@ -46,6 +46,8 @@ pub fn Hand.planting_site(self, habitat: Habitat) -> Station? {
 }
 
 pub fn Hand.press(edit self, edit world: World, spot: Vec2) {
+  claim world.habitat.ledger.has_same_accounts(old world.habitat.ledger)
+
   @release(edit world)
   @spot = spot
   at = world.habitat.lagoon.place(spot)
@@ -67,6 +69,8 @@ pub fn Hand.press(edit self, edit world: World, spot: Vec2) {
 }
 
 pub fn Hand.move(edit self, edit world: World, to: Vec2) {
+  claim world.habitat.ledger.has_same_accounts(old world.habitat.ledger)
+
   // A drag goes on beyond the window's edge.
   spot = to.max(vec2(0, 0)).min(vec2(1, 1))
   @spot = spot
@@ -87,6 +91,8 @@ pub fn Hand.move(edit self, edit world: World, to: Vec2) {
 }
 
 pub fn Hand.release(edit self, edit world: World) {
+  claim world.habitat.ledger.has_same_accounts(old world.habitat.ledger)
+
   if @grip is :lure(shoal) { world.release_shoal(shoal) }
   if @grip != :seedling { @grip = :empty }
 }

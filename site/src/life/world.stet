@@ -31,6 +31,12 @@ pub type World {
   pub readonly notes: Notes = Notes(),
   pub news: Walkout? = none,
 }
+  // Nothing that the viewer does changes a parasite, a meal or an opinion. Only time does.
+  claim every pub method except [run, step] {
+    @habitat.ledger.has_same_accounts(old @habitat.ledger)
+  }
+  // However much time passes, no meal is lost, and no opinion falls without a bite.
+  claim every method { @habitat.ledger.follows(old @habitat.ledger) }
 
 pub fn World.new(seed: Int) -> World {
   var fish = List<Fish>()

@@ -1,5 +1,5 @@
 import shading { vec2 }
-import test_tabs { css }
+import test_tabs { css, wait }
 import ../looking { Dive }
 
 with test_tabs
@@ -30,6 +30,35 @@ test "a label and a card tell of a cleaner's audience and diet, and the card can
   expect tab.count(css(".subject")) == 0
   expect tab.texts(css(".label b")) == ["Nip", "Ziggy"]
   expect tab.texts(css(".label small")) == ["Monopoly", "Monopoly"]
+}
+
+// The proofs stop at the World, and the page could still swap that for another.
+test "a cleaner's meals and bites outlast closing, planting, dragging, herding and resizing" {
+  set_time_limit(8m)
+  var dive = Dive()
+  dive.wait_until(world => world.habitat.ledger.meals_of(:nip) == 126)
+  dive.tab.click("Pause")
+  dive.tab.click(css(".label b", text: "Nip"))
+  diet = dive.tab.texts(css(".diet"))
+  expect diet[0].starts_with("126 meals")
+
+  dive.tab.click("Call a shoal")
+  dive.tab.click("Close station")
+  dive.tab.click("Plant a station")
+  dive.press(vec2(42, 70))
+  dive.point(vec2(50, 78))
+  dive.release()
+  dive.press(vec2(100, 5))
+  dive.point(vec2(50, 70))
+  expect dive.tab.has_text(css(".hint"), "Let go at a station")
+  dive.release()
+  dive.tab.resize(1000, 550)
+  wait(100ms)
+
+  dive.tab.click(css(".label b", text: "Nip"))
+  expect dive.tab.texts(css(".label b")) == ["Pearl", "Ziggy", "Nip"]
+  expect dive.tab.texts(css(".audience"))[2] == "No client"
+  expect dive.tab.texts(css(".diet")) == diet
 }
 
 test "a fish's card tells of its choices, its parasites and its opinions" {

@@ -94,6 +94,36 @@ pub fn Ledger.queue(self, host: Cleaner) -> List<ClientId> {
   waiting.sorted_by(id => @clients[id].ticket)
 }
 
+// ## For the claims of whoever holds a Ledger, and so could swap it for another
+
+// Fish may have joined or left a queue, but every parasite, meal and memory is as it was.
+pub spec fn Ledger.has_same_accounts(self, earlier: Ledger) -> Bool {
+  @hatched == earlier.hatched
+    and @meals == earlier.meals
+    and @clients.size == earlier.clients.size
+    and every id, fish in earlier.clients {
+      @clients[id].parasites == fish.parasites and @clients[id].memories == fish.memories
+    }
+}
+
+// No hatching, meal or bite has been forgotten, and any opinion that's lower has a new bite to show
+// for it.
+pub spec fn Ledger.follows(self, earlier: Ledger) -> Bool {
+  @hatched >= earlier.hatched
+    and (every host: Cleaner { @meals_of(host) >= earlier.meals_of(host) })
+    and @clients.size == earlier.clients.size
+    and every id, fish in earlier.clients {
+      every host: Cleaner {
+        (was, now) = (fish.memory(host), @clients[id].memory(host))
+        now.bites_felt >= was.bites_felt
+          and now.bites_seen >= was.bites_seen
+          and (now.opinion >= was.opinion
+            or now.bites_felt > was.bites_felt
+            or now.bites_seen > was.bites_seen)
+      }
+    }
+}
+
 // ## Changes
 
 // A parasite hatches on a client, unless it has no room for another.
