@@ -23,6 +23,21 @@ pub fn all(world: World) -> List<Report> {
 }
 
 fn of_station(world: World, station: Station) -> Report {
+  // The risk on a label is the one that `Wrasse.work` rolls against.
+  claim every id, fish in world.habitat.ledger.clients {
+    if fish.place == :served(station.keeper) {
+      urge = Temptation {
+        greed: station.keeper.greed,
+        wariness: world.wrasses[station.keeper.index()].wariness,
+        freedom: world.freedom(id),
+      }
+
+      result.has_client
+        and result.spectators == world.habitat.ledger.spectators(station.keeper)
+        and result.risk() == urge.bite_chance(result.spectators)
+    }
+  }
+
   (habitat, keeper) = (world.habitat, station.keeper)
   client = habitat.ledger.served_by(keeper)
   freedom: Freedom = client.map(id => world.freedom(id)) else :captive

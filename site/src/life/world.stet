@@ -1,7 +1,7 @@
 // The whole reef. It's a plain value that needs no GPU, so tests can run it for minutes.
 import shading { Vec2 }
 import ../rules/cleaner { Cleaner }
-import ../rules/ledger { ClientId }
+import ../rules/ledger { ClientId, Ledger }
 import ../rules/temptation { Freedom }
 import ./fish { Fish }
 import ./habitat { Habitat }
@@ -31,6 +31,7 @@ pub type World {
   pub readonly notes: Notes = Notes(),
   pub news: Walkout? = none,
 }
+  claim every keeper: Cleaner { @wrasses.get(keeper.index())?.keeper == keeper }
   // Nothing that the viewer does changes a parasite, a meal or an opinion. Only time does.
   claim every pub method except [run, step] {
     @habitat.ledger.has_same_accounts(old @habitat.ledger)
@@ -71,6 +72,13 @@ pub fn World.resident(self, id: ClientId) -> Resident? {
 pub fn World.freedom(self, id: ClientId) -> Freedom {
   resident = @resident(id) else return :traveling
   resident.freedom(@habitat)
+}
+
+// A client's freedom comes from where the stations stand, and not from who is queuing at them.
+pub proof fn freedom_ignores_the_audience(one: World, other: World, id: ClientId) {
+  require identical(one.residents, other.residents)
+  require identical(one.habitat.stations, other.habitat.stations)
+  claim one.freedom(id) == other.freedom(id)
 }
 
 // ## What the viewer can do
@@ -136,6 +144,10 @@ pub fn World.run(edit self, seconds: Int) {
 }
 
 pub fn World.step(edit self) {
+  // Every mouthful goes through these two, whose claims keep the audience away from the die.
+  claim never uses Wrasse.work except [World.tend_station]
+  claim never uses Ledger.nibble except [Wrasse.work]
+
   if @habitat.steps % (steps_a_second / thoughts_a_second) == 0 { @think() }
   if @habitat.steps % steps_to_forgive == 0 { @forgive() }
   for resident in @residents {
@@ -163,6 +175,17 @@ fn World.forgive(edit self) {
 }
 
 fn World.tend_station(edit self, keeper: Cleaner) {
+  // The cleaner works once at most, with its own client's freedom, and with the reef's luck.
+  claim Wrasse.work.calls.size <= 1
+  claim before Wrasse.work(worker, water, id, freedom) {
+    worker.keeper == keeper
+      and worker.wariness
+        == wrasse.calmed(old @wrasses[keeper.index()].wariness, old @habitat.steps)
+      and water.ledger.clients.get(id)?.place == :served(keeper)
+      and freedom == (old self).freedom(id)
+      and water.luck == old @habitat.luck
+  }
+
   foot = @habitat.foot(keeper) else return
   @habitat.ledger.call_next(keeper)
   @wrasses[keeper.index()].swim(@habitat, foot)

@@ -1,4 +1,5 @@
 // A cleaner at work.
+import random { Rng }
 import shading { Vec2, sin, vec2 }
 import ../rules/cleaner { Cleaner }
 import ../rules/client { Mouthful }
@@ -14,8 +15,10 @@ pub const length: F32 = 6.0
 const steps_a_mouthful = 36
 const wariness_a_walkout = 12
 
-// `effort` counts the steps that it has spent on its next mouthful.
-pub data Wrasse { keeper: Cleaner, body: Swimmer, wariness: Percent = 0, effort: Int = 0 }
+// The steps that a cleaner has spent on its next mouthful.
+pub type Effort = Int where 0 <= it < steps_a_mouthful
+
+pub data Wrasse { keeper: Cleaner, body: Swimmer, wariness: Percent = 0, effort: Effort = 0 }
 
 // One mouthful, and how it came about.
 pub data Service {
@@ -31,11 +34,21 @@ pub fn Wrasse.temptation(self, freedom: Freedom) -> Temptation {
 }
 
 pub fn Wrasse.lose_customers(edit self, count: Size) {
+  claim @wariness >= old @wariness
+
   @wariness = min(@wariness + count * wariness_a_walkout, 100)
+}
+
+// Wariness wears off by the clock alone, so a crowd can't make a cleaner bolder by that route.
+pub spec fn calmed(wariness: Int, steps: Int) -> Int {
+  if wariness > 0 and steps % steps_a_second == 0 { wariness - 1 } else { wariness }
 }
 
 // It darts at its client's next parasite, or dances over its coral to attract one.
 pub fn Wrasse.swim(edit self, habitat: Habitat, foot: Vec2) {
+  claim @keeper == old @keeper and @effort == old @effort
+  claim @wariness == calmed(old @wariness, habitat.steps)
+
   if habitat.steps % steps_a_second == 0 { @wariness = max(@wariness - 1, 0) }
   if @client_on_stage(habitat) is some(id) {
     left = habitat.parasites(id)
@@ -57,8 +70,33 @@ pub fn Wrasse.client_on_stage(self, habitat: Habitat) -> ClientId? {
   if (habitat.fish[id].body.at - stage).length() < 4 { id } else { none }
 }
 
+// What a hundred-sided die is about to show.
+pub spec fn next_roll(luck: Rng) -> Int {
+  var die = luck
+  roll = die.below(100)
+  roll
+}
+
 // Works on its client for one step, and returns the mouthful if it takes one.
 pub fn Wrasse.work(edit self, edit habitat: Habitat, id: ClientId, freedom: Freedom) -> Service? {
+  spec audience = old habitat.ledger.spectators(@keeper)
+  spec urge = Temptation { greed: old @keeper.greed, wariness: old @wariness, freedom }
+
+  // It works at one pace, and in one mood, whoever is watching.
+  claim @keeper == old @keeper and @wariness == old @wariness
+  claim @effort == (old @effort + 1) % steps_a_mouthful
+  claim (result is not none)
+    == (@effort == 0
+      and (old habitat.ledger.clients).any(
+        fish => fish.place == :served(@keeper) and fish.parasites > 0
+      ))
+
+  // The audience has no say in the temptation or the die, but only in the chance.
+  claim if result is some(service) {
+    (service.mouthful == :slime) == (next_roll(old habitat.luck) < urge.bite_chance(audience))
+      and (service.keeper, service.freedom, service.spectators) == (@keeper, freedom, audience)
+  }
+
   @effort = (@effort + 1) % steps_a_mouthful
   if @effort > 0 { return none }
 
@@ -72,4 +110,29 @@ pub fn Wrasse.work(edit self, edit habitat: Habitat, id: ClientId, freedom: Free
 
   nose = @body.at + @body.forward() * (length / 2)
   Service { keeper: @keeper, mouthful, freedom, spectators: audience.size, at: nose }
+}
+
+// With the same luck, a cleaner that bites before a crowd would have bitten before fewer.
+pub proof fn a_crowd_never_tempts(
+  worker: Wrasse,
+  quiet: Habitat,
+  crowded: Habitat,
+  id: ClientId,
+  freedom: Freedom,
+) {
+  require quiet.luck == crowded.luck
+  require quiet.ledger.spectators(worker.keeper) <= crowded.ledger.spectators(worker.keeper)
+  claim not (next_mouthful(worker, crowded, id, freedom) == :slime
+    and next_mouthful(worker, quiet, id, freedom) == :parasite)
+}
+
+spec fn next_mouthful(
+  worker: Wrasse,
+  habitat: Habitat,
+  id: ClientId,
+  freedom: Freedom,
+) -> Mouthful? {
+  var twin = worker, water = habitat
+  service = twin.work(edit water, id, freedom)
+  service?.mouthful
 }

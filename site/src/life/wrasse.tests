@@ -1,0 +1,47 @@
+import ./fish { Fish }
+
+// Fish 0 is on a cleaner's stage, the last fish is away, and those in between are watching.
+fn station_with(keeper: Cleaner, spectators: Size) -> Habitat {
+  var habitat = Habitat(List.filled(spectators + 2, Fish(:anthias, Vec2.zero())), 1)
+  for id in 0..=spectators { habitat.ledger.join(id, keeper) }
+  habitat.ledger.call_next(keeper)
+  habitat
+}
+
+fn take_mouthful(edit worker: Wrasse, edit habitat: Habitat, freedom: Freedom) -> Mouthful {
+  habitat.ledger.infest(0)
+  worker.effort = steps_a_mouthful - 1
+  service = worker.work(edit habitat, 0, freedom) else panic("the client has a parasite")
+  service.mouthful
+}
+
+// The chances were worked out by hand. The reef has 48 fish, so 47 is the largest audience.
+table Trial | keeper: Cleaner | wariness: Percent | freedom: Freedom | spectators: Size
+    | chance: F64 {
+  alone    | :fang  | 0   | :captive   | 0  | 0.70
+  shaken   | :fang  | 100 | :captive   | 0  | 0.35
+  choosy   | :ziggy | 0   | :choosy    | 1  | 0.13
+  traveler | :nip   | 0   | :traveling | 3  | 0.06
+  queue    | :nip   | 20  | :captive   | 7  | 0.08
+  crowd    | :nip   | 0   | :captive   | 18 | 0.04
+  everyone | :fang  | 0   | :captive   | 47 | 0.02
+  hopeless | :pearl | 0   | :traveling | 13 | 0.0
+}
+
+test "a cleaner bites as often as its chance says, before any size of audience" {
+  trial = each(Trial.all)
+  var habitat = station_with(trial.keeper, trial.spectators), bites = 0.0
+  var worker = Wrasse {
+    keeper: trial.keeper,
+    body: Swimmer { at: Vec2.zero() },
+    wariness: trial.wariness,
+  }
+
+  for _ in 0..10_000 {
+    if take_mouthful(edit worker, edit habitat, trial.freedom) == :slime { bites += 1.0 }
+  }
+
+  // This allows four standard deviations.
+  expected = 10_000.0 * trial.chance
+  expect (bites - expected).abs() <= 4.0 * (expected * (1.0 - trial.chance)).sqrt()
+}
