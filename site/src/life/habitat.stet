@@ -55,6 +55,25 @@ fn Habitat.is_near(self, id: ClientId, keeper: Cleaner, limit: F32) -> Bool {
   @foot(keeper) is some(foot) and (@fish[id].body.at - queue.center(foot)).length() < limit
 }
 
+// Each fish that the ledger has on a stage or in a queue is really within sight of that station.
+pub spec fn Habitat.has_queues_in_sight(self) -> Bool {
+  @fish.size == @ledger.clients.size and every id in 0..@fish.size { @is_in_sight_or_away(id) }
+}
+
+spec fn Habitat.is_in_sight_or_away(self, id: Int) -> Bool {
+  if @ledger.clients[id].place is :waiting(keeper) | :served(keeper) {
+    @foot(keeper) is some(foot) and (@fish[id].body.at - queue.center(foot)).length() < queue.sight
+  }
+}
+
+// No fish or station has moved.
+pub spec fn Habitat.has_same_layout(self, earlier: Habitat) -> Bool {
+  identical(@lagoon, earlier.lagoon)
+    and identical(@stations, earlier.stations)
+    and @fish.size == earlier.fish.size
+    and every id, one in earlier.fish { identical(@fish[id].body.at, one.body.at) }
+}
+
 // How many fish are at a station, or on their way there.
 pub fn Habitat.customers(self, keeper: Cleaner) -> Int { @fish.count(one => one.errand == keeper) }
 
@@ -76,9 +95,14 @@ pub fn Habitat.dismiss_clean_clients(edit self) {
 }
 
 pub fn Habitat.step(edit self) {
+  require @fish.size == @ledger.clients.size
+  claim @has_queues_in_sight() and @ledger.has_same_accounts(old @ledger)
+
   @steps += 1
   goals = @goals()
   for id, goal in goals {
+    invariant every done in 0..id { @is_in_sight_or_away(done) }
+
     @swim(id, goal)
     @attend(id)
   }
@@ -132,7 +156,12 @@ fn Habitat.attend(edit self, id: ClientId) {
 // A station that's closed, or carried away, loses its queue at once. That can't be left to the next
 // step, since the reef may be paused.
 pub fn Habitat.dismiss_out_of_sight(edit self) {
+  require @fish.size == @ledger.clients.size
+  claim @has_queues_in_sight() and @ledger.has_same_accounts(old @ledger)
+
   for id in 0..@fish.size {
+    invariant every done in 0..id { @is_in_sight_or_away(done) }
+
     keeper = @ledger.clients[id].host() else continue
     if not @is_near(id, keeper, queue.sight) { @ledger.leave(id) }
   }

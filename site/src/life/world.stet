@@ -32,6 +32,7 @@ pub type World {
   pub news: Walkout? = none,
 }
   claim every keeper: Cleaner { @wrasses.get(keeper.index())?.keeper == keeper }
+  claim @habitat.has_queues_in_sight()
   // Nothing that the viewer does changes a parasite, a meal or an opinion. Only time does.
   claim every pub method except [run, step] {
     @habitat.ledger.has_same_accounts(old @habitat.ledger)
@@ -144,6 +145,8 @@ pub fn World.run(edit self, seconds: Int) {
 }
 
 pub fn World.step(edit self) {
+  claim @habitat.ledger.only_witnesses_object(old @habitat.ledger)
+
   // Every mouthful goes through these two, whose claims keep the audience away from the die.
   claim never uses Wrasse.work except [World.tend_station]
   claim never uses Ledger.nibble except [Wrasse.work]
@@ -158,10 +161,17 @@ pub fn World.step(edit self) {
   for edit echo in @echoes { echo.age += step_seconds }
   @echoes.retain(echo => echo.age < 1)
   @habitat.step()
-  for keeper in Cleaner.all { @tend_station(keeper) }
+  for keeper in Cleaner.all {
+    invariant @habitat.ledger.follows(old @habitat.ledger)
+    invariant @habitat.ledger.only_witnesses_object(old @habitat.ledger)
+
+    @tend_station(keeper)
+  }
 }
 
 fn World.think(edit self) {
+  claim ledger.nobody_loses_anything(old @habitat.ledger.clients, @habitat.ledger.clients)
+
   @habitat.hatch_parasites()
   @habitat.dismiss_clean_clients()
   for resident in @residents { resident.think(edit @habitat) }
@@ -169,12 +179,20 @@ fn World.think(edit self) {
 }
 
 fn World.forgive(edit self) {
+  claim ledger.nobody_loses_anything(old @habitat.ledger.clients, @habitat.ledger.clients)
+
   for id in 0..@habitat.fish.size {
     for keeper in Cleaner.all { @habitat.ledger.forgive(id, keeper) }
   }
 }
 
 fn World.tend_station(edit self, keeper: Cleaner) {
+  claim @habitat.ledger.only_witnesses_object(old @habitat.ledger)
+  claim every id, fish in old @habitat.ledger.clients {
+    place = @habitat.ledger.clients[id].place
+    place == fish.place or (fish.place == :waiting(keeper) and place == :served(keeper))
+  }
+
   // The cleaner works once at most, with its own client's freedom, and with the reef's luck.
   claim Wrasse.work.calls.size <= 1
   claim before Wrasse.work(worker, water, id, freedom) {
@@ -199,6 +217,8 @@ fn World.tend_station(edit self, keeper: Cleaner) {
 }
 
 fn World.react_to_bite(edit self, biter: Cleaner) {
+  claim @habitat.has_same_layout(old @habitat) and identical(@habitat.ledger, old @habitat.ledger)
+
   customers = @habitat.customers(biter)
   for resident in @residents { resident.react_to_bite(edit @habitat, biter) }
   for edit shoal in @shoals {

@@ -97,6 +97,18 @@ pub fn Wrasse.work(edit self, edit habitat: Habitat, id: ClientId, freedom: Free
       and (service.keeper, service.freedom, service.spectators) == (@keeper, freedom, audience)
   }
 
+  claim habitat.has_same_layout(old habitat)
+
+  // A cheated client jolts, and everyone waiting is alarmed. No other fish notices anything.
+  claim every other, one in old habitat.fish {
+    is_watching = habitat.ledger.clients.get(other)?.place == :waiting(@keeper)
+    if result?.mouthful == :slime and (other == id or is_watching) {
+      if other == id { habitat.fish[other].jolt == 1 } else { habitat.fish[other].alarm == 1 }
+    } else {
+      identical(habitat.fish[other], one)
+    }
+  }
+
   @effort = (@effort + 1) % steps_a_mouthful
   if @effort > 0 { return none }
 

@@ -35,7 +35,7 @@ pub type Ledger {
   // A fish keeps its place and its turn until it joins a queue, leaves, or is called.
   claim every method except [join, leave, call_next] { nobody_moves(old @clients, @clients) }
 
-spec fn nobody_loses_anything(before: [Client], after: [Client]) -> Bool {
+pub spec fn nobody_loses_anything(before: [Client], after: [Client]) -> Bool {
   before.size == after.size and every id, fish in before {
     after[id].parasites >= fish.parasites and every host: Cleaner {
       (was, now) = (fish.memory(host), after[id].memory(host))
@@ -122,6 +122,21 @@ pub spec fn Ledger.follows(self, earlier: Ledger) -> Bool {
             or now.bites_seen > was.bites_seen)
       }
     }
+}
+
+// A fish only thinks less of a cleaner if it's at that station, where the client has a new bite.
+pub spec fn Ledger.only_witnesses_object(self, earlier: Ledger) -> Bool {
+  @clients.size == earlier.clients.size and every id, fish in @clients {
+    every host: Cleaner {
+      if fish.opinion(host) < earlier.clients[id].opinion(host) {
+        (fish.place == :served(host) or fish.place == :waiting(host))
+          and any victim, client in @clients {
+            client.place == :served(host)
+              and client.memory(host).bites_felt > earlier.clients[victim].memory(host).bites_felt
+          }
+      }
+    }
+  }
 }
 
 // ## Changes
