@@ -1,4 +1,5 @@
 import ../rules/temptation { Temptation }
+import ./staging { disperse, gather, serve }
 
 fn three_tangs() -> (Shoal, Habitat) {
   var fish = List<Fish>()
@@ -72,4 +73,60 @@ test "a shoal goes to the cleaner that it has seen doing honest work" {
 
   run(edit shoal, edit habitat, 7)
   expect shoal.plan == :visiting(honest)
+}
+
+const stranger = 3
+
+// Three blue tangs, and a fish that isn't one of them.
+fn tangs_and_stranger() -> (Shoal, Habitat) {
+  var fish = List<Fish>()
+  shoal = Shoal(edit fish, :blue_tang, 3, side: -1, delay: 0)
+  fish.push(Fish(:anthias, Vec2.zero()))
+  (shoal, Habitat(fish, 1))
+}
+
+test "between cleaners that it trusts alike, a shoal avoids a queue" {
+  var (shoal, habitat) = tangs_and_stranger()
+  busy = each(Cleaner.nip, Cleaner.pearl, Cleaner.ziggy)
+  habitat.fish[stranger].errand = busy
+  run(edit shoal, edit habitat, 7)
+  expect shoal.plan is :visiting(chosen) and chosen != busy
+}
+
+test "one member's grudge keeps a whole shoal from the only cleaner" {
+  var (shoal, habitat) = three_tangs()
+  for rival in [Cleaner.pearl, :ziggy] { habitat.stations.close(rival) }
+  gather(edit habitat, :nip, [each(0, 1, 2)])
+  serve(edit habitat, :nip, :slime)
+  disperse(edit habitat)
+  run(edit shoal, edit habitat, 7)
+  expect shoal.plan == :leaving
+}
+
+test "a trusting shoal walks out at the first bite that it feels, or the fourth that it sees" {
+  var (shoal, habitat) = tangs_and_stranger()
+  (victim, last_straw) = each((0, 1), (stranger, 4))
+  shoal.visit(edit habitat, :nip)
+  gather(edit habitat, :nip, [victim, 0, 1, 2])
+  serve(edit habitat, :nip, :parasite, times: 50)
+  for bites in 1..=last_straw {
+    serve(edit habitat, :nip, :slime)
+    walkout = shoal.react_to_bite(edit habitat, :nip)
+    expect (walkout is not none) == (bites == last_straw)
+  }
+
+  expect shoal.plan is :visiting(rival) and rival != :nip
+}
+
+test "a shoal that's called to a cleaner it distrusts doesn't turn back at a bite that it can't see" {
+  var (shoal, habitat) = tangs_and_stranger()
+  gather(edit habitat, :nip, shoal.members)
+  serve(edit habitat, :nip, :slime)
+  disperse(edit habitat)
+
+  shoal.visit(edit habitat, :nip)
+  gather(edit habitat, :nip, [stranger])
+  serve(edit habitat, :nip, :slime)
+  expect shoal.react_to_bite(edit habitat, :nip) is none
+  expect shoal.plan == :visiting(:nip)
 }

@@ -2,6 +2,7 @@ import shading { vec2 }
 import ./notes { Audience }
 import ./queue
 import ./reports
+import ./staging
 
 // This goes by what a viewer could see, and not by the ledger's own idea of who was there.
 fn expect_only_witnesses_object(before: Habitat, after: Habitat) {
@@ -110,10 +111,73 @@ test "with no new bites, every grudge fades within 100 seconds" {
   expect world.habitat.ledger.clients.all(fish => fish.opinion(:nip) >= 50)
 }
 
+test "every fish's grudge against every cleaner softens by a point in two seconds, up to neutral" {
+  var world = World(1)
+  for keeper in Cleaner.all {
+    staging.gather(edit world.habitat, keeper, List.filled_by(48, id => Size(id)))
+    staging.serve(edit world.habitat, keeper, :slime)
+    staging.disperse(edit world.habitat)
+    world.close_station(keeper)
+  }
+
+  // Fish 0 was bitten, and starts from 10. The others watched, and start from 32.
+  for (victim, witness) in [(20, 42), (30, 50), (40, 50), (50, 50), (50, 50)] {
+    world.run(20)
+    for id, client in world.habitat.ledger.clients {
+      expect client.memories.all(memory => memory.opinion == if id == 0 { victim } else { witness })
+    }
+  }
+}
+
+test "on a running reef, a bitten client goes elsewhere unless it has no choice" {
+  var world = World(1), victims = Set<Freedom>()
+  for _ in 0..300 * steps_a_second {
+    world.step()
+    for echo in world.echoes {
+      if echo.age > 0 or echo.service.mouthful != :slime { continue }
+      biter = echo.service.keeper
+      id = world.habitat.ledger.served_by(biter) else panic("the victim is still on the stage")
+      expect (world.habitat.fish[id].errand == biter) == (world.freedom(id) == :captive)
+      victims.add(world.freedom(id))
+    }
+  }
+
+  expect victims.size == 3
+}
+
+test "with six stations, all six cleaners earn meals, and each twinkle is one of them" {
+  var world = World(1), twinkles = [0; 6]
+  for spot in [vec2(0.22, 0.89), vec2(0.32, 0.39), vec2(0.47, 0.77)] {
+    expect world.plant_station(spot) is not none
+  }
+
+  for _ in 0..60 * steps_a_second {
+    world.step()
+    for echo in world.echoes {
+      if echo.age == 0 and echo.service.mouthful == :parasite {
+        twinkles[echo.service.keeper.index()] += 1
+      }
+    }
+  }
+
+  for keeper in Cleaner.all {
+    expect world.habitat.ledger.meals_of(keeper) == twinkles[keeper.index()]
+    expect twinkles[keeper.index()] > 5
+  }
+}
+
+// Whether each label shows a client, and how many it says are watching. Nip's comes first.
+fn audiences(world: World) -> List<(Bool, Int)> {
+  reports.all(world)
+    .sorted_by(report => report.keeper.index())
+    .map(report => (report.has_client, Int(report.spectators)))
+}
+
 test "while the reef is paused, a station that's carried off or planted anew has no audience" {
   var world = World.opening()
   far_away = vec2(0.9, 0.45)
-  expect world.habitat.ledger.spectators(:nip) == 2
+  before = audiences(world)
+  expect before[0].0 and before[0].1 > 0
   if each(true, false) {
     world.move_station(:nip, far_away)
   } else {
@@ -121,9 +185,8 @@ test "while the reef is paused, a station that's carried off or planted anew has
     expect world.plant_station(far_away) == :nip
   }
 
-  labels = reports.all(world).sorted_by(report => report.keeper.index())
-  expect labels.map(report => (report.has_client, Int(report.spectators)))
-    == [(false, 0), (true, 5), (true, 5)]
+  after = audiences(world)
+  expect after[0] == (false, 0) and after[1..] == before[1..]
 }
 
 test "a station that's only nudged keeps its client, and its queue in order" {
