@@ -3,6 +3,7 @@ import test_tabs { TestColor, css, open_blank_tab, open_tab, wait }
 import ./draw/signs
 import ./life/home
 import ./life/lagoon { Lagoon }
+import ./life/queue
 import ./life/species { Species }
 import ./life/world { Echo, World }
 import ./looking { Dive }
@@ -187,6 +188,67 @@ test "an honest cleaner's meals twinkle, and its client's face is green" {
   meal = latest_echo(dive.twin, :pearl) else panic("one was waited for")
   twinkle = dive.color(meal.service.at - vec2(0, meal.age * 5))
   expect twinkle.r == 255 and twinkle.g == 255
+}
+
+// ## The audience
+
+fn median(levels: [Int]) -> Int { levels.sorted()[levels.size / 2] }
+
+// How far the middle of a spectator's line to the stage stands out from both sides of it. That may
+// cross coral or a fish, so it takes the median.
+fn line_contrast(dive: Dive, id: Size, keeper: Cleaner, level: fn(TestColor) -> Int) -> Int {
+  eye = dive.twin.habitat.fish[id].body.at
+  stage = queue.stage(dive.twin.habitat.foot(keeper) else panic("it has a station"))
+  (from, to) = (eye.mix(stage, 0.3), eye.mix(stage, 0.7))
+  aside = (stage - eye).normalize_or_zero().perpendicular() * 0.7
+  line = dive.colors(from, to)
+  (left, right) = (dive.colors(from - aside, to - aside), dive.colors(from + aside, to + aside))
+  median(List.filled_by(line.size, k => level(line[k]) - (level(left[k]) + level(right[k])) / 2))
+}
+
+// The water just under a fish's belly.
+fn halo(dive: Dive, id: Size, level: fn(TestColor) -> Int) -> Int {
+  below = dive.twin.habitat.fish[id].body.at + vec2(0, 2.9)
+  median(dive.colors(below - vec2(1.5, 0), below + vec2(1.5, 0)).map(color => level(color)))
+}
+
+test "a contented queue glows green and has pale lines of sight, and a fish at home has neither" {
+  set_time_limit(15m)
+  var dive = Dive()
+  dive.draw()
+  habitat = dive.twin.habitat
+  audience = habitat.ledger.queue(:pearl)
+  expect audience.size >= 3 and audience.all(id => habitat.opinion(id, :pearl) > 80)
+  for id in audience {
+    expect line_contrast(dive, id, :pearl, color => color.r) > 25
+    expect line_contrast(dive, id, :pearl, color => color.b) > 5
+    expect halo(dive, id, color => color.g - max(color.r, color.b)) > 15
+  }
+
+  idle = dive.twin.residents.filter(one => one.home.species == :butterflyfish)
+  for one in idle {
+    expect habitat.fish[one.id].errand is none
+    expect line_contrast(dive, one.id, :pearl, color => color.r) < 15
+    expect halo(dive, one.id, color => color.g - max(color.r, color.b)) < 5
+  }
+}
+
+test "a queue that sees a bite has red lines of sight, and a fish with a grudge glows red" {
+  set_time_limit(15m)
+  var dive = Dive()
+  dive.draw_when(world => {
+    audience = world.habitat.ledger.queue(:nip)
+    audience.any(id => world.habitat.opinion(id, :nip) < 20)
+      and audience.all(id => 0.5 < world.habitat.fish[id].alarm < 0.6)
+  })
+
+  habitat = dive.twin.habitat
+  for id in habitat.ledger.queue(:nip) {
+    expect line_contrast(dive, id, :nip, color => color.r - color.g) > 75
+    if habitat.opinion(id, :nip) < 20 {
+      expect halo(dive, id, color => color.r - max(color.g, color.b)) > 10
+    }
+  }
 }
 
 // ## The viewer's hand
