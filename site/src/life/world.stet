@@ -193,6 +193,10 @@ fn World.tend_station(edit self, keeper: Cleaner) {
     place == fish.place or (fish.place == :waiting(keeper) and place == :served(keeper))
   }
 
+  // Nothing that happens at its station makes a cleaner bolder.
+  claim @wrasses[keeper.index()].wariness
+    >= wrasse.calmed(old @wrasses[keeper.index()].wariness, old @habitat.steps)
+
   // The cleaner works once at most, with its own client's freedom, and with the reef's luck.
   claim Wrasse.work.calls.size <= 1
   claim before Wrasse.work(worker, water, id, freedom) {
@@ -218,6 +222,7 @@ fn World.tend_station(edit self, keeper: Cleaner) {
 
 fn World.react_to_bite(edit self, biter: Cleaner) {
   claim @habitat.has_same_layout(old @habitat) and identical(@habitat.ledger, old @habitat.ledger)
+  claim @wrasses[biter.index()].wariness >= old @wrasses[biter.index()].wariness
 
   customers = @habitat.customers(biter)
   for resident in @residents { resident.react_to_bite(edit @habitat, biter) }

@@ -3,7 +3,7 @@ import random { Rng }
 import shading { Vec2, sin, vec2 }
 import ../rules/cleaner { Cleaner }
 import ../rules/client { Mouthful }
-import ../rules/ledger { ClientId }
+import ../rules/ledger { ClientId, Ledger }
 import ../rules/temptation { Freedom, Percent, Temptation }
 import ./habitat { Habitat }
 import ./lagoon { steps_a_second }
@@ -92,6 +92,14 @@ pub fn Wrasse.work(edit self, edit habitat: Habitat, id: ClientId, freedom: Free
       ))
 
   // The audience has no say in the temptation or the die, but only in the chance.
+  claim Ledger.nibble.calls.size == if @effort == 0 { 1 } else { 0 }
+  claim before Ledger.nibble(books, host, temptation, roll) {
+    identical(books, old habitat.ledger)
+      and host == old @keeper
+      and temptation == urge
+      and roll == next_roll(old habitat.luck)
+  }
+
   claim if result is some(service) {
     (service.mouthful == :slime) == (next_roll(old habitat.luck) < urge.bite_chance(audience))
       and (service.keeper, service.freedom, service.spectators) == (@keeper, freedom, audience)

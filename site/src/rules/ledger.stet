@@ -1,5 +1,6 @@
 // The reef's books: every parasite, meal, queue and opinion. Other modules can only change a Ledger
-// through these methods, so its rules hold however the fish swim and whatever the viewer does.
+// through these methods, so its rules hold however the fish swim. They could still swap it for
+// another, which the World's claims rule out.
 import ./cleaner { Cleaner }
 import ./client { Client, Mouthful, max_parasites }
 import ./memory { neutral }
