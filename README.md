@@ -22,35 +22,52 @@ minutes, and the coral glows at night.
 
 ## The rules, and what's proved
 
-These are proved, of the whole numbers in site/src/rules. No other code can change a parasite, a
-meal, a queue or an opinion except through that folder's `Ledger`.
+The `Ledger` in site/src/rules holds every parasite, meal, queue and opinion. These rules are proved
+of it, and of the `World` that moves the fish and keeps it.
 
-- **A cleaner serves one client at a time.** Calling the next one never drops a client, and never
-  leaves the cleaner idle while a fish waits.
+- **A cleaner serves one client at a time.** Calling the next one never drops a client, never leaves
+  the cleaner idle while a fish waits, and picks the one that has waited longest. A newcomer goes to
+  the back. A fish's place only changes when that fish joins, leaves or is called.
 - **Every parasite removed is exactly one meal,** for the cleaner that took it. A bite removes none,
-  and is no meal. Each parasite that ever hatched is either on a fish or has been eaten.
+  and is no meal. Each parasite that ever hatched is either on a fish or has been eaten, and no
+  cleaner's count of meals ever falls.
 - **Only fish that felt or saw a bite lower their opinion,** and only of the cleaner that bit. Those
-  are its client and the fish in its queue, and they all do, unless their opinion is already 0.
+  are its client, which jolts, and the fish in its queue, which are alarmed. They all lower it,
+  unless it's already 0. Each of them is really within sight of that station, which is 34 units, or
+  about five small fish. That holds after every step and every gesture, even on a paused reef.
 - **More spectators never make the same cleaner more likely to cheat,** given the same kind of
-  client and the same wariness. Two spectators at least halve the chance that it has in private.
-  The spectators are exactly the fish in its queue.
+  client and the same wariness. Each mouthful takes one throw of the same hundred-sided die, and a
+  throw that means a bite before a crowd means one before fewer. The audience doesn't change what
+  kind of client a fish is, or wear off a working cleaner's wariness. Two spectators at least halve
+  the chance that it has in private. The spectators are exactly the fish in its queue, and a label
+  is given its risk by the formula that the die is thrown against.
+- **Planting, moving, closing, herding and resizing change no parasite, meal or opinion.** Only the
+  passing of time does.
 - A resident that has a choice is never at more risk than one that hasn't, nor a traveler than
   either, other things being equal.
 
 It's also proved that no cleaner keeps two stations.
 
+The proofs stop at the `World`, the `Hand` that works it, and the figures for the labels. They don't
+cover the page's handlers, or what it draws. They're about calls that return: an index or a sum that
+isn't proved safe is checked as the page runs.
+
 ## What's only tested
 
-- That the fish which the ledger has in a queue are really near that station, and are served in the
-  order that they came.
-- Which residents have a choice, how fish choose and walk out, herding, and where a station may stand.
-- That over some minutes an audience or a rival really does cut the bites. The dice aren't proved
-  fair, and the corner panel mixes all the cleaners, so its rows can be out of order for a while.
+- That the page keeps one `World`, whatever the viewer does.
+- That the die is fair. Bites come as often as the chance says for audiences of up to 47, and as
+  often as the labels say on a running reef, where each cleaner gets one turn a step.
+- That a fish which wants a cleaner gets into its queue, and that a queue follows a station which is
+  only nudged.
+- Which residents have a choice, how fish choose and walk out, how fast grudges fade, herding, and
+  where a station may stand.
+- That over some minutes an audience or a rival really does cut the bites. The corner panel mixes
+  all the cleaners, so its rows can be out of order for a while.
 - What's on the screen. Tests open the page with a GPU, and look for the water, sand, trails, coral,
-  cleaners, parasites, faces, meals, bites, plankton and night, and for five of the twelve kinds of
-  client. They also read the labels, cards, hints and news.
+  cleaners, parasites, faces, meals, bites, lines of sight, the queues' glows, plankton and night,
+  and for five of the twelve kinds of client. They also read the labels, cards, hints and news.
 
-The other fish's markings, the lines of sight, the glows, the shadows and the background life were
+The other fish's markings, the shadows, the pools of light on the sand and the background life were
 only checked by eye. It has only been run on Chromium's software GPU, so its frame rate on a real
 one isn't known.
 
