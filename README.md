@@ -57,8 +57,8 @@ isn't proved safe is checked as the page runs.
 - That the page keeps one `World`, whatever the viewer does.
 - That the die is fair. Bites come as often as the chance says for audiences of up to 47, and as
   often as the labels say on a running reef, where each cleaner gets one turn a step.
-- That a fish which wants a cleaner gets into its queue, and that a queue follows a station which is
-  only nudged.
+- That a fish which wants a cleaner gets into its queue, and that a station which is only nudged
+  keeps its queue.
 - Which residents have a choice, how fish choose and walk out, how fast grudges fade, herding, and
   where a station may stand.
 - That over some minutes an audience or a rival really does cut the bites. The corner panel mixes
