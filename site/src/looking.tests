@@ -72,3 +72,16 @@ pub fn Dive.release(edit self) {
   @tab.pointer_up()
   @hand.release(edit @twin)
 }
+
+// A touch screen of this size, whose reef is paused.
+pub fn still_phone(width: Int, height: Int) -> BrowserTab {
+  tab = open_blank_tab()
+  tab.set_reduced_motion(true)
+  tab.add_gpu()
+  tab.add_touch_screen()
+  tab.resize(width, height)
+  tab.visit("/")
+  tab.set_gpu_drawing(false)
+  wait(50ms)
+  tab
+}

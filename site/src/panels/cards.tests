@@ -1,5 +1,5 @@
 import shading { vec2 }
-import test_tabs { css, wait }
+import test_tabs { BoundingBox, css, wait }
 import ../looking { Dive }
 
 with test_tabs
@@ -88,4 +88,16 @@ test "a fish's situation depends on the stations in its reach" {
   expect situation(world, 23) == "A traveler, free to go anywhere"
   world.move_station(:nip, vec2(0.22, 0.89))
   expect situation(world, 0) == "A resident with no cleaner in reach"
+}
+
+test "on a phone, a tap on a station doesn't press the button that opens under the finger" {
+  set_time_limit(8m)
+  tab = looking.still_phone(844, 390)
+  tab.finger_down(css("canvas"), 665.0, 255.0)
+  tab.finger_up()
+  wait(50ms)
+  expect tab.texts(css(".label b")) == ["Nip", "Pearl", "Ziggy"]
+  expect tab.texts(css(".subject h2")) == ["Ziggy"]
+  expect tab.bounding_box("Close station")
+    .overlaps(BoundingBox { x: 665.0, y: 255.0, width: 1.0, height: 1.0 })
 }
