@@ -1,5 +1,6 @@
 import shading { vec2 }
-import test_tabs { BoundingBox, css, wait }
+import test_tabs { BoundingBox, BrowserTab, css, wait }
+import ../life/hand { Hand }
 import ../looking { Dive }
 
 with test_tabs
@@ -100,4 +101,57 @@ test "on a phone, a tap on a station doesn't press the button that opens under t
   expect tab.texts(css(".subject h2")) == ["Ziggy"]
   expect tab.bounding_box("Close station")
     .overlaps(BoundingBox { x: 665.0, y: 255.0, width: 1.0, height: 1.0 })
+}
+
+// Places where a fingertip would touch only water. Taps are slow in a test, so these are close
+// together where a card has its buttons, and far apart elsewhere.
+fn places_to_tap(tab: BrowserTab, width: Int, height: Int) -> List<(F64, F64)> {
+  panels = tab.bounding_boxes(css(".glass"))
+  tab.click(css(".label b", text: "Nip"))
+  buttons = tab.bounding_boxes(css(".subject button"))
+  tab.click("Put away")
+
+  var places = List<(F64, F64)>()
+  for x in 0..=width - 30 by 30 {
+    for y in 0..=height - 30 by 30 {
+      tip = BoundingBox { x: F64(x), y: F64(y), width: 30.0, height: 30.0 }
+      middle = BoundingBox { x: tip.x + 15.0, y: tip.y + 15.0, width: 1.0, height: 1.0 }
+      is_chosen = buttons.any(button => button.overlaps(middle)) or (x % 150, y % 150) == (60, 0)
+      if is_chosen and not panels.any(panel => panel.overlaps(tip)) {
+        places.push((middle.x, middle.y))
+      }
+    }
+  }
+
+  places
+}
+
+test "on a phone, a tap that meets or plants something does that, and presses no button" {
+  set_time_limit(8m)
+  (width, height) = each((844, 390), (375, 600))
+  plants = each(false, true)
+  tab = looking.still_phone(width, height)
+  var twin = World.opening(), taps = 0
+  twin.resize(F32(width) / F32(height))
+  for (x, y) in places_to_tap(tab, width, height) {
+    var world = copy twin, hand = Hand()
+    if plants { hand.toggle_seedling(world) }
+    hand.press(edit world, vec2(F32(x) / F32(width), F32(y) / F32(height)))
+    title = match (hand.subject else continue) {
+      :cleaner(keeper) => keeper.title
+      :fish(id) => world.habitat.fish[id].species.title
+    }
+
+    if plants { tab.click("Plant a station") }
+    tab.finger_down(css("canvas"), x, y)
+    tab.finger_up()
+    wait(20ms)
+    expect tab.count(css(".label:focus, .panel :focus")) == 0
+    expect tab.texts(css(".subject h2")) == [title]
+    expect tab.count(css(".label")) == world.habitat.stations.open.size
+    tab.click(if plants { "Close station" } else { "Put away" })
+    taps += 1
+  }
+
+  expect taps > 1
 }
