@@ -68,6 +68,8 @@ view Water() {
     on.pointermove={if is_in_charge(event) { reef.point(spot_of(event)) }}
     on.pointerup={lift(event)}
     on.pointercancel={lift(event)}
+    // Otherwise a tap ends in a click on whatever it has just opened, such as "Close station".
+    on.touchend.prevent={}
   ></canvas>
 }
 
