@@ -195,3 +195,19 @@ test "a station that's only nudged keeps its client, and its queue in order" {
   world.move_station(:nip, vec2(0.26, 0.66))
   expect world.habitat.foot(:nip) != before.foot(:nip) and world.habitat.ledger == before.ledger
 }
+
+test "when every shoal is called to Pearl, no fish is left hanging just outside the queue" {
+  var world = World.opening(), longest = 0
+  for _ in 0..40 {
+    world.call_shoal(:pearl)
+    world.run(1)
+    longest = max(longest, world.habitat.customers(:pearl))
+    for id, one in world.habitat.fish {
+      if one.errand == :pearl and one.body.velocity.length() < 0.5 {
+        expect world.habitat.is_at(id, :pearl)
+      }
+    }
+  }
+
+  expect longest > 23
+}
