@@ -113,12 +113,15 @@ fn Habitat.goals(self) -> List<Vec2> {
   var goals = @fish.map(one => one.haunt)
   for station in @stations.open {
     foot = @lagoon.place(station.spot)
-    var line = @ledger.queue(station.keeper)
+    line = @ledger.queue(station.keeper)
+    for rank, id in line { goals[id] = queue.place(foot, rank) }
+
+    var coming = List<ClientId>()
     for id, one in @fish {
-      if one.errand == station.keeper and not @is_at(id, station.keeper) { line.push(id) }
+      if one.errand == station.keeper and not @is_at(id, station.keeper) { coming.push(id) }
     }
 
-    for rank, id in line { goals[id] = queue.place(foot, rank) }
+    for nth, id in coming { goals[id] = queue.entrance(foot, line.size + nth) }
     if @ledger.served_by(station.keeper) is some(id) { goals[id] = queue.stage(foot) }
   }
 

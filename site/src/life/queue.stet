@@ -21,3 +21,11 @@ pub fn place(foot: Vec2, rank: Int) -> Vec2 {
   around = if lap.floor_mod(2) == 0 { along } else { turn - 1.5 - along }
   center(foot) + direction(around * 0.445 - 0.65) * (vec2(17.5, 12.5) + min(lap, 2.0) * 5.5)
 }
+
+// Where a fish heads until it has joined. The far places in a long queue lie beyond `arrival`, so
+// it comes in close first.
+pub fn entrance(foot: Vec2, rank: Int) -> Vec2 {
+  offset = place(foot, rank) - center(foot)
+  if offset.length() < arrival - 1 { return place(foot, rank) }
+  center(foot) + offset.normalize_or_zero() * (arrival - 1)
+}
