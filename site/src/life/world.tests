@@ -211,3 +211,32 @@ test "when every shoal is called to Pearl, no fish is left hanging just outside 
 
   expect longest > 23
 }
+
+const upright: F32 = 390.0 / 844.0
+const sideways: F32 = 844.0 / 390.0
+
+test "turning a phone on its side costs no fish its place in line" {
+  var world = World.opening()
+  world.resize(upright)
+  world.run(2)
+  before = world.habitat.ledger.queue(:pearl)
+  world.resize(sideways)
+  expect world.habitat.ledger.queue(:pearl) == before
+}
+
+test "turning a phone upright leaves a meal's twinkle on its fish" {
+  var world = World.opening()
+  world.resize(upright)
+  meal =
+    world.echoes.last_where(echo => echo.service.keeper == :pearl) else panic("Pearl is eating")
+  id = world.habitat.ledger.served_by(:pearl) else panic("Pearl has a client")
+  expect (meal.service.at - world.habitat.fish[id].body.at).length() < 6
+}
+
+test "turning a phone upright leaves a shoal's plankton in the window" {
+  var world = World.opening()
+  world.lure_shoal(1, vec2(160, 20))
+  world.release_shoal(1)
+  world.resize(upright)
+  expect world.shoals[1].bait() is some(at) and at.x < world.habitat.lagoon.size.x
+}
