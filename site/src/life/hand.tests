@@ -45,6 +45,15 @@ test "a tap reads about a traveler or puts its card away, and only a drag herds 
   expect world.shoals[0].plan is :herded(_)
 }
 
+test "a press that stays put is still a tap, though the window is reshaped under it" (width: u8) {
+  var world = World(1), hand = Hand()
+  spot = world.habitat.fish[0].body.at / world.habitat.lagoon.size
+  hand.press(edit world, spot)
+  world.resize(0.3 + F32(width) / 80)
+  hand.move(edit world, spot)
+  expect hand.grip is :undecided(_)
+}
+
 test "a station is dragged by the place where it's held, and its cleaner goes with it" {
   var world = World(1), hand = Hand()
   before = world.wrasses[0].body.at

@@ -240,3 +240,49 @@ test "turning a phone upright leaves a shoal's plankton in the window" {
   world.resize(upright)
   expect world.shoals[1].bait() is some(at) and at.x < world.habitat.lagoon.size.x
 }
+
+fn is_close(one: Vec2, other: Vec2) -> Bool { (one - other).length() < 0.001 }
+
+// Where a place is as the viewer would put it: from a cleaner's coral, or else in the window.
+fn seen_from(habitat: Habitat, keeper: Cleaner?, at: Vec2) -> Vec2 {
+  host = keeper else return at / habitat.lagoon.size
+  at - (habitat.foot(host) else panic("it has a station"))
+}
+
+fn scenery(world: World) -> List<Vec2> {
+  habitat = world.habitat
+  fish = List.filled_by(habitat.fish.size, id => {
+    seen_from(habitat, habitat.ledger.clients[id].host(), habitat.fish[id].body.at)
+  })
+
+  cleaners = habitat.stations.open.map(station => {
+    seen_from(habitat, station.keeper, world.wrasses[station.keeper.index()].body.at)
+  })
+
+  echoes = world.echoes.map(echo => seen_from(habitat, echo.service.keeper, echo.service.at))
+  shoals = world.shoals.map(shoal => seen_from(habitat, none, shoal.center))
+  baits = world.shoals.filter_map(shoal => seen_from(habitat, none, try shoal.bait()))
+  fish + cleaners + echoes + shoals + baits
+}
+
+test "in a window of any new shape, each station's scene is whole, and the rest keeps its spot" (
+  seed: u8,
+  widths: (u8, u8),
+  calls: List<Cleaner>,
+  bait: (u8, u8),
+  is_held: Bool,
+) {
+  var world = World(seed)
+  world.resize(0.3 + F32(widths.0) / 80)
+  for keeper in calls { world.call_shoal(keeper) }
+  world.run(10 + Int(seed) % 10)
+  world.lure_shoal(0, world.habitat.lagoon.place(vec2(F32(bait.0), F32(bait.1)) / 255))
+  if not is_held { world.release_shoal(0) }
+
+  before = copy world
+  world.resize(0.3 + F32(widths.1) / 80)
+  expect world.habitat.ledger == before.habitat.ledger
+  (was, now) = (scenery(before), scenery(world))
+  expect now.size == was.size
+  for index, place in was { expect is_close(now[index], place) }
+}
