@@ -42,6 +42,16 @@ pub fn Habitat.keeper_near(self, at: Vec2) -> Cleaner? {
   if distance < queue.arrival { keeper } else { none }
 }
 
+// Where a place will be once the lagoon is reshaped. A station is the same size in any window, so
+// what's at one goes along with its coral, and isn't stretched.
+pub fn Habitat.carry(self, at: Vec2, keeper: Cleaner?, reshaped: Lagoon) -> Vec2 {
+  if keeper is some(host) and @stations.of(host) is some(station) {
+    at + (reshaped.place(station.spot) - @lagoon.place(station.spot))
+  } else {
+    at * (reshaped.size / @lagoon.size)
+  }
+}
+
 pub fn Habitat.parasites(self, id: ClientId) -> Int { @ledger.clients[id].parasites }
 
 pub fn Habitat.opinion(self, id: ClientId, of: Cleaner) -> Int { @ledger.clients[id].opinion(of) }

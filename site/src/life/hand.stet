@@ -13,6 +13,7 @@ const slack: F32 = 2
 pub type Subject = cleaner(Cleaner) | fish(ClientId)
 
 // A press is `undecided` while it may still be either a tap, or the start of herding a shoal.
+// `start` and `offset` are measured as spots are, so they survive a change of the window's shape.
 pub type Grip =
   | empty
   | seedling
@@ -56,12 +57,12 @@ pub fn Hand.press(edit self, edit world: World, spot: Vec2) {
     keeper = world.plant_station(site.spot) else return
     (@grip, @subject) = (:coral(keeper, Vec2.zero()), :cleaner(keeper))
   } else if fish_at(world.habitat, at) is some(id) {
-    (@grip, @subject) = (:undecided(at), :fish(id))
+    (@grip, @subject) = (:undecided(spot), :fish(id))
   } else if station_at(world.habitat, at) is some(station) {
     (@grip, @subject) = (:coral(station.keeper, station.spot - spot), :cleaner(station.keeper))
   } else if @subject is not none {
     // A tap that puts a card away shouldn't also pull a shoal out of its queue.
-    (@grip, @subject) = (:undecided(at), none)
+    (@grip, @subject) = (:undecided(spot), none)
   } else {
     @grip = :lure(world.nearest_shoal(at))
     @move(edit world, spot)
@@ -75,8 +76,9 @@ pub fn Hand.move(edit self, edit world: World, to: Vec2) {
   spot = to.max(vec2(0, 0)).min(vec2(1, 1))
   @spot = spot
   at = world.habitat.lagoon.place(spot)
-  if @grip is :undecided(start) and (at - start).length() > slack {
-    @grip = :lure(world.nearest_shoal(start))
+  if @grip is :undecided(start) {
+    from = world.habitat.lagoon.place(start)
+    if (at - from).length() > slack { @grip = :lure(world.nearest_shoal(from)) }
   }
 
   match @grip {

@@ -25,7 +25,7 @@ pub type Shoal {
   pub readonly species: Species,
   pub readonly members: List<ClientId>,
   pub readonly plan: Plan = :offshore,
-  pub center: Vec2,
+  pub readonly center: Vec2,
   heading: F32,
   patience: Int,
 }
@@ -85,6 +85,16 @@ fn Shoal.formation(self, rank: Int, time: F32) -> Vec2 {
   @center
     + direction(nth * 2.4) * vec2(0.75, 0.42) * (sqrt(nth) * @species.length)
     + direction(time + nth) * 0.7
+}
+
+// The shoal and its plankton keep their places in a window that has been reshaped.
+pub fn Shoal.stretch(edit self, factor: Vec2) {
+  @center *= factor
+  match @plan {
+    :herded(at) => @plan = :herded(at * factor)
+    :feeding(at) => @plan = :feeding(at * factor)
+    :offshore | :cruising | :visiting(_) | :leaving => {}
+  }
 }
 
 // ## Deciding

@@ -84,16 +84,27 @@ pub proof fn freedom_ignores_the_audience(one: World, other: World, id: ClientId
 
 // ## What the viewer can do
 
-// Every creature keeps its place in the window.
+// Whatever is at a station keeps its place there, and the rest keeps its place in the window.
 pub fn World.resize(edit self, aspect: F32) {
   reshaped = Lagoon(aspect)
   if reshaped == @habitat.lagoon { return }
 
-  stretch = reshaped.size / @habitat.lagoon.size
-  for edit one in @habitat.fish { one.body.at *= stretch }
-  for edit worker in @wrasses { worker.body.at *= stretch }
-  for edit shoal in @shoals { shoal.center *= stretch }
+  for id, client in @habitat.ledger.clients {
+    @habitat.fish[id].body.at = @habitat.carry(@habitat.fish[id].body.at, client.host(), reshaped)
+  }
+
+  for edit worker in @wrasses {
+    worker.body.at = @habitat.carry(worker.body.at, worker.keeper, reshaped)
+  }
+
+  for edit echo in @echoes {
+    echo.service.at = @habitat.carry(echo.service.at, echo.service.keeper, reshaped)
+  }
+
+  for edit shoal in @shoals { shoal.stretch(reshaped.size / @habitat.lagoon.size) }
   @habitat.lagoon = reshaped
+
+  // Rounding could take a fish from the very edge of sight to just beyond it.
   @habitat.dismiss_out_of_sight()
 }
 
