@@ -58,3 +58,12 @@ test "a reef whose stations are all closed is still drawn, and asks for one" {
     dive.color(dive.twin.habitat.foot(:nip) else panic("the twin's station is still open"))
   expect bare_sand.g > bare_sand.r + 40
 }
+
+test "a pause lasts while P is held down" {
+  set_time_limit(8m)
+  tab = Dive().tab
+  tab.key_down("p")
+  tab.key_repeat("p")
+  tab.key_up("p")
+  expect tab.attribute("Pause", "aria-pressed") == "true"
+}
