@@ -1,4 +1,4 @@
-import test_tabs { css, role, wait }
+import test_tabs { BrowserTab, css, role, wait }
 import ../looking { Dive }
 
 with test_tabs
@@ -59,11 +59,29 @@ test "a reef whose stations are all closed is still drawn, and asks for one" {
   expect bare_sand.g > bare_sand.r + 40
 }
 
-test "a pause lasts while P is held down" {
+test "a shortcut that's held down acts once" {
   set_time_limit(8m)
-  tab = Dive().tab
-  tab.key_down("p")
-  tab.key_repeat("p")
-  tab.key_up("p")
-  expect tab.attribute("Pause", "aria-pressed") == "true"
+  tab = Dive(is_still: true).tab
+  for command in commands {
+    // This gives Escape two things to put away.
+    tab.click(css(".label b", text: "Nip"))
+    if command.id == :cancel { tab.click("Plant a station") }
+
+    untouched = controls(tab)
+    tab.key_down(command.keys)
+    pressed = controls(tab)
+    expect pressed != untouched
+    tab.key_repeat(command.keys)
+    tab.key_up(command.keys)
+    expect controls(tab) == pressed
+    tab.press("escape")
+  }
+}
+
+// Which of the toolbar's buttons are on, and how many cards and dialogs are open.
+fn controls(tab: BrowserTab) -> (List<Text>, Int) {
+  on = ["Plant a station", "Pause", "Fast forward"].filter(
+    name => tab.attribute(name, "aria-pressed") == "true"
+  )
+  (on.map(name => "{name}"), tab.count(css(".subject, .guide")))
 }
