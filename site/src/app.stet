@@ -13,10 +13,14 @@ import ./reef
 view Page() {
   var listener = shortcuts.Listener()
 
-  <main
-    class="dark"
-    on.keydown={if @listener.press(event, toolbar.commands) is some(order) { toolbar.obey(order) }}
-  >
+  fn take_shortcut(event: KeyEvent) {
+    order = @listener.press(event, toolbar.commands) else return
+
+    // Most orders turn something on or off, so a key that's held would make it flicker.
+    if not event.repeat { toolbar.obey(order) }
+  }
+
+  <main class="dark" on.keydown={take_shortcut(event)}>
     <Water/>
     <header class="masthead">
       <h1>"The Reef's Cleaning Stations"</h1>
