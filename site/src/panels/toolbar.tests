@@ -85,3 +85,13 @@ fn controls(tab: BrowserTab) -> (List<Text>, Int) {
   )
   (on.map(name => "{name}"), tab.count(css(".subject, .guide")))
 }
+
+test "a station can be planted with the keyboard alone" {
+  set_time_limit(8m)
+  tab = Dive(is_still: true).tab
+  tab.press_in("Plant a station", "enter")
+  for _ in 0..11 { tab.press("left") }
+  for _ in 0..4 { tab.press("up") }
+  tab.press("enter")
+  expect tab.texts(css(".label b")) == ["Nip", "Pearl", "Ziggy", "Moss"]
+}
