@@ -17,6 +17,8 @@ minutes, and the coral glows at night.
 - **Tap a cleaner's station** to see its chance of biting for each size of audience, **or a fish**
   to see what it thinks of each cleaner, and why.
 - **Read the corner panel,** which counts the real bites among the last 600 mouthfuls.
+- **With a keyboard,** Tab to the water and move the ring with the arrow keys. Enter or Space taps
+  there, or takes hold of a station or a shoal until it's pressed again.
 - Press P to pause, F to fast forward, N for a new station, and ? for a field guide. The reef begins
   paused if your device asks for reduced motion. Nothing is saved over a reload.
 

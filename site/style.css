@@ -10,6 +10,21 @@ canvas { cursor: grab; }
 canvas.pointing { cursor: pointer; }
 canvas.holding { cursor: grabbing; }
 
+/* The ring shows where the keys would press, and that the water has the focus. */
+canvas:focus-visible { outline: none; }
+.ring {
+  position: fixed;
+  z-index: 1;
+  translate: -50% -50%;
+  width: 26px;
+  height: 26px;
+  border: 3px solid white;
+  border-radius: 50%;
+  box-shadow: 0 0 0 2px rgb(3 30 52 / 0.88);
+  pointer-events: none;
+}
+.ring.pointing { border-color: #ffd36b; }
+
 .glass {
   background: rgb(3 30 52 / 0.88);
   border: 1px solid rgb(160 235 255 / 0.16);

@@ -62,8 +62,28 @@ view Water() {
     reef.release()
   }
 
+  fn take_key(event: KeyEvent) {
+    if @finger is not none or event.ctrl or event.alt or event.meta { return }
+    match event.key {
+      "ArrowLeft" => reef.steer(vec2(-1, 0))
+      "ArrowRight" => reef.steer(vec2(1, 0))
+      "ArrowUp" => reef.steer(vec2(0, -1))
+      "ArrowDown" => reef.steer(vec2(0, 1))
+      "Enter" | " " => if not event.repeat { reef.take_or_let_go() }
+      "Escape" => reef.release()
+      else => {}
+    }
+  }
+
+  // The key that brings the focus here, such as Tab, is only heard as it comes up.
+  fn show_ring() {
+    if @finger is none { reef.steer(Vec2.zero()) }
+  }
+
   <canvas
-    role="img"
+    id="water"
+    role="application"
+    tabindex="0"
     aria-label="A coral lagoon, where fish queue at the stations of cleaner wrasses."
     class.pointing={reef.hand.is_over_subject(reef.world.habitat)}
     class.holding={reef.hand.grip != :empty}
@@ -74,7 +94,18 @@ view Water() {
     on.pointercancel={lift(event)}
     // Otherwise a tap ends in a click on whatever it has just opened, such as "Close station".
     on.touchend.prevent={}
+    on.keydown={take_key(event)}
+    on.keyup={show_ring()}
+    on.blur={reef.leave_water()}
   ></canvas>
+  if reef.uses_keys and reef.hand.spot is some(spot) {
+    <div
+      class="ring"
+      class.pointing={reef.hand.is_over_subject(reef.world.habitat)}
+      style.left="{F64(spot.x) * 100.0}%"
+      style.top="{F64(spot.y) * 100.0}%"
+    ></div>
+  }
 }
 
 fn spot_of(event: PointerEvent) -> Vec2 {

@@ -22,6 +22,9 @@ pub table Pace | speed: F64 {
 pub var world = World.opening()
 pub var hand = Hand()
 
+// Whether the keys have the hand, which then needs a ring to show where it is.
+pub var uses_keys = false
+
 pub var pace: Pace = if Window.matches_media("(prefers-reduced-motion: reduce)") {
   :paused
 } else {
@@ -34,13 +37,35 @@ var screen: HTMLCanvasElement? = none
 
 // ## Input
 
-pub fn press(spot: Vec2) { @hand.press(edit @world, spot) }
+pub fn press(spot: Vec2) {
+  @uses_keys = false
+  @hand.press(edit @world, spot)
+}
 
-pub fn point(spot: Vec2) { @hand.move(edit @world, spot) }
+pub fn point(spot: Vec2) {
+  @uses_keys = false
+  @hand.move(edit @world, spot)
+}
 
 pub fn release() { @hand.release(edit @world) }
 
-pub fn toggle_seedling() { @hand.toggle_seedling(@world) }
+pub fn steer(way: Vec2) {
+  @uses_keys = true
+  @hand.steer(edit @world, way)
+}
+
+pub fn take_or_let_go() { @hand.take_or_let_go(edit @world) }
+
+pub fn leave_water() {
+  @uses_keys = false
+  release()
+}
+
+// The water takes the focus, so that the keys can carry the seedling.
+pub fn toggle_seedling() {
+  @hand.toggle_seedling(@world)
+  if @hand.grip == :seedling { Window.focus("water") }
+}
 
 pub fn meet(keeper: Cleaner) { @hand.subject = :cleaner(keeper) }
 

@@ -9,6 +9,10 @@ import ./world { World }
 // A press has to move this far to be a drag.
 const slack: F32 = 2
 
+// An arrow key moves the hand this far, which is too short to step over the smallest fish.
+const stride: F32 = 3
+const middle = vec2(0.5, 0.5)
+
 // What the viewer has picked out to read about.
 pub type Subject = cleaner(Cleaner) | fish(ClientId)
 
@@ -21,7 +25,7 @@ pub type Grip =
   | undecided(start: Vec2)
   | lure(shoal: Size)
 
-// `spot` is where the pointer is, if it's over the lagoon.
+// `spot` is where the pointer or the arrow keys last put it.
 pub type Hand {
   pub readonly spot: Vec2? = none,
   pub readonly grip: Grip = :empty,
@@ -97,6 +101,28 @@ pub fn Hand.release(edit self, edit world: World) {
 
   if @grip is :lure(shoal) { world.release_shoal(shoal) }
   if @grip != :seedling { @grip = :empty }
+}
+
+// Takes one stride, as an arrow key does.
+pub fn Hand.steer(edit self, edit world: World, way: Vec2) {
+  claim world.habitat.ledger.has_same_accounts(old world.habitat.ledger)
+
+  @move(edit world, (@spot else middle) + way * stride / world.habitat.lagoon.size)
+}
+
+// A key needn't be held for a drag. One stroke takes hold of a station or a shoal, and the next
+// lets go. Anything else is a tap.
+pub fn Hand.take_or_let_go(edit self, edit world: World) {
+  claim world.habitat.ledger.has_same_accounts(old world.habitat.ledger)
+
+  if @grip is :coral(_, _) | :lure(_) {
+    @release(edit world)
+    return
+  }
+
+  is_planting = @grip == :seedling
+  @press(edit world, @spot else middle)
+  if is_planting or @grip is :undecided(_) { @release(edit world) }
 }
 
 // Whether a press would pick something out.

@@ -89,6 +89,8 @@ type Gesture =
   | press(u8, u8)
   | move(u8, u8)
   | release
+  | steer(i8, i8)
+  | enter
   | seedling
   | close(Cleaner)
   | call(Cleaner)
@@ -112,6 +114,8 @@ test "whatever the viewer does, only fish near an open station queue, and no sho
       :press(x, y) => hand.press(edit world, vec2(F32(x), F32(y)) / 255)
       :move(x, y) => hand.move(edit world, vec2(F32(x), F32(y)) / 200 - 0.1)
       :release => hand.release(edit world)
+      :steer(x, y) => hand.steer(edit world, vec2(F32(x), F32(y)) / 8)
+      :enter => hand.take_or_let_go(edit world)
       :seedling => hand.toggle_seedling(world)
       :close(keeper) => world.close_station(keeper)
       :call(keeper) => world.call_shoal(keeper)

@@ -26,6 +26,10 @@ pub view Guide(on.close) {
       <b>"Try"</b>
       " herding a shoal to Nip, and watch its bite risk fall. Then plant a rival beside it, or close every other station."
     </p>
+    <p>
+      <b>"With a keyboard,"</b>
+      " Tab to the water and steer with the arrow keys. Enter meets a fish, plants a seedling, or takes hold of a station or a shoal until you press it again."
+    </p>
     <shortcuts.Sheet commands={toolbar.commands}/>
     <button class="primary" on.click={on.close()}>"Back to the reef"</button>
   </Dialog>

@@ -43,7 +43,12 @@ fn hint(world: World, hand: Hand, is_paused: Bool) -> Text {
 
 pub view Toolbar() {
   <footer class="toolbar">
-    <p class="hint">{hint(reef.world, reef.hand, reef.pace == :paused)}</p>
+    <div>
+      if reef.uses_keys {
+        <p class="hint">"The arrow keys move the ring. Enter presses there, or lets go."</p>
+      }
+      <p class="hint">{hint(reef.world, reef.hand, reef.pace == :paused)}</p>
+    </div>
     <div class="glass row">
       <button
         class="primary"

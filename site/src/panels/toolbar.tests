@@ -95,3 +95,25 @@ test "a station can be planted with the keyboard alone" {
   tab.press("enter")
   expect tab.texts(css(".label b")) == ["Nip", "Pearl", "Ziggy", "Moss"]
 }
+
+test "the keys have a ring until a pointer takes over, and drop a shoal on Escape or Tab" {
+  set_time_limit(8m)
+  tab = Dive(is_still: true).tab
+  expect tab.count(css(".ring")) == 0
+  tab.press("tab")
+  ring = tab.bounding_box(css(".ring"))
+  expect (ring.x + ring.width / 2.0, ring.y + ring.height / 2.0) == (440.0, 275.0)
+  tab.point_at(css("canvas"), 500.0, 60.0)
+  expect tab.count(css(".ring")) == 0
+
+  for key in ["escape", "tab"] {
+    tab.key_down("enter")
+    tab.key_repeat("enter")
+    tab.key_up("enter")
+    expect tab.has_text(css(".hint"), "Let go at a station")
+    tab.press(key)
+    expect tab.is_visible("The reef is paused.")
+  }
+
+  expect tab.count(css(".ring")) == 0
+}
