@@ -117,3 +117,10 @@ test "the keys have a ring until a pointer takes over, and drop a shoal on Escap
 
   expect tab.count(css(".ring")) == 0
 }
+
+test "the field guide opens at its beginning, in a window that's too short for it" {
+  set_time_limit(8m)
+  tab = looking.still_phone(375, 600)
+  tab.click("Field guide")
+  expect tab.bounding_box(css(".guide h2")).y > tab.bounding_box(role(:dialog)).y
+}
