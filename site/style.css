@@ -90,6 +90,7 @@ small { color: #a9d3e2; font-size: 11.5px; }
 .comparisons { display: grid; gap: 7px 18px; margin-top: 5px; }
 
 .guide { width: 38rem; background: #062438; }
+.guide h2 { outline: none; }
 .guide p { margin: 0 0 0.7em; color: inherit; }
 .guide b { color: #8ff5dc; }
 

@@ -5,7 +5,8 @@ import ./toolbar
 
 pub view Guide(on.close) {
   <Dialog class="guide" aria-label="Field guide" on.close={on.close()}>
-    <h2>"Field guide"</h2>
+    // The focus would otherwise go to the button, and scroll a small screen to the end.
+    <h2 tabindex="-1" autofocus>"Field guide"</h2>
     <p>
       <b>"Cleaners"</b>
       " are the slim, striped wrasses. Each dark speck on a fish is a parasite, and each sparkle is one being eaten. A red ring is a stolen bite."
