@@ -70,9 +70,10 @@ pub spec fn Habitat.has_queues_in_sight(self) -> Bool {
   @fish.size == @ledger.clients.size and every id in 0..@fish.size { @is_in_sight_or_away(id) }
 }
 
+// The distance is written out, so that a change to `queue.sight` can't loosen the claim with it.
 spec fn Habitat.is_in_sight_or_away(self, id: Int) -> Bool {
   if @ledger.clients[id].place is :waiting(keeper) | :served(keeper) {
-    @foot(keeper) is some(foot) and (@fish[id].body.at - queue.center(foot)).length() < queue.sight
+    @foot(keeper) is some(foot) and (@fish[id].body.at - queue.center(foot)).length() < 34
   }
 }
 

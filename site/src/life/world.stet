@@ -37,6 +37,12 @@ pub type World {
   claim every pub method except [run, step] {
     @habitat.ledger.has_same_accounts(old @habitat.ledger)
   }
+  // Nor can the viewer embolden or hurry a cleaner, as by bringing it a crowd.
+  claim every pub method except [run, step] {
+    every keeper: Cleaner {
+      @wrasses[keeper.index()].has_same_temper(old @wrasses[keeper.index()])
+    }
+  }
   // However much time passes, no meal is lost, and no opinion falls without a bite.
   claim every method { @habitat.ledger.follows(old @habitat.ledger) }
 
@@ -158,6 +164,12 @@ pub fn World.run(edit self, seconds: Int) {
 pub fn World.step(edit self) {
   claim @habitat.ledger.only_witnesses_object(old @habitat.ledger)
 
+  // However many are watching, no cleaner gets a second turn, or loses its wariness any faster.
+  claim @habitat.steps == old @habitat.steps + 1
+  claim every keeper: Cleaner {
+    @wrasses[keeper.index()].is_one_turn_after(old @wrasses[keeper.index()], @habitat.steps)
+  }
+
   // Every mouthful goes through these two, whose claims keep the audience away from the die.
   claim never uses Wrasse.work except [World.tend_station]
   claim never uses Ledger.nibble except [Wrasse.work]
@@ -172,7 +184,17 @@ pub fn World.step(edit self) {
   for edit echo in @echoes { echo.age += step_seconds }
   @echoes.retain(echo => echo.age < 1)
   @habitat.step()
-  for keeper in Cleaner.all {
+  for turn, keeper in Cleaner.all {
+    invariant @habitat.steps == old @habitat.steps + 1
+    invariant every other: Cleaner {
+      (was, now) = (old @wrasses[other.index()], @wrasses[other.index()])
+      if other.index() < turn {
+        now.is_one_turn_after(was, @habitat.steps)
+      } else {
+        now.has_same_temper(was)
+      }
+    }
+
     invariant @habitat.ledger.follows(old @habitat.ledger)
     invariant @habitat.ledger.only_witnesses_object(old @habitat.ledger)
 
@@ -204,9 +226,16 @@ fn World.tend_station(edit self, keeper: Cleaner) {
     place == fish.place or (fish.place == :waiting(keeper) and place == :served(keeper))
   }
 
-  // Nothing that happens at its station makes a cleaner bolder.
-  claim @wrasses[keeper.index()].wariness
-    >= wrasse.calmed(old @wrasses[keeper.index()].wariness, old @habitat.steps)
+  // Nothing that happens at its station makes a cleaner bolder, or touches another cleaner.
+  claim @habitat.steps == old @habitat.steps
+  claim every other: Cleaner {
+    (was, now) = (old @wrasses[other.index()], @wrasses[other.index()])
+    if other == keeper {
+      now.is_one_turn_after(was, @habitat.steps)
+    } else {
+      now.has_same_temper(was)
+    }
+  }
 
   // The cleaner works once at most, with its own client's freedom, and with the reef's luck.
   claim Wrasse.work.calls.size <= 1

@@ -44,6 +44,16 @@ pub spec fn calmed(wariness: Int, steps: Int) -> Int {
   if wariness > 0 and steps % steps_a_second == 0 { wariness - 1 } else { wariness }
 }
 
+pub spec fn Wrasse.has_same_temper(self, earlier: Wrasse) -> Bool {
+  @wariness == earlier.wariness and @effort == earlier.effort
+}
+
+// It's no bolder than the clock has made it, and at most one step nearer its next mouthful.
+pub spec fn Wrasse.is_one_turn_after(self, earlier: Wrasse, steps: Int) -> Bool {
+  @wariness >= calmed(earlier.wariness, steps)
+    and (@effort == earlier.effort or @effort == (earlier.effort + 1) % steps_a_mouthful)
+}
+
 // It darts at its client's next parasite, or dances over its coral to attract one.
 pub fn Wrasse.swim(edit self, habitat: Habitat, foot: Vec2) {
   claim @keeper == old @keeper and @effort == old @effort
