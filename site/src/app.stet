@@ -4,11 +4,15 @@ import shading { Vec2, vec2 }
 import widgets/shortcuts
 import widgets/toasts { ToastList }
 import widgets/tooltips { Tooltips }
+import ./life/world { World }
 import ./panels/cards { SubjectCard }
 import ./panels/field_notes { FieldNotes }
 import ./panels/labels { Labels }
 import ./panels/toolbar { Toolbar }
 import ./reef
+
+// The World's claims would mean little if a handler or a task could make a new one.
+claim never uses World.new except [reef.first_world]
 
 view Page() {
   var listener = shortcuts.Listener()

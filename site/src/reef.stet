@@ -19,7 +19,10 @@ pub table Pace | speed: F64 {
   fast         | 4.0
 }
 
-pub var world = World.opening()
+// This is the page's only way to make a World, and is only for the var below.
+pub fn first_world() -> World { World.opening() }
+
+pub var world = first_world()
 pub var hand = Hand()
 
 // Whether the keys have the hand, which then needs a ring to show where it is.
