@@ -8,19 +8,32 @@ minutes, and the coral glows at night.
 
     stet run    # serves it at http://127.0.0.1:8080, for a browser that has WebGPU
 
+## Open questions
+
+The spec doesn't settle these. Each says what happens today.
+
+- **Should the viewer's stations outlast a reload?** Nothing is saved, so the reef opens afresh.
+- **Should stations slide apart when the window is reshaped?** They keep their spots, so two that
+  were planted close on an upright phone overlap when it's turned. Moving them could change who has
+  a monopoly.
+- **Should the corner panel show one cleaner at a time?** It mixes them all, so now and then a
+  larger audience shows a point or two more bites, though no one cleaner behaves that way.
+- **Should a closed station's cleaner calm down?** It reopens as wary as it was when it closed.
+- **Should every walkout be announced?** If one bite drives off two shoals, only one makes the news.
+
 ## What you can do
 
 - **Herd a shoal.** Drag through the water, and one follows the plankton. Let go at a station to
   give its cleaner an audience, and watch the bite risk on its label fall.
 - **Plant, drag or close stations,** up to six. An amber trail leads from a home that has only one
   cleaner in reach, and a white trail from one that has a choice.
-- **Tap a cleaner's station** to see its chance of biting for each size of audience, **or a fish**
-  to see what it thinks of each cleaner, and why.
+- **Tap a cleaner's station** to see its chance of biting before audiences of up to eight, **or a
+  fish** to see what it thinks of each cleaner, and why.
 - **Read the corner panel,** which counts the real bites among the last 600 mouthfuls.
 - **With a keyboard,** Tab to the water and move the ring with the arrow keys. Enter or Space taps
   there, or takes hold of a station or a shoal until it's pressed again.
 - Press P to pause, F to fast forward, N for a new station, and ? for a field guide. The reef begins
-  paused if your device asks for reduced motion. Nothing is saved over a reload.
+  paused if your device asks for reduced motion.
 
 ## The rules, and what's proved
 
@@ -40,31 +53,35 @@ of it, and of the `World` that moves the fish and keeps it.
 - **More spectators never make the same cleaner more likely to cheat,** given the same kind of
   client and the same wariness. Each mouthful takes one throw of the same hundred-sided die, and a
   throw that means a bite before a crowd means one before fewer. The audience doesn't change what
-  kind of client a fish is, or wear off a working cleaner's wariness. Two spectators at least halve
-  the chance that it has in private. The spectators are exactly the fish in its queue, and a label
-  is given its risk by the formula that the die is thrown against.
-- **Planting, moving, closing, herding and resizing change no parasite, meal or opinion.** Only the
-  passing of time does.
+  kind of client a fish is. Whoever is watching, a cleaner's wariness wears off by a point a second
+  at most, and it gets no more than one turn a step. Two spectators at least halve the chance that
+  it has in private. The spectators are exactly the fish in its queue, and a label is given its
+  risk by the formula that the die is thrown against.
+- **Planting, moving, closing, herding and resizing change no parasite, meal or opinion,** and no
+  cleaner's wariness. Only the passing of time does.
 - A resident that has a choice is never at more risk than one that hasn't, nor a traveler than
   either, other things being equal.
 
-It's also proved that no cleaner keeps two stations.
+It's also proved that no cleaner keeps two stations, and the compiler checks that the page can only
+make a `World` through `first_world`.
 
-The proofs stop at the `World`, the `Hand` that works it, and the figures for the labels. They don't
-cover the page's handlers, or what it draws. They're about calls that return: an index or a sum that
-isn't proved safe is checked as the page runs.
+The proofs stop at the `World`, the `Hand` that works it, and the audience and risk for the labels.
+They don't cover the page's handlers, or what it draws. They're about calls that return: an index or
+a sum that isn't proved safe is checked as the page runs.
 
 ## What's only tested
 
-- That the page keeps one `World`, whatever the viewer does.
+- That the page keeps its first `World`, whatever the viewer does.
 - That the die is fair. Bites come as often as the chance says for audiences of up to 47, and as
-  often as the labels say on a running reef, where each cleaner gets one turn a step.
-- That a fish which wants a cleaner gets into its queue, and that a station which is only nudged
-  keeps its queue.
+  often as the labels say on a running reef.
+- That each cleaner does get its turns, and so calls its next client.
+- That a fish which wants a cleaner gets into its queue, however long that is, and keeps its place
+  when the station is nudged or the window is reshaped.
+- That the keys can do all that a pointer can, and that a finger's tap on the water presses no
+  button.
 - Which residents have a choice, how fish choose and walk out, how fast grudges fade, herding, and
   where a station may stand.
-- That over some minutes an audience or a rival really does cut the bites. The corner panel mixes
-  all the cleaners, so its rows can be out of order for a while.
+- That over some minutes an audience or a rival really does cut the bites.
 - What's on the screen. Tests open the page with a GPU, and look for the water, sand, trails, coral,
   cleaners, parasites, faces, meals, bites, lines of sight, the queues' glows, plankton and night,
   and for five of the twelve kinds of client. They also read the labels, cards, hints and news.
