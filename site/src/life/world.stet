@@ -262,7 +262,12 @@ fn World.tend_station(edit self, keeper: Cleaner) {
 
 fn World.react_to_bite(edit self, biter: Cleaner) {
   claim @habitat.has_same_layout(old @habitat) and identical(@habitat.ledger, old @habitat.ledger)
-  claim @wrasses[biter.index()].wariness >= old @wrasses[biter.index()].wariness
+  claim @habitat.steps == old @habitat.steps
+  claim every keeper: Cleaner {
+    (was, now) = (old @wrasses[keeper.index()], @wrasses[keeper.index()])
+    now.effort == was.effort
+      and if keeper == biter { now.wariness >= was.wariness } else { now.wariness == was.wariness }
+  }
 
   customers = @habitat.customers(biter)
   for resident in @residents { resident.react_to_bite(edit @habitat, biter) }
