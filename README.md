@@ -8,19 +8,6 @@ minutes, and the coral glows at night.
 
     stet run    # serves it at http://127.0.0.1:8080, for a browser that has WebGPU
 
-## Open questions
-
-The spec doesn't settle these. Each says what happens today.
-
-- **Should the viewer's stations outlast a reload?** Nothing is saved, so the reef opens afresh.
-- **Should stations slide apart when the window is reshaped?** They keep their spots, so two that
-  were planted close on an upright phone overlap when it's turned. Moving them could change who has
-  a monopoly.
-- **Should the corner panel show one cleaner at a time?** It mixes them all, so now and then a
-  larger audience shows a point or two more bites, though no one cleaner behaves that way.
-- **Should a closed station's cleaner calm down?** It reopens as wary as it was when it closed.
-- **Should every walkout be announced?** If one bite drives off two shoals, only one makes the news.
-
 ## What you can do
 
 - **Herd a shoal.** Drag through the water, and one follows the plankton. Let go at a station to
@@ -34,6 +21,33 @@ The spec doesn't settle these. Each says what happens today.
   there, or takes hold of a station or a shoal until it's pressed again.
 - Press P to pause, F to fast forward, N for a new station, and ? for a field guide. The reef begins
   paused if your device asks for reduced motion.
+
+## Making a living
+
+- **A belly** runs from 0 to 100, and starts at 50. A parasite adds 1, a bite adds 2, and food beyond
+  100 is lost. Every two seconds of reef time, a cleaner with a station loses 1, and one without
+  forages 1 while it's below 50. Neither a bite nor foraging is a meal. Below 25 it's hungry. All
+  bellies share one clock, which comes before a mouthful in the same step.
+- **A cleaner gives up** as soon as its belly is 0 and no fish is on its stage or in its queue. A
+  client that it has called counts, and a fish that has yet to join the queue doesn't. Its station
+  closes as if the viewer had closed it, the wrasse swims off, and a hand that held it is left empty.
+  The news always says so, and its card stays open. Nobody gives up on a paused reef.
+- **Any cleaner without a station can be planted, unless it's hungry.** It brings its belly,
+  reputation and counts. The first that can be planted is picked already, and if there's none, the
+  toolbar says why. The offer takes the place of the card or the corner panel while it's open.
+- **A cleaner's record** has the last ten minutes in half-minute columns, with the running one last.
+  Each has its meals and bites, and its belly and market as the column ended. It outlasts moving,
+  closing and replanting. The reef is two minutes old when it opens, so it starts with five columns.
+- **A cleaner calms down** by a point a second, with or without a station.
+
+## Other rules
+
+- Nothing is saved, so a reload opens the reef afresh.
+- Stations keep their spots when the window is reshaped, even if they then overlap. Moving them could
+  change who has a monopoly.
+- The corner panel mixes all the cleaners. So now and then a larger audience shows a point or two
+  more bites, though no one cleaner behaves that way.
+- If one bite drives off two shoals, only one makes the news.
 
 ## The rules, and what's proved
 
