@@ -248,6 +248,7 @@ fn World.tend_station(edit self, keeper: Cleaner) {
       and water.luck == old @habitat.luck
   }
 
+  @wrasses[keeper.index()].pass_time(@habitat.steps)
   foot = @habitat.foot(keeper) else return
   @habitat.ledger.call_next(keeper)
   @wrasses[keeper.index()].swim(@habitat, foot)

@@ -45,6 +45,16 @@ test "a cleaner grows wary when customers walk out" {
   expect wariest > 10
 }
 
+test "a cleaner without a station calms down by a point a second" {
+  var world = World(1)
+  world.wrasses[0].wariness = 30
+  world.close_station(:nip)
+  world.run(10)
+  expect world.wrasses[0].wariness == 20
+  world.run(30)
+  expect world.wrasses[0].wariness == 0
+}
+
 // The bites that Nip's captive neighbors have felt.
 fn bites_on_the_left(world: World) -> Int {
   world.residents

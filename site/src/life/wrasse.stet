@@ -54,12 +54,18 @@ pub spec fn Wrasse.is_one_turn_after(self, earlier: Wrasse, steps: Int) -> Bool 
     and (@effort == earlier.effort or @effort == (earlier.effort + 1) % steps_a_mouthful)
 }
 
+// What the clock does to a cleaner in one step, whether or not it has a station.
+pub fn Wrasse.pass_time(edit self, steps: Int) {
+  claim @keeper == old @keeper and @effort == old @effort
+  claim @wariness == calmed(old @wariness, steps)
+
+  if steps % steps_a_second == 0 { @wariness = max(@wariness - 1, 0) }
+}
+
 // It darts at its client's next parasite, or dances over its coral to attract one.
 pub fn Wrasse.swim(edit self, habitat: Habitat, foot: Vec2) {
-  claim @keeper == old @keeper and @effort == old @effort
-  claim @wariness == calmed(old @wariness, habitat.steps)
+  claim identical(self, Wrasse { ..old self, body: @body })
 
-  if habitat.steps % steps_a_second == 0 { @wariness = max(@wariness - 1, 0) }
   if @client_on_stage(habitat) is some(id) {
     left = habitat.parasites(id)
     parasite = habitat.fish[id].parasite_place(max(left - 1, 0))
