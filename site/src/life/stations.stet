@@ -34,6 +34,8 @@ pub fn Stations.of(self, keeper: Cleaner) -> Station? {
   @open.first_where(station => station.keeper == keeper)
 }
 
+pub fn Stations.has(self, keeper: Cleaner) -> Bool { @of(keeper) is not none }
+
 pub fn Stations.idle_cleaner(self) -> Cleaner? {
   Cleaner.all.first_where(keeper => @open.all(station => station.keeper != keeper))
 }

@@ -1,6 +1,7 @@
 // The whole reef. It's a plain value that needs no GPU, so tests can run it for minutes.
 import shading { Vec2 }
 import ../rules/cleaner { Cleaner }
+import ../rules/hunger { Belly }
 import ../rules/ledger { ClientId, Ledger }
 import ../rules/temptation { Freedom }
 import ./fish { Fish }
@@ -43,6 +44,12 @@ pub type World {
       @wrasses[keeper.index()].has_same_temper(old @wrasses[keeper.index()])
     }
   }
+  // Nor can the viewer feed or starve one.
+  claim every pub method except [run, step] {
+    every keeper: Cleaner {
+      @wrasses[keeper.index()].belly == old @wrasses[keeper.index()].belly
+    }
+  }
   // However much time passes, no meal is lost, and no opinion falls without a bite.
   claim every method { @habitat.ledger.follows(old @habitat.ledger) }
 
@@ -71,6 +78,8 @@ pub fn World.opening() -> World {
   world.news = none
   world
 }
+
+pub fn World.belly(self, keeper: Cleaner) -> Belly { @wrasses[keeper.index()].belly }
 
 pub fn World.resident(self, id: ClientId) -> Resident? {
   @residents.first_where(one => one.id == id)
@@ -170,6 +179,9 @@ pub fn World.step(edit self) {
     @wrasses[keeper.index()].is_one_turn_after(old @wrasses[keeper.index()], @habitat.steps)
   }
 
+  // A belly changes by the clock and by that cleaner's own mouthful, and by nothing else.
+  claim every keeper: Cleaner { @has_lived_one_step(old self, keeper, @habitat.steps) }
+
   // Every mouthful goes through these two, whose claims keep the audience away from the die.
   claim never uses Wrasse.work except [World.tend_station]
   claim never uses Ledger.nibble except [Wrasse.work]
@@ -200,6 +212,11 @@ pub fn World.step(edit self) {
 
     @tend_station(keeper)
   }
+}
+
+spec fn World.has_lived_one_step(self, earlier: World, keeper: Cleaner, steps: Int) -> Bool {
+  left = wrasse.clocked(earlier.belly(keeper), steps, earlier.habitat.stations.has(keeper))
+  @belly(keeper) == min(left + @habitat.ledger.food_since(earlier.habitat.ledger, keeper), 100)
 }
 
 fn World.think(edit self) {
@@ -248,7 +265,7 @@ fn World.tend_station(edit self, keeper: Cleaner) {
       and water.luck == old @habitat.luck
   }
 
-  @wrasses[keeper.index()].pass_time(@habitat.steps)
+  @wrasses[keeper.index()].pass_time(@habitat.steps, @habitat.stations.has(keeper))
   foot = @habitat.foot(keeper) else return
   @habitat.ledger.call_next(keeper)
   @wrasses[keeper.index()].swim(@habitat, foot)

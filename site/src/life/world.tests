@@ -296,3 +296,33 @@ test "in a window of any new shape, each station's scene is whole, and the rest 
   expect now.size == was.size
   for index, place in was { expect is_close(now[index], place) }
 }
+
+// ## Making a living
+
+test "on a running reef, each belly follows a plain tally of mouthfuls and ticks" {
+  var world = World(each(1, 2)), tally = [50; 6]
+  expect world.plant_station(vec2(0.43, 0.77)) is not none
+  for step in 1..=240 * steps_a_second {
+    if step == 50 * steps_a_second { world.close_station(:moss) }
+    if step == 150 * steps_a_second { world.close_station(:pearl) }
+    working = world.habitat.stations.open.map(station => station.keeper)
+    world.step()
+    for index, keeper in Cleaner.all {
+      if step % 120 == 0 and working.has(keeper) and tally[index] > 0 { tally[index] -= 1 }
+      if step % 120 == 0 and not working.has(keeper) and tally[index] < 50 { tally[index] += 1 }
+      for echo in world.echoes {
+        if echo.age > 0 or echo.service.keeper != keeper { continue }
+        tally[index] =
+          min(tally[index] + (if echo.service.mouthful == :slime { 2 } else { 1 }), 100)
+      }
+
+      expect world.belly(keeper) == tally[index]
+    }
+  }
+}
+
+test "a starving cleaner and a full one show the same bite risk" {
+  var world = World.opening()
+  world.wrasses[0].belly = each(1, 100)
+  expect reports.all(world)[0].risk() == 18
+}

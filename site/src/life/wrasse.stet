@@ -3,6 +3,7 @@ import random { Rng }
 import shading { Vec2, sin, vec2 }
 import ../rules/cleaner { Cleaner }
 import ../rules/client { Mouthful }
+import ../rules/hunger { Belly }
 import ../rules/ledger { ClientId, Ledger }
 import ../rules/temptation { Freedom, Percent, Temptation }
 import ./habitat { Habitat }
@@ -18,7 +19,13 @@ const wariness_a_walkout = 12
 // The steps that a cleaner has spent on its next mouthful.
 pub type Effort = Int where 0 <= it < steps_a_mouthful
 
-pub data Wrasse { keeper: Cleaner, body: Swimmer, wariness: Percent = 0, effort: Effort = 0 }
+pub data Wrasse {
+  keeper: Cleaner,
+  body: Swimmer,
+  wariness: Percent = 0,
+  effort: Effort = 0,
+  belly: Belly = hunger.content,
+}
 
 // One mouthful, and how it came about.
 pub data Service {
@@ -44,6 +51,13 @@ pub spec fn calmed(wariness: Int, steps: Int) -> Int {
   if wariness > 0 and steps % steps_a_second == 0 { wariness - 1 } else { wariness }
 }
 
+// A belly as the clock leaves it. The numbers are written out, so that a slip in the code that this
+// judges can't change the claims with it.
+pub spec fn clocked(belly: Int, steps: Int, has_station: Bool) -> Int {
+  if steps % 120 != 0 { return belly }
+  if has_station { max(belly - 1, 0) } else if belly < 50 { belly + 1 } else { belly }
+}
+
 pub spec fn Wrasse.has_same_temper(self, earlier: Wrasse) -> Bool {
   @wariness == earlier.wariness and @effort == earlier.effort
 }
@@ -55,11 +69,15 @@ pub spec fn Wrasse.is_one_turn_after(self, earlier: Wrasse, steps: Int) -> Bool 
 }
 
 // What the clock does to a cleaner in one step, whether or not it has a station.
-pub fn Wrasse.pass_time(edit self, steps: Int) {
+pub fn Wrasse.pass_time(edit self, steps: Int, has_station: Bool) {
   claim @keeper == old @keeper and @effort == old @effort
   claim @wariness == calmed(old @wariness, steps)
+  claim @belly == clocked(old @belly, steps, has_station)
 
   if steps % steps_a_second == 0 { @wariness = max(@wariness - 1, 0) }
+  if steps % (hunger.seconds_a_tick * steps_a_second) == 0 {
+    @belly = hunger.after_tick(@belly, has_station)
+  }
 }
 
 // It darts at its client's next parasite, or dances over its coral to attract one.
@@ -123,6 +141,9 @@ pub fn Wrasse.work(edit self, edit habitat: Habitat, id: ClientId, freedom: Free
 
   claim habitat.has_same_layout(old habitat)
 
+  // It's fed by the mouthful that the ledger shows, and no other cleaner is.
+  claim @belly == min(old @belly + habitat.ledger.food_since(old habitat.ledger, @keeper), 100)
+
   // A cheated client jolts, and everyone waiting is alarmed. No other fish notices anything.
   claim every other, one in old habitat.fish {
     is_watching = habitat.ledger.clients.get(other)?.place == :waiting(@keeper)
@@ -137,6 +158,7 @@ pub fn Wrasse.work(edit self, edit habitat: Habitat, id: ClientId, freedom: Free
   if @effort > 0 { return none }
 
   mouthful = try habitat.ledger.nibble(@keeper, @temptation(freedom), habitat.luck.below(100))
+  @belly = hunger.after_mouthful(@belly, mouthful)
   audience = habitat.ledger.queue(@keeper)
   if mouthful == :slime {
     habitat.fish[id].jolt = 1
@@ -160,6 +182,19 @@ pub proof fn a_crowd_never_tempts(
   require quiet.ledger.spectators(worker.keeper) <= crowded.ledger.spectators(worker.keeper)
   claim not (next_mouthful(worker, crowded, id, freedom) == :slime
     and next_mouthful(worker, quiet, id, freedom) == :parasite)
+}
+
+// With the same luck, a cleaner takes the same mouthful however full it is.
+pub proof fn a_belly_has_no_say(
+  worker: Wrasse,
+  belly: Belly,
+  habitat: Habitat,
+  id: ClientId,
+  freedom: Freedom,
+) {
+  spec twin = Wrasse { ..worker, belly }
+  claim twin.temptation(freedom) == worker.temptation(freedom)
+  claim next_mouthful(twin, habitat, id, freedom) == next_mouthful(worker, habitat, id, freedom)
 }
 
 spec fn next_mouthful(

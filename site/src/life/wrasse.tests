@@ -45,3 +45,52 @@ test "a cleaner bites as often as its chance says, before any size of audience" 
   expected = 10_000.0 * trial.chance
   expect (bites - expected).abs() <= 4.0 * (expected * (1.0 - trial.chance)).sqrt()
 }
+
+// It takes a mouthful of this kind, and lets any other throw of the die go by.
+fn eat(edit worker: Wrasse, edit habitat: Habitat, wanted: Mouthful) {
+  loop {
+    var twin = worker, water = habitat
+    if take_mouthful(edit twin, edit water, :captive) == wanted {
+      (worker, habitat) = (twin, water)
+      return
+    }
+
+    _ = habitat.luck.below(100)
+  }
+}
+
+fn fang_with(belly: Belly) -> Wrasse {
+  Wrasse { keeper: :fang, body: Swimmer { at: Vec2.zero() }, belly }
+}
+
+test "five parasites and two bites in six seconds take a belly from 50 to 56, and are five meals" {
+  var habitat = station_with(:fang, 0), worker = fang_with(50)
+  for step in 1..=6 * steps_a_second {
+    worker.pass_time(step, true)
+    if step % 50 == 0 {
+      eat(edit worker, edit habitat, if step <= 250 { :parasite } else { :slime })
+    }
+  }
+
+  expect (worker.belly, habitat.ledger.meals_of(:fang)) == (56, 5)
+}
+
+test "food beyond 100 is lost, but a parasite is still a meal" {
+  var habitat = station_with(:fang, 0), worker = fang_with(99)
+  eat(edit worker, edit habitat, :slime)
+  expect (worker.belly, habitat.ledger.meals_of(:fang)) == (100, 0)
+  eat(edit worker, edit habitat, :parasite)
+  expect (worker.belly, habitat.ledger.meals_of(:fang)) == (100, 1)
+}
+
+test "a starving cleaner and a full one take the same mouthful on the same throw" {
+  var lean = station_with(:fang, 1), rich = station_with(:fang, 1), taken = Set<Mouthful>()
+  for _ in 0..500 {
+    var starving = fang_with(1), sated = fang_with(100)
+    mouthful = take_mouthful(edit starving, edit lean, :captive)
+    expect take_mouthful(edit sated, edit rich, :captive) == mouthful
+    taken.add(mouthful)
+  }
+
+  expect taken.size == 2
+}
