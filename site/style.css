@@ -2,7 +2,7 @@
 @palette { color: #2fd0c8 }
 
 html, body { margin: 0; height: 100%; overflow: hidden; background: #06304a; }
-main { color: #f0fbff; font-size: 14px; line-height: 1.35; }
+main { --belly: #7ee08f; --hunger: #ff9d7a; color: #f0fbff; font-size: 14px; line-height: 1.35; }
 canvas { position: fixed; inset: 0; width: 100%; height: 100%; touch-action: none; }
 .no-gpu { position: fixed; top: 45%; left: 50%; translate: -50% 0; }
 
@@ -83,6 +83,10 @@ small { color: #a9d3e2; font-size: 11.5px; }
 .bars li { display: grid; grid-template-columns: 1fr 30% 2.5em; align-items: center; gap: 6px; margin: 1px 0; }
 .track { height: 7px; border-radius: 4px; background: rgb(255 255 255 / 0.12); overflow: hidden; }
 .track span { display: block; height: 100%; background: #ff6b6b; }
+.gauge { display: block; width: 100%; height: 3px; margin: 2px 0; background: rgb(255 255 255 / 0.2); }
+.gauge span { background: var(--belly); }
+.gauge.low span { background: var(--hunger); }
+.hungry { color: var(--hunger); font-size: 0.85em; }
 .figure { text-align: right; font-variant-numeric: tabular-nums; }
 
 .notes { padding: 9px 14px; }

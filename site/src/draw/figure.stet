@@ -6,6 +6,7 @@ import ../life/swimmer { Swimmer }
 import ../life/world { World }
 import ../life/wrasse { Wrasse }
 import ../rules/client { max_parasites }
+import ../rules/hunger
 import ./finned
 import ./giants
 import ./light { Light }
@@ -50,7 +51,7 @@ fn of_client(one: Fish, parasites: Int) -> Figure {
 fn of_cleaner(worker: Wrasse) -> Figure {
   Figure {
     species: none,
-    build: skins.wrasse_build,
+    build: skins.wrasse_build(F32(worker.belly) / F32(hunger.full)),
     body: worker.body,
     size: wrasse.length / 2,
     tint: tints.of_cleaner(worker.keeper),

@@ -1,6 +1,6 @@
 // The build and the markings of each kind of fish. A point on a fish is measured from its middle,
 // in half lengths, with the nose at x = 1 and y running down.
-import shading { Rgb, Vec2, rgb, sin, smoothstep, vec2 }
+import shading { Rgb, Vec2, mix, rgb, sin, smoothstep, vec2 }
 import ../life/species { Species }
 import ./shapes { dots, ellipse }
 
@@ -23,7 +23,10 @@ pub table build_of(species: Species) -> Build {
   :turtle or :manta => Build { depth: 0, fins: 0, fork: 0, snout: 0 }
 }
 
-pub const wrasse_build = Build { depth: 0.19, fins: 0.06, fork: -0.03, snout: 0.05 }
+// `fullness` runs from 0 for a starving cleaner to 1 for a plump one.
+pub fn wrasse_build(fullness: F32) -> Build {
+  Build { depth: mix(0.1, 0.28, fullness), fins: 0.06, fork: -0.03, snout: 0.05 }
+}
 
 pub const ink = rgb(0.004, 0.006, 0.025)
 const chalk = rgb(1, 0.98, 0.92)

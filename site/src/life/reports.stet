@@ -1,6 +1,7 @@
 // What the panels say about a station.
 import shading { Vec2, vec2 }
 import ../rules/cleaner { Cleaner }
+import ../rules/hunger { Belly }
 import ../rules/temptation { Freedom, Percent, Temptation }
 import ./queue
 import ./stations { Market, Station }
@@ -14,6 +15,7 @@ pub data Report {
   has_client: Bool,
   spectators: Size,
   temptation: Temptation,
+  belly: Belly,
   meals: Int,
   bites: Int,
 }
@@ -48,6 +50,7 @@ fn of_station(world: World, station: Station) -> Report {
     has_client: client is not none,
     spectators: habitat.ledger.spectators(keeper),
     temptation: world.wrasses[keeper.index()].temptation(freedom),
+    belly: world.belly(keeper),
     meals: habitat.ledger.meals_of(keeper),
     bites: habitat.ledger.clients.sum(fish => fish.memory(keeper).bites_felt),
   }

@@ -3,6 +3,7 @@ import ../draw/tints
 import ../life/reports { Report }
 import ../reef
 import ../rules/cleaner { Cleaner }
+import ../rules/hunger { Belly }
 
 pub view Labels() {
   for report in reef.stations {
@@ -14,8 +15,12 @@ pub view Labels() {
       aria-pressed={reef.hand.subject == :cleaner(report.keeper)}
       on.click={reef.meet(report.keeper)}
     >
-      <span><Name keeper={report.keeper}/> " " <small>{report.market.title}</small></span>
+      <span>
+        <Name keeper={report.keeper}/> " " <small>{report.market.title}</small>
+        <Hunger belly={report.belly}/>
+      </span>
       <span class="audience">{audience(report)}</span>
+      <Gauge belly={report.belly}/>
     </button>
   }
 }
@@ -33,4 +38,19 @@ pub view Name(keeper: Cleaner) {
   (red, green, blue) = tints.for_css(tints.of_cleaner(keeper))
 
   <b style.color="rgb({red} {green} {blue})">{keeper.title}</b>
+}
+
+pub view Hunger(belly: Belly) {
+  if hunger.is_hungry(belly) { " " <strong class="hungry">"Hungry"</strong> }
+}
+
+pub view Gauge(belly: Belly) {
+  <span
+    class="track gauge"
+    class.low={hunger.is_hungry(belly)}
+    role="img"
+    aria-label="Belly {belly}"
+  >
+    <span style.width="{belly}%"></span>
+  </span>
 }
