@@ -67,7 +67,7 @@ pub fn leave_water() {
 // The water takes the focus, so that the keys can carry the seedling.
 pub fn toggle_seedling() {
   @hand.toggle_seedling(@world)
-  if @hand.grip == :seedling { Window.focus("water") }
+  if @hand.grip is :seedling(_) { Window.focus("water") }
 }
 
 pub fn meet(keeper: Cleaner) { @hand.subject = :cleaner(keeper) }
@@ -82,7 +82,7 @@ pub fn close_station(keeper: Cleaner) {
 }
 
 pub fn put_away() {
-  if @hand.grip == :seedling { toggle_seedling() } else { close_card() }
+  if @hand.grip is :seedling(_) { toggle_seedling() } else { close_card() }
 }
 
 pub fn toggle_pace(chosen: Pace) {

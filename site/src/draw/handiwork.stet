@@ -15,9 +15,7 @@ const refusal_red = rgb(1, 0.1, 0.1)
 
 // The station in the hand, which stays under the pointer if there's no room for it nearby.
 fn seedling(habitat: Habitat, hand: Hand) -> Station? {
-  if hand.grip != :seedling { return none }
-  hand.planting_site(habitat)
-    else Station { keeper: try habitat.stations.idle_cleaner(), spot: try hand.spot }
+  hand.planting_site(habitat) else Station { keeper: try hand.seedling(), spot: try hand.spot }
 }
 
 fn fits(habitat: Habitat, station: Station) -> Bool {

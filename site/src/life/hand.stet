@@ -20,7 +20,7 @@ pub type Subject = cleaner(Cleaner) | fish(ClientId)
 // `start` and `offset` are measured as spots are, so they survive a change of the window's shape.
 pub type Grip =
   | empty
-  | seedling
+  | seedling(Cleaner)
   | coral(keeper: Cleaner, offset: Vec2)
   | undecided(start: Vec2)
   | lure(shoal: Size)
@@ -34,19 +34,28 @@ pub type Hand {
 
 pub fn Hand.new() -> Hand { Hand {} }
 
+// The cleaner whose new station it holds.
+pub fn Hand.seedling(self) -> Cleaner? {
+  if @grip is :seedling(keeper) { keeper } else { none }
+}
+
 // Picks up a new station to plant, or puts it down again.
 pub fn Hand.toggle_seedling(edit self, world: World) {
-  if @grip == :seedling {
+  if @grip is :seedling(_) {
     @grip = :empty
-  } else if @grip == :empty and world.habitat.stations.idle_cleaner() is not none {
-    @grip = :seedling
+  } else if @grip == :empty and world.first_to_plant() is some(keeper) {
+    @grip = :seedling(keeper)
   }
+}
+
+// Chooses who will keep the new station.
+pub fn Hand.pick(edit self, world: World, keeper: Cleaner) {
+  if @grip is :seedling(_) and world.can_plant(keeper) { @grip = :seedling(keeper) }
 }
 
 // The station that a press would plant.
 pub fn Hand.planting_site(self, habitat: Habitat) -> Station? {
-  if @grip != :seedling { return none }
-  keeper = try habitat.stations.idle_cleaner()
+  keeper = try @seedling()
   Station { keeper, spot: try habitat.stations.room_near(keeper, try @spot, habitat.lagoon) }
 }
 
@@ -56,9 +65,9 @@ pub fn Hand.press(edit self, edit world: World, spot: Vec2) {
   @release(edit world)
   @spot = spot
   at = world.habitat.lagoon.place(spot)
-  if @grip == :seedling {
+  if @grip is :seedling(keeper) {
     site = @planting_site(world.habitat) else return
-    keeper = world.plant_station(site.spot) else return
+    if not world.plant_station(keeper, site.spot) { return }
     (@grip, @subject) = (:coral(keeper, Vec2.zero()), :cleaner(keeper))
   } else if fish_at(world.habitat, at) is some(id) {
     (@grip, @subject) = (:undecided(spot), :fish(id))
@@ -92,7 +101,7 @@ pub fn Hand.move(edit self, edit world: World, to: Vec2) {
       world.move_station(keeper, room)
     }
     :lure(shoal) => world.lure_shoal(shoal, at)
-    :empty | :seedling | :undecided(_) => {}
+    :empty | :seedling(_) | :undecided(_) => {}
   }
 }
 
@@ -100,7 +109,7 @@ pub fn Hand.release(edit self, edit world: World) {
   claim world.habitat.ledger.has_same_accounts(old world.habitat.ledger)
 
   if @grip is :lure(shoal) { world.release_shoal(shoal) }
-  if @grip != :seedling { @grip = :empty }
+  if @grip is not :seedling(_) { @grip = :empty }
 }
 
 // Takes one stride, as an arrow key does.
@@ -120,7 +129,7 @@ pub fn Hand.take_or_let_go(edit self, edit world: World) {
     return
   }
 
-  is_planting = @grip == :seedling
+  is_planting = @grip is :seedling(_)
   @press(edit world, @spot else middle)
   if is_planting or @grip is :undecided(_) { @release(edit world) }
 }

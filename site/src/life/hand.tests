@@ -69,11 +69,25 @@ test "a seedling stays in the hand until there's room for it" {
   var world = World(1), hand = Hand()
   hand.toggle_seedling(world)
   tap(edit hand, edit world, open_water)
-  expect hand.grip == :seedling and world.habitat.stations.open.size == 3
+  expect hand.grip == :seedling(:moss) and world.habitat.stations.open.size == 3
 
   tap(edit hand, edit world, open_sand)
   expect hand.grip == :empty and hand.subject == :cleaner(:moss)
   expect world.habitat.stations.of(:moss)?.spot == open_sand
+}
+
+test "any cleaner can be picked for a seedling, unless it has a station or is hungry" {
+  var reef = world.with_belly(World(1), :moss, 24), hand = Hand()
+  hand.toggle_seedling(reef)
+  for refused in [Cleaner.moss, :pearl] {
+    hand.pick(reef, refused)
+    expect hand.seedling() == :juno
+  }
+
+  hand.pick(reef, :fang)
+  tap(edit hand, edit reef, open_sand)
+  expect reef.habitat.stations.of(:fang)?.spot == open_sand
+  expect reef.habitat.stations.idle_cleaners() == [:moss, :juno]
 }
 
 test "a station that's put too near another slides clear of it" {
@@ -92,6 +106,7 @@ type Gesture =
   | steer(i8, i8)
   | enter
   | seedling
+  | pick(Cleaner)
   | close(Cleaner)
   | call(Cleaner)
   | resize(u8)
@@ -117,6 +132,7 @@ test "whatever the viewer does, only fish near an open station queue, and no sho
       :steer(x, y) => hand.steer(edit world, vec2(F32(x), F32(y)) / 8)
       :enter => hand.take_or_let_go(edit world)
       :seedling => hand.toggle_seedling(world)
+      :pick(keeper) => hand.pick(world, keeper)
       :close(keeper) => world.close_station(keeper)
       :call(keeper) => world.call_shoal(keeper)
       :resize(width) => world.resize(0.3 + F32(width) / 80)

@@ -36,8 +36,8 @@ pub fn Stations.of(self, keeper: Cleaner) -> Station? {
 
 pub fn Stations.has(self, keeper: Cleaner) -> Bool { @of(keeper) is not none }
 
-pub fn Stations.idle_cleaner(self) -> Cleaner? {
-  Cleaner.all.first_where(keeper => @open.all(station => station.keeper != keeper))
+pub fn Stations.idle_cleaners(self) -> List<Cleaner> {
+  Cleaner.all.filter(keeper => not @has(keeper))
 }
 
 pub fn Stations.within_reach(self, of: Home) -> List<Station> {
@@ -76,12 +76,11 @@ pub fn Stations.room_near(self, keeper: Cleaner, spot: Vec2, lagoon: Lagoon) -> 
 
 fn is_beyond(offset: Vec2, clearance: Vec2) -> Bool { (offset / clearance).length() >= 1 }
 
-// Returns the cleaner that takes the new station, or none if there's no room or no cleaner is idle.
-pub fn Stations.plant(edit self, spot: Vec2, lagoon: Lagoon) -> Cleaner? {
-  keeper = try @idle_cleaner()
-  if not @has_room(keeper, spot, lagoon) { return none }
+// Returns false if there's no room, or if the cleaner has a station already.
+pub fn Stations.plant(edit self, keeper: Cleaner, spot: Vec2, lagoon: Lagoon) -> Bool {
+  if @has(keeper) or not @has_room(keeper, spot, lagoon) { return false }
   @open.push(Station { keeper, spot })
-  keeper
+  true
 }
 
 // A station stays where it is if there's no room at the new spot.

@@ -123,10 +123,25 @@ pub fn World.resize(edit self, aspect: F32) {
   @habitat.dismiss_out_of_sight()
 }
 
-pub fn World.plant_station(edit self, spot: Vec2) -> Cleaner? {
-  keeper = try @habitat.stations.plant(spot, @habitat.lagoon)
+pub fn World.can_plant(self, keeper: Cleaner) -> Bool {
+  not @habitat.stations.has(keeper) and not hunger.is_hungry(@belly(keeper))
+}
+
+pub fn World.first_to_plant(self) -> Cleaner? {
+  Cleaner.all.first_where(keeper => @can_plant(keeper))
+}
+
+pub fn World.plant_station(edit self, keeper: Cleaner, spot: Vec2) -> Bool {
+  claim result
+    == (old @belly(keeper) >= 25
+      and not old @habitat.stations.has(keeper)
+      and old @habitat.stations.has_room(keeper, spot, @habitat.lagoon))
+  claim if result { @habitat.stations.has(keeper) } else { identical(self, old self) }
+
+  if not @can_plant(keeper) { return false }
+  if not @habitat.stations.plant(keeper, spot, @habitat.lagoon) { return false }
   @wrasses[keeper.index()].body = Swimmer { at: queue.stage(@habitat.lagoon.place(spot)) }
-  keeper
+  true
 }
 
 pub fn World.move_station(edit self, keeper: Cleaner, spot: Vec2) {

@@ -70,7 +70,7 @@ fn bites_on_the_left(world: World) -> Int {
 test "a rival next door spares a monopolist's neighbors over a third of their bites" {
   seed = each(1, 2, 3)
   var monopoly = World(seed), rivalry = World(seed)
-  expect rivalry.plant_station(vec2(0.22, 0.89)) is not none
+  expect rivalry.plant_station(:moss, vec2(0.22, 0.89))
   rivalry.move_station(:pearl, vec2(0.3, 0.39))
   monopoly.run(240)
   rivalry.run(240)
@@ -95,7 +95,7 @@ test "with no stations nobody is cleaned, and the reef recovers when one opens" 
   world.run(300)
   expect world.habitat.ledger.clients.all(client => client.parasites == 8)
 
-  expect world.plant_station(vec2(0.5, 0.6)) == :nip
+  expect world.plant_station(:nip, vec2(0.5, 0.6))
   world.run(60)
   expect world.habitat.ledger.meals_of(:nip) > 30
 }
@@ -157,8 +157,8 @@ test "on a running reef, a bitten client goes elsewhere unless it has no choice"
 
 test "with six stations, all six cleaners earn meals, and each twinkle is one of them" {
   var world = World(1), twinkles = [0; 6]
-  for spot in [vec2(0.22, 0.89), vec2(0.32, 0.39), vec2(0.47, 0.77)] {
-    expect world.plant_station(spot) is not none
+  for nth, spot in [vec2(0.22, 0.89), vec2(0.32, 0.39), vec2(0.47, 0.77)] {
+    expect world.plant_station(Cleaner.all[3 + nth], spot)
   }
 
   for _ in 0..60 * steps_a_second {
@@ -192,7 +192,7 @@ test "while the reef is paused, a station that's carried off or planted anew has
     world.move_station(:nip, far_away)
   } else {
     world.close_station(:nip)
-    expect world.plant_station(far_away) == :nip
+    expect world.plant_station(:nip, far_away)
   }
 
   after = audiences(world)
@@ -301,7 +301,7 @@ test "in a window of any new shape, each station's scene is whole, and the rest 
 
 test "on a running reef, each belly follows a plain tally of mouthfuls and ticks" {
   var world = World(each(1, 2)), tally = [50; 6]
-  expect world.plant_station(vec2(0.43, 0.77)) is not none
+  expect world.plant_station(:moss, vec2(0.43, 0.77))
   for step in 1..=240 * steps_a_second {
     if step == 50 * steps_a_second { world.close_station(:moss) }
     if step == 150 * steps_a_second { world.close_station(:pearl) }
@@ -325,4 +325,32 @@ test "a starving cleaner and a full one show the same bite risk" {
   var world = World.opening()
   world.wrasses[0].belly = each(1, 100)
   expect reports.all(world)[0].risk() == 18
+}
+
+// Other files' tests can't reach a World's wrasses.
+pub fn with_belly(take world: World, keeper: Cleaner, belly: Belly) -> World {
+  world.wrasses[keeper.index()].belly = belly
+  world
+}
+
+test "a closed cleaner keeps a full belly, calms down, and is planted again with all that it had" {
+  var world = with_belly(World.opening(), :nip, 80)
+  world.wrasses[0].wariness = 30
+  world.close_station(:nip)
+  world.run(10)
+  books = copy world.habitat.ledger
+  expect world.plant_station(:nip, vec2(0.24, 0.64))
+  expect (world.belly(:nip), world.wrasses[0].wariness) == (80, 20)
+  expect world.habitat.ledger == books and books.meals_of(:nip) == 124
+}
+
+test "a cleaner that's closed at 11 can be planted 28 seconds later, and not at 26" {
+  var world = World(1)
+  for _ in 0..each(0, 1, 60, 119) { world.step() }
+  world.wrasses[0].belly = 11
+  world.close_station(:nip)
+  world.run(26)
+  expect world.first_to_plant() == :moss and not world.plant_station(:nip, vec2(0.24, 0.64))
+  world.run(2)
+  expect world.first_to_plant() == :nip and world.plant_station(:nip, vec2(0.24, 0.64))
 }

@@ -30,7 +30,7 @@ pub fn obey(order: Order) {
 
 fn hint(world: World, hand: Hand, is_paused: Bool) -> Text {
   match hand.grip {
-    :seedling => "Press on open sand. Residents can only reach a station near their home."
+    :seedling(_) => "Press on open sand. Residents can only reach a station near their home."
     :coral(_, _) => "An amber trail leads from a home that has no other cleaner in reach."
     :lure(shoal) =>
       "Let go at a station, and the {world.shoals[shoal].species.party} will queue there."
@@ -52,8 +52,8 @@ pub view Toolbar() {
     <div class="glass row">
       <button
         class="primary"
-        aria-pressed={reef.hand.grip == :seedling}
-        disabled={reef.world.habitat.stations.idle_cleaner() is none}
+        aria-pressed={reef.hand.grip is :seedling(_)}
+        disabled={reef.world.first_to_plant() is none}
         on.click={obey(:plant)}
       >
         <Icon name={icons.sprout}/>"Plant a station"
