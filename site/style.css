@@ -89,6 +89,26 @@ small { color: #a9d3e2; font-size: 11.5px; }
 .hungry { color: var(--hunger); font-size: 0.85em; }
 .figure { text-align: right; font-variant-numeric: tabular-nums; }
 
+.fullness { display: flex; align-items: center; gap: 6px; font-size: 11.5px; white-space: nowrap; font-variant-numeric: tabular-nums; }
+
+/* The offer keeps to the open water, since the viewer is about to press on the sand. */
+.panel.offer { z-index: 1; width: auto; max-width: calc(100% - 24px); padding: 8px; }
+.offer h2 { margin: 0 4px 4px; font-size: 12.5px; }
+.choices { display: grid; grid-template-columns: repeat(3, minmax(0, 108px)); gap: 4px; }
+.offer button {
+  display: grid;
+  gap: 0;
+  justify-content: stretch;
+  padding: 4px 6px;
+  border: 2px solid transparent;
+  border-radius: 9px;
+  background: rgb(160 235 255 / 0.1);
+  line-height: 1.3;
+  text-align: left;
+}
+.offer button[aria-pressed="true"] { border-color: #ffd36b; }
+.offer button:disabled { background: none; opacity: 0.7; }
+
 .notes { padding: 9px 14px; }
 .notes summary { min-height: 0; margin: 0; padding: 0; font-size: 12.5px; font-weight: 600; }
 .comparisons { display: grid; gap: 7px 18px; margin-top: 5px; }
@@ -118,4 +138,9 @@ small { color: #a9d3e2; font-size: 11.5px; }
 @media (max-width: 720px) {
   .panel { top: 40px; width: calc(100% - 24px); }
   .toolbar { flex-direction: column; align-items: center; text-align: center; }
+}
+
+@media (max-height: 480px) {
+  .panel.offer { top: 12px; }
+  .choices { grid-template-columns: none; grid-auto-flow: column; grid-auto-columns: minmax(0, 108px); }
 }

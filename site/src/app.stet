@@ -8,6 +8,7 @@ import ./life/world { World }
 import ./panels/cards { SubjectCard }
 import ./panels/field_notes { FieldNotes }
 import ./panels/labels { Labels }
+import ./panels/offer { Offer }
 import ./panels/toolbar { Toolbar }
 import ./reef
 
@@ -35,11 +36,15 @@ view Page() {
     if reef.has_gpu == false {
       <p class="alert no-gpu">"This page needs a browser that has WebGPU."</p>
     } else {
+      // The offer comes first, so that Tab goes straight to it from the water.
+      if reef.hand.seedling() is some(picked) { <Offer picked={picked}/> }
       <Labels/>
-      if reef.hand.subject is some(subject) {
-        <SubjectCard subject={subject}/>
-      } else {
-        <FieldNotes/>
+      if reef.hand.seedling() is none {
+        if reef.hand.subject is some(subject) {
+          <SubjectCard subject={subject}/>
+        } else {
+          <FieldNotes/>
+        }
       }
       <Toolbar/>
     }

@@ -70,6 +70,12 @@ pub fn toggle_seedling() {
   if @hand.grip is :seedling(_) { Window.focus("water") }
 }
 
+// The water takes the focus back, so that the next key moves or plants the seedling.
+pub fn pick(keeper: Cleaner) {
+  @hand.pick(@world, keeper)
+  Window.focus("water")
+}
+
 pub fn meet(keeper: Cleaner) { @hand.subject = :cleaner(keeper) }
 
 pub fn close_card() { @hand.subject = none }

@@ -20,7 +20,7 @@ pub view Labels() {
         <Hunger belly={report.belly}/>
       </span>
       <span class="audience">{audience(report)}</span>
-      <Gauge belly={report.belly}/>
+      <Gauge belly={report.belly} role="img" aria-label="Belly {report.belly}"/>
     </button>
   }
 }
@@ -44,13 +44,15 @@ pub view Hunger(belly: Belly) {
   if hunger.is_hungry(belly) { " " <strong class="hungry">"Hungry"</strong> }
 }
 
-pub view Gauge(belly: Belly) {
-  <span
-    class="track gauge"
-    class.low={hunger.is_hungry(belly)}
-    role="img"
-    aria-label="Belly {belly}"
-  >
+// A gauge with its figure beside it.
+pub view Fullness(belly: Belly) {
+  <span class="fullness">
+    <span>"Belly {belly}"</span><Gauge belly={belly} aria-hidden="true"/>
+  </span>
+}
+
+view Gauge(belly: Belly, ...span) {
+  <span class="track gauge" class.low={hunger.is_hungry(belly)} ...>
     <span style.width="{belly}%"></span>
   </span>
 }

@@ -4,6 +4,7 @@ import widgets/shortcuts { Command }
 import ../life/hand { Hand }
 import ../life/world { World }
 import ../reef
+import ../rules/hunger
 import ./guide { Guide }
 
 pub type Order = plant | pause | hurry | explain | cancel
@@ -30,30 +31,47 @@ pub fn obey(order: Order) {
 
 fn hint(world: World, hand: Hand, is_paused: Bool) -> Text {
   match hand.grip {
-    :seedling(_) => "Press on open sand. Residents can only reach a station near their home."
+    :seedling(keeper) => "Press on open sand to plant {keeper.title}. Residents can only reach a station near their home."
     :coral(_, _) => "An amber trail leads from a home that has no other cleaner in reach."
     :lure(shoal) =>
       "Let go at a station, and the {world.shoals[shoal].species.party} will queue there."
     :empty | :undecided(_) if is_paused => "The reef is paused."
-    :empty | :undecided(_) if world.habitat.stations.open.is_empty() =>
-      "There's nowhere to be cleaned. Plant a station."
+    :empty | :undecided(_) if world.habitat.stations.open.is_empty() => {
+      advice = if world.first_to_plant() is none { "" } else { " Plant a station." }
+      "There's nowhere to be cleaned.{advice}"
+    }
     :empty | :undecided(_) => "Drag through the water to herd a shoal. Drag a station to move it. Tap a fish or a station to meet it."
   }
 }
 
+// Why nobody can be planted, if that's so.
+fn obstacle(world: World) -> Text? {
+  if world.first_to_plant() is not none { return none }
+  fullest = world.habitat.stations.idle_cleaners().max_by(keeper => world.belly(keeper))
+    else return "Nobody can be planted, since every cleaner has a station."
+  "Nobody can be planted until {fullest.title}, who is hungry, has foraged from {world.belly(fullest)} back to {hunger.enough}."
+}
+
 pub view Toolbar() {
+  live reason = obstacle(reef.world)
+
   <footer class="toolbar">
     <div>
       if reef.uses_keys {
-        <p class="hint">"The arrow keys move the ring. Enter presses there, or lets go."</p>
+        <p class="hint">
+          "The arrow keys move the ring. Enter presses there, or lets go."
+          if reef.hand.grip is :seedling(_) { " Tab goes to the other cleaners." }
+        </p>
       }
       <p class="hint">{hint(reef.world, reef.hand, reef.pace == :paused)}</p>
+      if @reason is some(reason) { <p class="hint" id="obstacle">{reason}</p> }
     </div>
     <div class="glass row">
       <button
         class="primary"
         aria-pressed={reef.hand.grip is :seedling(_)}
-        disabled={reef.world.first_to_plant() is none}
+        disabled={@reason is not none}
+        aria-describedby={if @reason is none { none } else { "obstacle" }}
         on.click={obey(:plant)}
       >
         <Icon name={icons.sprout}/>"Plant a station"

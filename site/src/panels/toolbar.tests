@@ -1,5 +1,6 @@
 import test_tabs { BrowserTab, css, role, wait }
 import ../looking { Dive }
+import ../rules/cleaner { Cleaner }
 
 with test_tabs
 
@@ -123,4 +124,18 @@ test "the field guide opens at its beginning, in a window that's too short for i
   tab = looking.still_phone(375, 600)
   tab.click("Field guide")
   expect tab.bounding_box(css(".guide h2")).y > tab.bounding_box(role(:dialog)).y
+}
+
+test "when every idle cleaner is hungry, the toolbar names the one that will be ready first" {
+  var lagoon = World(1)
+  for keeper in Cleaner.all {
+    lagoon.close_station(keeper)
+    lagoon = world.with_belly(lagoon, keeper, if keeper == :juno { 24 } else { 3 })
+  }
+
+  expect obstacle(lagoon)
+    == "Nobody can be planted until Juno, who is hungry, has foraged from 24 back to 25."
+  expect hint(lagoon, Hand(), false) == "There's nowhere to be cleaned."
+  lagoon.run(2)
+  expect obstacle(lagoon) is none
 }

@@ -140,8 +140,8 @@ pub spec fn Ledger.only_witnesses_object(self, earlier: Ledger) -> Bool {
   }
 }
 
-// What a cleaner has eaten in a moment that's too short for two mouthfuls: 1 for a meal, and 2 for a
-// bite that a fish felt.
+// What a cleaner has eaten in a moment that's too short for two mouthfuls: 1 for a meal, and 2 for
+// a bite that a fish felt.
 pub spec fn Ledger.food_since(self, earlier: Ledger, host: Cleaner) -> Int {
   has_bitten = any id, fish in earlier.clients {
     id < @clients.size and @clients[id].memory(host).bites_felt > fish.memory(host).bites_felt
