@@ -35,6 +35,7 @@ pub fn all(world: World) -> List<Figure> {
     List.filled_by(habitat.fish.size, id => of_client(habitat.fish[id], habitat.parasites(id)))
   clients.sorted_by(figure => -figure.size)
     + habitat.stations.open.map(station => of_cleaner(world.wrasses[station.keeper.index()]))
+    + world.wrasses.filter(worker => worker.abandoned is not none).map(of_cleaner)
 }
 
 fn of_client(one: Fish, parasites: Int) -> Figure {

@@ -13,3 +13,13 @@ test "a cleaner is painted plumper the fuller it is" {
   expect girth(0) < girth(25) < girth(50) < girth(75) < girth(100)
   expect girth(100) > girth(0) * 3 / 2
 }
+
+test "a cleaner that gives up is drawn as it swims off, and one that the viewer closes isn't" {
+  var reef = world.with_belly(World(1), :nip, 0)
+  reef.close_station(:pearl)
+  reef.run(1)
+  expect reef.quitters == [:nip]
+  cleaners = all(reef).filter(figure => figure.species is none)
+  expect cleaners.map(figure => figure.tint) == [tints.of_cleaner(:ziggy), tints.of_cleaner(:nip)]
+  expect cleaners[1].body == reef.wrasses[0].body
+}

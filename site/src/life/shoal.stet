@@ -50,7 +50,7 @@ pub fn Shoal.new(
   shoal
 }
 
-fn exit(lagoon: Lagoon, side: F32) -> F32 {
+pub fn exit(lagoon: Lagoon, side: F32) -> F32 {
   lagoon.size.x / 2 + side * (lagoon.size.x / 2 + offing)
 }
 

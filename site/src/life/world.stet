@@ -22,7 +22,7 @@ const steps_to_forgive = 2 * steps_a_second
 pub data Echo { service: Service, age: F32 = 0 }
 
 // `wrasses` has every cleaner, with or without a station, by its index. `news` is the latest
-// walkout that hasn't been announced.
+// walkout that hasn't been announced, and `quitters` are all who gave up and haven't been.
 pub type World {
   pub readonly habitat: Habitat,
   pub readonly wrasses: List<Wrasse>,
@@ -31,6 +31,7 @@ pub type World {
   pub readonly echoes: List<Echo> = [],
   pub readonly notes: Notes = Notes(),
   pub news: Walkout? = none,
+  pub quitters: List<Cleaner> = [],
 }
   claim every keeper: Cleaner { @wrasses.get(keeper.index())?.keeper == keeper }
   claim @habitat.has_queues_in_sight()
@@ -141,6 +142,7 @@ pub fn World.plant_station(edit self, keeper: Cleaner, spot: Vec2) -> Bool {
   if not @can_plant(keeper) { return false }
   if not @habitat.stations.plant(keeper, spot, @habitat.lagoon) { return false }
   @wrasses[keeper.index()].body = Swimmer { at: queue.stage(@habitat.lagoon.place(spot)) }
+  @wrasses[keeper.index()].abandoned = none
   true
 }
 
@@ -227,6 +229,8 @@ pub fn World.step(edit self) {
 
     @tend_station(keeper)
   }
+
+  for keeper in Cleaner.all { @give_up_if_starved(keeper) }
 }
 
 spec fn World.has_lived_one_step(self, earlier: World, keeper: Cleaner, steps: Int) -> Bool {
@@ -281,7 +285,11 @@ fn World.tend_station(edit self, keeper: Cleaner) {
   }
 
   @wrasses[keeper.index()].pass_time(@habitat.steps, @habitat.stations.has(keeper))
-  foot = @habitat.foot(keeper) else return
+  foot = @habitat.foot(keeper) else {
+    @wrasses[keeper.index()].swim_off(@habitat.lagoon)
+    return
+  }
+
   @habitat.ledger.call_next(keeper)
   @wrasses[keeper.index()].swim(@habitat, foot)
 
@@ -309,4 +317,25 @@ fn World.react_to_bite(edit self, biter: Cleaner) {
   }
 
   @wrasses[biter.index()].lose_customers(customers - @habitat.customers(biter))
+}
+
+fn World.give_up_if_starved(edit self, keeper: Cleaner) {
+  spec is_starved = old @habitat.stations.has(keeper)
+    and old @belly(keeper) == 0
+    and old @habitat.ledger.is_deserted(keeper)
+
+  claim if is_starved {
+    not @habitat.stations.has(keeper) and @quitters == old @quitters + [keeper]
+  } else {
+    identical(self, old self)
+  }
+
+  // Giving up changes no parasite, meal or opinion, and costs no fish its place.
+  claim identical(@habitat.ledger, old @habitat.ledger)
+
+  if @belly(keeper) > 0 or not @habitat.ledger.is_deserted(keeper) { return }
+  station = @habitat.stations.of(keeper) else return
+  @wrasses[keeper.index()].abandoned = station.spot
+  @close_station(keeper)
+  @quitters.push(keeper)
 }

@@ -7,8 +7,9 @@ import ../rules/hunger { Belly }
 import ../rules/ledger { ClientId, Ledger }
 import ../rules/temptation { Freedom, Percent, Temptation }
 import ./habitat { Habitat }
-import ./lagoon { steps_a_second }
+import ./lagoon { Lagoon, steps_a_second }
 import ./queue
+import ./shoal
 import ./swimmer { Swimmer }
 
 pub const length: F32 = 6.0
@@ -19,12 +20,14 @@ const wariness_a_walkout = 12
 // The steps that a cleaner has spent on its next mouthful.
 pub type Effort = Int where 0 <= it < steps_a_mouthful
 
+// `abandoned` is the spot of the station that it gave up, until it's planted again.
 pub data Wrasse {
   keeper: Cleaner,
   body: Swimmer,
   wariness: Percent = 0,
   effort: Effort = 0,
   belly: Belly = hunger.content,
+  abandoned: Vec2? = none,
 }
 
 // One mouthful, and how it came about.
@@ -95,6 +98,15 @@ pub fn Wrasse.swim(edit self, habitat: Habitat, foot: Vec2) {
     dance = queue.stage(foot) + vec2(sin(beat * 1.1) * 4.5, sin(beat * 4.4) * 1.4 + 1)
     @body.swim(dance, 60, dance, agility: 7)
   }
+}
+
+// Once it has given up, it leaves by the nearer side, slowly enough to be noticed.
+pub fn Wrasse.swim_off(edit self, lagoon: Lagoon) {
+  claim identical(self, Wrasse { ..old self, body: @body })
+
+  spot = @abandoned else return
+  beyond = vec2(shoal.exit(lagoon, if spot.x < 0.5 { -1 } else { 1 }), lagoon.size.y * 0.18)
+  @body.swim(beyond, 13, beyond)
 }
 
 // The client that it has called, once that one has swum up.

@@ -73,6 +73,13 @@ pub fn Ledger.spectators(self, host: Cleaner) -> Size {
   @clients.count(fish => fish.place == :waiting(host))
 }
 
+// No fish is on a cleaner's stage, or in its queue.
+pub fn Ledger.is_deserted(self, host: Cleaner) -> Bool {
+  claim result == every fish in @clients { fish.place != :served(host) and fish.place != :waiting(host) }
+
+  @clients.all(fish => fish.host() != host)
+}
+
 // Those who are waiting, in the order that they came.
 pub fn Ledger.queue(self, host: Cleaner) -> List<ClientId> {
   claim result.size == @spectators(host)
