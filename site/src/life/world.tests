@@ -472,3 +472,40 @@ test "a cleaner that gives up swims out of the window, and is back when it's pla
   worker = world.wrasses[keeper.index()]
   expect worker.abandoned is none and (worker.body.at - vec2(88, 50.5)).length() < 6
 }
+
+// ## Whether cheating pays
+
+type Venture = left_alone | fang_among_rivals | fang_with_shoals | moss_among_rivals | fang_for_nip
+
+// Who gives up in the 30 minutes after the opening.
+fn quitters_of(venture: Venture, seed: Int) -> List<Cleaner> {
+  var world = World(seed)
+  world.run(121)
+  match venture {
+    :left_alone => {}
+    :fang_among_rivals | :fang_with_shoals => {
+      expect world.plant_station(:fang, vec2(0.43, 0.77))
+    }
+    :moss_among_rivals => { expect world.plant_station(:moss, vec2(0.43, 0.77)) }
+    :fang_for_nip => {
+      world.close_station(:nip)
+      expect world.plant_station(:fang, vec2(0.24, 0.64))
+    }
+  }
+
+  for _ in 0..90 {
+    if venture == :fang_with_shoals { world.call_shoal(:fang) }
+    world.run(20)
+  }
+
+  world.quitters
+}
+
+// These are tendencies, so one seed in five may differ, though not the opening's own.
+test "in half an hour, only a Fang that has rivals and no called shoals gives up" {
+  set_time_limit(5m)
+  venture = each(Venture.all)
+  expected: List<Cleaner> = if venture == :fang_among_rivals { [:fang] } else { [] }
+  expect quitters_of(venture, 37) == expected
+  expect [1, 2, 3, 4].count(seed => quitters_of(venture, seed) != expected) <= 1
+}
