@@ -71,6 +71,9 @@ small { color: #a9d3e2; font-size: 11.5px; }
 .panel p { margin: 0; }
 .panel .row button { background: rgb(160 235 255 / 0.18); }
 .panel .row button:hover { background: rgb(160 235 255 / 0.3); }
+.subject header { display: flex; align-items: baseline; gap: 8px; padding-right: 28px; }
+.subject header .fullness { flex: 1; }
+.gave-up { color: var(--hunger); font-weight: 600; }
 .put-away { position: absolute; top: 8px; right: 8px; }
 
 .risks { display: flex; align-items: end; gap: 3px; height: 88px; margin: 0 0 10px; padding: 0; font-size: 11px; }

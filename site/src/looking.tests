@@ -43,6 +43,23 @@ pub fn Dive.wait_until(edit self, is_ready: fn(World) -> Bool, draws: Bool = fal
   @tab.set_gpu_drawing(false)
 }
 
+// Runs a paused reef on by whole seconds, at one to a frame, until the twin is as it's wanted. It
+// uses the keys, so the pointer can hold something meanwhile.
+pub fn Dive.hurry_until(edit self, is_ready: fn(World) -> Bool) {
+  var seconds = 0
+  while not is_ready(@twin) {
+    @twin.run(1)
+    seconds += 1
+    expect seconds < 1000
+  }
+
+  @tab.set_frame_rate(4)
+  wait(250ms)
+  @tab.press("f")
+  wait(250ms * seconds)
+  @tab.press("p")
+}
+
 // Draws the reef at the first moment when the twin is as it's wanted.
 pub fn Dive.draw_when(edit self, is_ready: fn(World) -> Bool) { @wait_until(is_ready, draws: true) }
 

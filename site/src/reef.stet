@@ -130,6 +130,13 @@ task play {
     }
 
     if @world.news.take() is some(walkout) { toasts.show(walkout.headline()) }
+    for keeper in replace(edit @world.quitters, []) {
+      @hand.lose_station(keeper)
+
+      // Later toasts push out the earlier ones, but never a warning.
+      toasts.show("{keeper.title} went hungry, and gave up its station.", kind: :warning)
+    }
+
     scene.draw(@world, @hand, canvas)
   }
 }

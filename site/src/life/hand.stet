@@ -112,6 +112,11 @@ pub fn Hand.release(edit self, edit world: World) {
   if @grip is not :seedling(_) { @grip = :empty }
 }
 
+// A station that was given up is no longer there to hold.
+pub fn Hand.lose_station(edit self, keeper: Cleaner) {
+  if @grip is :coral(held, _) and held == keeper { @grip = :empty }
+}
+
 // Takes one stride, as an arrow key does.
 pub fn Hand.steer(edit self, edit world: World, way: Vec2) {
   claim world.habitat.ledger.has_same_accounts(old world.habitat.ledger)

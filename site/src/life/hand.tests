@@ -90,6 +90,15 @@ test "any cleaner can be picked for a seedling, unless it has a station or is hu
   expect reef.habitat.stations.idle_cleaners() == [:moss, :juno]
 }
 
+test "a hand loses the station that it holds, and no other" {
+  var world = World(1), hand = Hand()
+  hand.press(edit world, on_nip)
+  hand.lose_station(:pearl)
+  expect hand.grip is :coral(:nip, _)
+  hand.lose_station(:nip)
+  expect hand.grip == :empty and hand.subject == :cleaner(:nip)
+}
+
 test "a station that's put too near another slides clear of it" {
   var world = World(1), hand = Hand()
   crowded = vec2(0.26, 0.47)

@@ -16,8 +16,6 @@ pub data Report {
   spectators: Size,
   temptation: Temptation,
   belly: Belly,
-  meals: Int,
-  bites: Int,
 }
 
 pub fn all(world: World) -> List<Report> {
@@ -51,8 +49,6 @@ fn of_station(world: World, station: Station) -> Report {
     spectators: habitat.ledger.spectators(keeper),
     temptation: world.wrasses[keeper.index()].temptation(freedom),
     belly: world.belly(keeper),
-    meals: habitat.ledger.meals_of(keeper),
-    bites: habitat.ledger.clients.sum(fish => fish.memory(keeper).bites_felt),
   }
 }
 

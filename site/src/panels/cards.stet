@@ -9,17 +9,13 @@ import ../rules/cleaner { Cleaner }
 import ../rules/ledger { ClientId }
 import ../rules/memory { Memory }
 import ../rules/temptation { Freedom }
-import ./labels { Name }
+import ./labels { Fullness, Hunger, Name }
 
 const largest_audience_charted = 8
 
 pub view SubjectCard(subject: Subject) {
   match subject {
-    :cleaner(keeper) => {
-      if reef.stations.first_where(report => report.keeper == keeper) is some(report) {
-        <CleanerCard report={report}/>
-      }
-    }
+    :cleaner(keeper) => <CleanerCard keeper={keeper}/>
     :fish(id) => <FishCard id={id}/>
   }
 }
@@ -47,19 +43,33 @@ table mood(wariness: Int) -> Str {
   else    => "shaken by walkouts"
 }
 
-view CleanerCard(report: Report) {
+view CleanerCard(keeper: Cleaner) {
+  live worker = reef.world.wrasses[keeper.index()]
+  live meals = reef.world.habitat.ledger.meals_of(keeper)
+  live bites = reef.world.habitat.ledger.bites_of(keeper)
+  live station = reef.stations.first_where(report => report.keeper == keeper)
+
   <Card>
-    <h2><Name keeper={report.keeper}/></h2>
-    <p>"{report.keeper.character}, and {mood(report.temptation.wariness)}"</p>
+    <header>
+      <h2><Name keeper={keeper}/></h2>
+      <Hunger belly={@worker.belly}/>
+      <Fullness belly={@worker.belly}/>
+    </header>
+    if @worker.abandoned is not none {
+      <p class="gave-up">"It went hungry, and gave up its station."</p>
+    }
+    <p>"{keeper.character}, and {mood(@worker.wariness)}"</p>
     <p class="diet">
-      "{report.meals.with_noun("meal", "meals")} earned, {report.bites.with_noun("bite", "bites")} stolen"
+      "{@meals.with_noun("meal", "meals")} earned, {@bites.with_noun("bite", "bites")} stolen"
     </p>
-    <h3>"Chance of biting {victim(report.temptation.freedom)}, by how many are watching"</h3>
-    <RiskChart report={report}/>
-    <div class="row">
-      <button class="small" on.click={reef.call_shoal(report.keeper)}>"Call a shoal"</button>
-      <button class="small" on.click={reef.close_station(report.keeper)}>"Close station"</button>
-    </div>
+    if @station is some(report) {
+      <h3>"Chance of biting {victim(report.temptation.freedom)}, by how many are watching"</h3>
+      <RiskChart report={report}/>
+      <div class="row">
+        <button class="small" on.click={reef.call_shoal(keeper)}>"Call a shoal"</button>
+        <button class="small" on.click={reef.close_station(keeper)}>"Close station"</button>
+      </div>
+    }
   </Card>
 }
 

@@ -155,3 +155,42 @@ test "on a phone, a tap that meets or plants something does that, and presses no
 
   expect taps > 1
 }
+
+test "a cleaner goes hungry and gives up in the viewer's hand, and its card stays to say so" {
+  set_time_limit(8m)
+  var dive = Dive(is_still: true)
+  tab = dive.tab
+  tab.click("Plant a station")
+  tab.click(css(".offer b", text: "Fang"))
+  dive.hand.toggle_seedling(dive.twin)
+  dive.hand.pick(dive.twin, :fang)
+  dive.press(vec2(158, 43))
+
+  dive.hurry_until(world => world.belly(:fang) == 25)
+  expect tab.count(css(".hungry")) == 0
+  dive.hurry_until(world => world.belly(:fang) == 24)
+  expect tab.texts(css(".label:last-of-type .hungry")) == ["Hungry"]
+  expect tab.count(css("canvas.holding")) == 1 and tab.count(css(".gave-up")) == 0
+
+  dive.hurry_until(world => world.quitters == [:fang])
+  expect tab.count(css(".toast[data-kind=warning]")) == 1
+  expect tab.has_text(
+    css(".toast[data-kind=warning]"),
+    "Fang went hungry, and gave up its station.",
+  )
+  expect tab.texts(css(".label b")) == ["Nip", "Pearl", "Ziggy"]
+  expect tab.count(css("canvas.holding")) == 0
+  expect tab.texts(css(".subject h2, .gave-up"))
+    == ["Fang", "It went hungry, and gave up its station."]
+  expect not tab.is_visible("Call a shoal") and not tab.is_visible("Close station")
+
+  // It can't forage on a paused reef, and can't be picked until it has.
+  dive.release()
+  wait(6s)
+  expect tab.count(css(".toast[data-kind=warning]")) == 0
+  tab.press("n")
+  expect tab.texts(css(".offer :disabled :is(b, .hungry, .fullness)"))
+    == ["Fang", "Hungry", "Belly 0"]
+  dive.hurry_until(world => world.belly(:fang) == 25)
+  expect tab.count(css(".offer :disabled")) == 0
+}

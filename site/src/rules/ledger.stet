@@ -65,6 +65,10 @@ pub fn Ledger.new(client_count: Size) -> Ledger {
 
 pub fn Ledger.meals_of(self, host: Cleaner) -> Int { @meals[host.index()] }
 
+pub fn Ledger.bites_of(self, host: Cleaner) -> Int {
+  @clients.sum(fish => fish.memory(host).bites_felt)
+}
+
 pub fn Ledger.served_by(self, host: Cleaner) -> ClientId? {
   @clients.find_where(fish => fish.place == :served(host))
 }
