@@ -10,6 +10,7 @@ import ./lagoon { Lagoon, step_seconds, steps_a_second, thoughts_a_second }
 import ./notes { Notes }
 import ./population
 import ./queue
+import ./record { Column, Reading, Record }
 import ./resident { Resident }
 import ./shoal { Shoal, Walkout }
 import ./swimmer { Swimmer }
@@ -21,13 +22,14 @@ const steps_to_forgive = 2 * steps_a_second
 // A mouthful that was taken within the last second, and so still shows.
 pub data Echo { service: Service, age: F32 = 0 }
 
-// `wrasses` has every cleaner, with or without a station, by its index. `news` is the latest
-// walkout that hasn't been announced, and `quitters` are all who gave up and haven't been.
+// `wrasses` and `records` have every cleaner, with or without a station, by its index. `news` is the
+// latest walkout that hasn't been announced, and `quitters` are all who gave up and haven't been.
 pub type World {
   pub readonly habitat: Habitat,
   pub readonly wrasses: List<Wrasse>,
   pub readonly residents: List<Resident>,
   pub readonly shoals: List<Shoal>,
+  records: List<Record> = List.filled(cleaner.count, Record()),
   pub readonly echoes: List<Echo> = [],
   pub readonly notes: Notes = Notes(),
   pub news: Walkout? = none,
@@ -51,6 +53,8 @@ pub type World {
       @wrasses[keeper.index()].belly == old @wrasses[keeper.index()].belly
     }
   }
+  // A cleaner's record outlasts moving, closing and replanting.
+  claim every pub method except [run, step] { @records == old @records }
   // However much time passes, no meal is lost, and no opinion falls without a bite.
   claim every method { @habitat.ledger.follows(old @habitat.ledger) }
 
@@ -81,6 +85,20 @@ pub fn World.opening() -> World {
 }
 
 pub fn World.belly(self, keeper: Cleaner) -> Belly { @wrasses[keeper.index()].belly }
+
+fn World.reading(self, keeper: Cleaner) -> Reading {
+  Reading {
+    second: @habitat.steps / steps_a_second,
+    meals: @habitat.ledger.meals_of(keeper),
+    bites: @habitat.ledger.bites_of(keeper),
+    belly: @belly(keeper),
+    market: @habitat.stations.of(keeper).map(station => @habitat.stations.market(station)),
+  }
+}
+
+pub fn World.record(self, keeper: Cleaner) -> List<Column> {
+  @records[keeper.index()].columns(@reading(keeper))
+}
 
 pub fn World.resident(self, id: ClientId) -> Resident? {
   @residents.first_where(one => one.id == id)
@@ -231,6 +249,7 @@ pub fn World.step(edit self) {
   }
 
   for keeper in Cleaner.all { @give_up_if_starved(keeper) }
+  if @habitat.steps % record.steps_a_column == 0 { @start_columns() }
 }
 
 spec fn World.has_lived_one_step(self, earlier: World, keeper: Cleaner, steps: Int) -> Bool {
@@ -338,4 +357,13 @@ fn World.give_up_if_starved(edit self, keeper: Cleaner) {
   @wrasses[keeper.index()].abandoned = station.spot
   @close_station(keeper)
   @quitters.push(keeper)
+}
+
+fn World.start_columns(edit self) {
+  claim identical(self, World { ..old self, records: @records })
+
+  for keeper in Cleaner.all {
+    now = @reading(keeper)
+    @records[keeper.index()].start_column(now)
+  }
 }
