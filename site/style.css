@@ -71,16 +71,52 @@ small { color: #a9d3e2; font-size: 11.5px; }
 .panel p { margin: 0; }
 .panel .row button { background: rgb(160 235 255 / 0.18); }
 .panel .row button:hover { background: rgb(160 235 255 / 0.3); }
+.subject { display: flex; flex-direction: column; max-height: calc(100% - 86px); }
+
+/* What's cut off fades out, since a phone has no scroll bar to show that there's more. */
+.scrolling {
+  margin: 0 -14px;
+  padding: 0 14px 10px;
+  overflow-y: auto;
+  scrollbar-width: thin;
+  mask-image: linear-gradient(to top, transparent, black 12px);
+}
 .subject header { display: flex; align-items: baseline; gap: 8px; padding-right: 28px; }
 .subject header .fullness { flex: 1; }
 .gave-up { color: var(--hunger); font-weight: 600; }
 .put-away { position: absolute; top: 8px; right: 8px; }
 
-.risks { display: flex; align-items: end; gap: 3px; height: 88px; margin: 0 0 10px; padding: 0; font-size: 11px; }
+.risks { display: flex; align-items: end; gap: 3px; height: 88px; margin: 0; padding: 0; font-size: 11px; }
 .risks li { flex: 1; display: grid; margin: 0; text-align: center; color: #a9d3e2; }
 .risks .column { border-radius: 3px 3px 0 0; background: #4b8aa6; }
 .risks .now { color: white; font-weight: 700; }
 .risks .now .column { background: #ff6b6b; }
+
+/* A record's columns take their market's color. Amber and white mean what they do on the trails. */
+.market-monopoly { --market: #ffb13d; }
+.market-competition { --market: #e6fbff; }
+.market-passing_trade { --market: #a98bff; }
+.market-none { --market: #3b5566; }
+.belly { background: var(--belly); }
+.meals { background: #58b4e0; }
+.bites { background: #ff6b6b; }
+
+.record { display: flex; justify-content: end; background: rgb(0 10 25 / 0.45); }
+.record > div { width: 5%; padding: 0 1px; border-bottom: 7px solid var(--market); background: color-mix(in srgb, var(--market) 18%, transparent); }
+.level, .mouthfuls { display: flex; flex-direction: column; justify-content: end; }
+.level { height: 28px; }
+.mouthfuls { height: 58px; margin-bottom: 2px; }
+.axis, .legend { display: flex; font-size: 11px; color: #a9d3e2; }
+.axis { justify-content: space-between; }
+.axis span:not(:nth-child(2)) { flex: 1; }
+.axis span:last-child { text-align: right; }
+.legend { flex-wrap: wrap; gap: 0 9px; margin: 2px 0 0; padding: 0; list-style: none; }
+.legend li { margin: 0; }
+.legend i { display: inline-block; width: 8px; height: 8px; margin-right: 4px; }
+.legend [class^="market-"] { width: 12px; height: 5px; background: var(--market); }
+.subject .link { padding: 4px 0; font-size: 12px; }
+.figures, .figures :is(table, tr, th, td) { background: none; }
+.figures :is(th, td) { height: auto; padding: 2px 4px; font-size: 11px; }
 
 .bars { margin: 0; padding: 0; }
 .bars li { display: grid; grid-template-columns: 1fr 30% 2.5em; align-items: center; gap: 6px; margin: 1px 0; }
@@ -124,6 +160,14 @@ small { color: #a9d3e2; font-size: 11.5px; }
 .toasts { --toasts-inset: 104px auto auto 20px; width: min(27rem, 100% - 24px); }
 .toast { padding-block: 5px; background: rgb(3 30 52 / 0.88); font-size: 13px; }
 
+/* On a desk, a card that's on the left takes the title's place, and the news makes way for it. */
+@media (min-width: 721px) and (min-height: 481px) {
+  .subject { width: clamp(260px, 50vw - 130px, 290px); }
+  .on-left { right: auto; left: 12px; }
+  main:has(.on-left) .masthead { opacity: 0; }
+  main:has(.on-left) .toasts { --toasts-inset: 12px 12px auto auto; max-width: calc(100% - 326px); }
+}
+
 /* On a phone, the panels give up as much of the window as they can. */
 @media (max-width: 720px), (max-height: 480px) {
   .masthead { top: 9px; left: 12px; }
@@ -140,6 +184,7 @@ small { color: #a9d3e2; font-size: 11.5px; }
 
 @media (max-width: 720px) {
   .panel { top: 40px; width: calc(100% - 24px); }
+  .subject { max-height: min(100% - 110px, max(46%, 280px)); }
   .toolbar { flex-direction: column; align-items: center; text-align: center; }
 }
 

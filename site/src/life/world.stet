@@ -22,8 +22,9 @@ const steps_to_forgive = 2 * steps_a_second
 // A mouthful that was taken within the last second, and so still shows.
 pub data Echo { service: Service, age: F32 = 0 }
 
-// `wrasses` and `records` have every cleaner, with or without a station, by its index. `news` is the
-// latest walkout that hasn't been announced, and `quitters` are all who gave up and haven't been.
+// `wrasses` and `records` have every cleaner, with or without a station, by its index. `news` is
+// the latest walkout that hasn't been announced, and `quitters` are all who gave up and haven't
+// been.
 pub type World {
   pub readonly habitat: Habitat,
   pub readonly wrasses: List<Wrasse>,

@@ -10,6 +10,7 @@ import ../rules/ledger { ClientId }
 import ../rules/memory { Memory }
 import ../rules/temptation { Freedom }
 import ./labels { Fullness, Hunger, Name }
+import ./record_chart { RecordChart }
 
 const largest_audience_charted = 8
 
@@ -20,8 +21,8 @@ pub view SubjectCard(subject: Subject) {
   }
 }
 
-view Card(children: view()) {
-  <aside class="glass panel subject">
+view Card(is_on_left: Bool = false, children: view()) {
+  <aside class="glass panel subject" class.on-left={is_on_left}>
     <button class="ghost icon small put-away" aria-label="Put away" on.click={reef.close_card()}>
       <Icon name={icons.x}/>
     </button>
@@ -49,22 +50,31 @@ view CleanerCard(keeper: Cleaner) {
   live bites = reef.world.habitat.ledger.bites_of(keeper)
   live station = reef.stations.first_where(report => report.keeper == keeper)
 
-  <Card>
+  // The card keeps to the far side from its station, and stays there if that's given up.
+  live spot = if @station is some(report) { report.spot } else { @worker.abandoned }
+
+  <Card is_on_left={@spot is some(spot) and spot.x > 0.5}>
     <header>
       <h2><Name keeper={keeper}/></h2>
       <Hunger belly={@worker.belly}/>
       <Fullness belly={@worker.belly}/>
     </header>
-    if @worker.abandoned is not none {
-      <p class="gave-up">"It went hungry, and gave up its station."</p>
-    }
-    <p>"{keeper.character}, and {mood(@worker.wariness)}"</p>
-    <p class="diet">
-      "{@meals.with_noun("meal", "meals")} earned, {@bites.with_noun("bite", "bites")} stolen"
-    </p>
-    if @station is some(report) {
-      <h3>"Chance of biting {victim(report.temptation.freedom)}, by how many are watching"</h3>
-      <RiskChart report={report}/>
+    // The name and the buttons stay in view while the rest scrolls.
+    <div class="scrolling">
+      if @worker.abandoned is not none {
+        <p class="gave-up">"It went hungry, and gave up its station."</p>
+      }
+      <p>"{keeper.character}, and {mood(@worker.wariness)}"</p>
+      <p class="diet">
+        "{@meals.with_noun("meal", "meals")} earned, {@bites.with_noun("bite", "bites")} stolen"
+      </p>
+      <RecordChart columns={reef.world.record(keeper)}/>
+      if @station is some(report) {
+        <h3>"Chance of biting {victim(report.temptation.freedom)}, by how many are watching"</h3>
+        <RiskChart report={report}/>
+      }
+    </div>
+    if @station is not none {
       <div class="row">
         <button class="small" on.click={reef.call_shoal(keeper)}>"Call a shoal"</button>
         <button class="small" on.click={reef.close_station(keeper)}>"Close station"</button>

@@ -1,6 +1,7 @@
 import shading { vec2 }
 import test_tabs { BoundingBox, BrowserTab, css, wait }
 import ../life/hand { Hand }
+import ../life/lagoon { Lagoon }
 import ../looking { Dive }
 
 with test_tabs
@@ -21,6 +22,7 @@ test "a label and a card tell of a cleaner's audience and diet, and the card can
   expect tab.texts(css(".subject p, .subject h3")) == [
     "Shameless, and a little wary",
     "124 meals earned, 15 bites stolen",
+    "Its last ten minutes, by the half minute",
     "Chance of biting a resident with no choice, by how many are watching",
   ]
   expect tab.texts(css(".risk")).join(" ") == "44% 26% 18% 14% 12% 10% 8% 7% 6%"
@@ -42,6 +44,9 @@ test "a cleaner's meals and bites outlast closing, planting, dragging, herding a
   dive.tab.click(css(".label b", text: "Nip"))
   diet = dive.tab.texts(css(".diet"))
   expect diet[0].starts_with("126 meals")
+  dive.tab.click("Show the figures")
+  figures = dive.tab.texts(css(".figures tbody tr"))
+  expect figures.size == 5
 
   dive.tab.click("Call a shoal")
   dive.tab.click("Close station")
@@ -60,6 +65,8 @@ test "a cleaner's meals and bites outlast closing, planting, dragging, herding a
   expect dive.tab.texts(css(".label b")) == ["Pearl", "Ziggy", "Nip"]
   expect dive.tab.texts(css(".audience"))[2] == "No client"
   expect dive.tab.texts(css(".diet")) == diet
+  dive.tab.click("Show the figures")
+  expect dive.tab.texts(css(".figures tbody tr")) == figures
 }
 
 test "a fish's card tells of its choices, its parasites and its opinions" {
@@ -193,4 +200,66 @@ test "a cleaner goes hungry and gives up in the viewer's hand, and its card stay
     == ["Fang", "Hungry", "Belly 0"]
   dive.hurry_until(world => world.belly(:fang) == 25)
   expect tab.count(css(".offer :disabled")) == 0
+}
+
+test "on a desk, a card never covers its own station, wherever that's dragged" {
+  set_time_limit(8m)
+  var dive = Dive(is_still: true)
+  tab = dive.tab
+  for name in ["Nip", "Ziggy"] {
+    tab.click(css(".label b", text: name))
+    tab.click("Close station")
+  }
+
+  tab.click(css(".label b", text: "Pearl"))
+  tab.click("Show the figures")
+  dive.press(vec2(93, 57))
+  for (width, height) in [(880, 550), (740, 900), (1280, 720)] {
+    tab.resize(width, height)
+    wait(50ms)
+    unit = F64(width) / F64(Lagoon(F32(width) / F32(height)).size.x)
+    for across in [0.1, 0.3, 0.49, 0.51, 0.7, 0.9] {
+      tab.point_at(css("canvas"), across * F64(width), 0.6 * F64(height))
+      (label, card) = (tab.bounding_box(css(".label")), tab.bounding_box(css(".subject")))
+      middle = label.x + label.width / 2.0
+      expect (middle / F64(width) - across).abs() < 0.1
+
+      // The coral is 24 units wide, and its foot is 22 below the label.
+      coral = BoundingBox {
+        x: middle - 12.0 * unit,
+        y: label.y + label.height,
+        width: 24.0 * unit,
+        height: 24.0 * unit,
+      }
+
+      expect not card.overlaps(label) and not card.overlaps(coral)
+      expect not card.overlaps(tab.bounding_box(css(".toolbar .row")))
+    }
+  }
+}
+
+fn is_inside(inner: BoundingBox, outer: BoundingBox) -> Bool {
+  outer.x <= inner.x
+    and inner.x + inner.width <= outer.x + outer.width
+    and outer.y <= inner.y
+    and inner.y + inner.height <= outer.y + outer.height
+}
+
+test "on a phone held either way, a card shows its record and its buttons, and scrolls to the rest" {
+  set_time_limit(8m)
+  (width, height) = each((844, 390), (667, 375), (360, 640))
+  tab = looking.still_phone(width, height)
+  tab.tap(css(".label b", text: "Nip"))
+  card = tab.bounding_box(css(".subject"))
+  expect is_inside(card, BoundingBox { x: 0.0, y: 0.0, width: F64(width), height: F64(height) })
+  expect not card.overlaps(tab.bounding_box(css(".toolbar .row")))
+  expect is_inside(tab.bounding_box(css(".record")), tab.bounding_box(css(".scrolling")))
+
+  tab.tap("Show the figures")
+  expect not tab.overflows_horizontally(css(".figures"))
+  tab.scroll_by(css(".scrolling"), 0.0, 1000.0)
+  expect is_inside(tab.bounding_box(css(".risks")), tab.bounding_box(css(".scrolling")))
+  expect tab.bounding_boxes(css(".put-away, .subject .row button"))
+      .count(box => is_inside(box, card))
+    == 3
 }

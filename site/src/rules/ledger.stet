@@ -79,7 +79,8 @@ pub fn Ledger.spectators(self, host: Cleaner) -> Size {
 
 // No fish is on a cleaner's stage, or in its queue.
 pub fn Ledger.is_deserted(self, host: Cleaner) -> Bool {
-  claim result == every fish in @clients { fish.place != :served(host) and fish.place != :waiting(host) }
+  claim result
+    == every fish in @clients { fish.place != :served(host) and fish.place != :waiting(host) }
 
   @clients.all(fish => fish.host() != host)
 }
