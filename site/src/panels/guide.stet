@@ -28,8 +28,28 @@ pub view Guide(on.close) {
       " herding a shoal to Nip, and watch its bite risk fall. Then plant a rival beside it, or close every other station."
     </p>
     <p>
+      <b>"Bellies"</b>
+      " run from 0 to 100, and show in the gauge on each label and in how plump the wrasse is. A parasite adds 1, and a bite adds 2 but is no meal. Keeping a station costs 1 every two seconds. Below 25 a cleaner is hungry, though that never makes it bite more."
+    </p>
+    <p>
+      <b>"Giving up."</b>
+      " A cleaner whose belly is empty, with no fish on its stage or in its queue, closes its station and swims off. Without a station it calms down, and forages 1 every two seconds, up to 50."
+    </p>
+    <p>
+      <b>"Planting"</b>
+      " lets you pick any cleaner that has no station, unless it's hungry. It brings its belly and its reputation with it."
+    </p>
+    <p>
+      <b>"A cleaner's card"</b>
+      " charts its last ten minutes. Each half minute shows its belly on top, then its meals and bites, and its market in the band below."
+    </p>
+    <p>
+      <b>"Does cheating pay?"</b>
+      " Plant Fang on the near sand between Nip and Pearl, fast forward, and watch its belly. Try the same with a shoal called to it every 20 seconds, or with Moss. Then close Nip, and give Fang its monopoly."
+    </p>
+    <p>
       <b>"With a keyboard,"</b>
-      " Tab to the water and steer with the arrow keys. Enter meets a fish, plants a seedling, or takes hold of a station or a shoal until you press it again."
+      " Tab to the water and steer with the arrow keys. Enter meets a fish, plants a seedling, or takes hold of a station or a shoal until you press it again. While you hold a seedling, Tab goes to the cleaners on offer, and Enter picks one."
     </p>
     <shortcuts.Sheet commands={toolbar.commands}/>
     <button class="primary" on.click={on.close()}>"Back to the reef"</button>

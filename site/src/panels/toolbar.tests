@@ -40,6 +40,7 @@ test "keys pick up a seedling, put it down, and open the field guide" {
 
   tab.press("?")
   expect tab.has_text(role(:dialog), "A red ring is a stolen bite.")
+  expect tab.has_text(role(:dialog), "Does cheating pay? Plant Fang")
   tab.click("Back to the reef")
   expect tab.count(role(:dialog)) == 0
 }
