@@ -108,6 +108,7 @@ pub fn Habitat.dismiss_clean_clients(edit self) {
 pub fn Habitat.step(edit self) {
   require @fish.size == @ledger.clients.size
   claim @has_queues_in_sight() and @ledger.has_same_accounts(old @ledger)
+  claim identical(@stations, old @stations)
 
   @steps += 1
   goals = @goals()

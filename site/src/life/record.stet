@@ -41,6 +41,12 @@ pub fn Record.columns(self, now: Reading) -> List<Column> {
 
   var columns = List<Column>()
   for index, from in @starts {
+    invariant columns.size == index
+    invariant columns.sum(column => column.meals)
+      == (@starts.get(index) else now).meals - @starts[0].meals
+    invariant columns.sum(column => column.bites)
+      == (@starts.get(index) else now).bites - @starts[0].bites
+
     to = @starts.get(index + 1) else now
     columns.push(Column {
       start: from.second,

@@ -13,6 +13,7 @@ import ./queue
 import ./record { Column, Reading, Record }
 import ./resident { Resident }
 import ./shoal { Shoal, Walkout }
+import ./stations { Stations }
 import ./swimmer { Swimmer }
 import ./wrasse { Service, Wrasse }
 
@@ -60,6 +61,8 @@ pub type World {
   claim every method { @habitat.ledger.follows(old @habitat.ledger) }
 
 pub fn World.new(seed: Int) -> World {
+  claim every keeper: Cleaner { result.belly(keeper) == 50 }
+
   var fish = List<Fish>()
   residents = population.add_residents(edit fish)
   shoals = population.add_travelers(edit fish)
@@ -218,6 +221,19 @@ pub fn World.step(edit self) {
   // A belly changes by the clock and by that cleaner's own mouthful, and by nothing else.
   claim every keeper: Cleaner { @has_lived_one_step(old self, keeper, @habitat.steps) }
 
+  // A station only goes when its cleaner's belly is empty, and each that goes is announced once.
+  claim every keeper: Cleaner {
+    (had, has) = (old @habitat.stations.has(keeper), @habitat.stations.has(keeper))
+    notices = @quitters.count(one => one == keeper) - (old @quitters).count(one => one == keeper)
+    if had and not has { @belly(keeper) == 0 and notices == 1 } else { has == had and notices == 0 }
+  }
+
+  // No cleaner hangs on with nothing to eat and nobody to serve.
+  claim every keeper: Cleaner { not @is_starved(keeper) }
+
+  // Every station that goes is closed by this, whose claims spare one that has a client or a queue.
+  claim never uses Stations.close except [World.close_starved_stations]
+
   // Every mouthful goes through these two, whose claims keep the audience away from the die.
   claim never uses Wrasse.work except [World.tend_station]
   claim never uses Ledger.nibble except [Wrasse.work]
@@ -232,14 +248,28 @@ pub fn World.step(edit self) {
   for edit echo in @echoes { echo.age += step_seconds }
   @echoes.retain(echo => echo.age < 1)
   @habitat.step()
+  @tend_stations()
+  @close_starved_stations()
+  if @habitat.steps % record.steps_a_column == 0 { @start_columns() }
+}
+
+fn World.tend_stations(edit self) {
+  claim @habitat.ledger.only_witnesses_object(old @habitat.ledger)
+  claim @habitat.steps == old @habitat.steps and @has_same_stations(old self)
+  claim every keeper: Cleaner {
+    @wrasses[keeper.index()].is_one_turn_after(old @wrasses[keeper.index()], @habitat.steps)
+      and @has_lived_one_step(old self, keeper, @habitat.steps)
+  }
+
   for turn, keeper in Cleaner.all {
-    invariant @habitat.steps == old @habitat.steps + 1
+    invariant @habitat.steps == old @habitat.steps and @has_same_stations(old self)
     invariant every other: Cleaner {
       (was, now) = (old @wrasses[other.index()], @wrasses[other.index()])
       if other.index() < turn {
         now.is_one_turn_after(was, @habitat.steps)
+          and @has_lived_one_step(old self, other, @habitat.steps)
       } else {
-        now.has_same_temper(was)
+        now.has_same_temper(was) and @has_same_living(old self, other)
       }
     }
 
@@ -248,9 +278,6 @@ pub fn World.step(edit self) {
 
     @tend_station(keeper)
   }
-
-  for keeper in Cleaner.all { @give_up_if_starved(keeper) }
-  if @habitat.steps % record.steps_a_column == 0 { @start_columns() }
 }
 
 spec fn World.has_lived_one_step(self, earlier: World, keeper: Cleaner, steps: Int) -> Bool {
@@ -258,8 +285,19 @@ spec fn World.has_lived_one_step(self, earlier: World, keeper: Cleaner, steps: I
   @belly(keeper) == min(left + @habitat.ledger.food_since(earlier.habitat.ledger, keeper), 100)
 }
 
+spec fn World.has_same_living(self, earlier: World, keeper: Cleaner) -> Bool {
+  @belly(keeper) == earlier.belly(keeper)
+    and @habitat.ledger.has_same_diet(earlier.habitat.ledger, keeper)
+}
+
+spec fn World.has_same_stations(self, earlier: World) -> Bool {
+  identical(@habitat.stations, earlier.habitat.stations) and @quitters == earlier.quitters
+}
+
 fn World.think(edit self) {
   claim ledger.nobody_loses_anything(old @habitat.ledger.clients, @habitat.ledger.clients)
+  claim @has_same_stations(old self)
+    and every keeper: Cleaner { @has_same_living(old self, keeper) }
 
   @habitat.hatch_parasites()
   @habitat.dismiss_clean_clients()
@@ -269,6 +307,8 @@ fn World.think(edit self) {
 
 fn World.forgive(edit self) {
   claim ledger.nobody_loses_anything(old @habitat.ledger.clients, @habitat.ledger.clients)
+  claim @has_same_stations(old self)
+    and every keeper: Cleaner { @has_same_living(old self, keeper) }
 
   for id in 0..@habitat.fish.size {
     for keeper in Cleaner.all { @habitat.ledger.forgive(id, keeper) }
@@ -292,6 +332,11 @@ fn World.tend_station(edit self, keeper: Cleaner) {
       now.has_same_temper(was)
     }
   }
+
+  // Only this cleaner's belly changes, and only by the clock and its own mouthful.
+  claim @has_same_stations(old self)
+  claim @has_lived_one_step(old self, keeper, @habitat.steps)
+  claim every other: Cleaner { other == keeper or @has_same_living(old self, other) }
 
   // The cleaner works once at most, with its own client's freedom, and with the reef's luck.
   claim Wrasse.work.calls.size <= 1
@@ -327,6 +372,7 @@ fn World.react_to_bite(edit self, biter: Cleaner) {
   claim every keeper: Cleaner {
     (was, now) = (old @wrasses[keeper.index()], @wrasses[keeper.index()])
     now.effort == was.effort
+      and now.belly == was.belly
       and if keeper == biter { now.wariness >= was.wariness } else { now.wariness == was.wariness }
   }
 
@@ -339,21 +385,49 @@ fn World.react_to_bite(edit self, biter: Cleaner) {
   @wrasses[biter.index()].lose_customers(customers - @habitat.customers(biter))
 }
 
-fn World.give_up_if_starved(edit self, keeper: Cleaner) {
-  spec is_starved = old @habitat.stations.has(keeper)
-    and old @belly(keeper) == 0
-    and old @habitat.ledger.is_deserted(keeper)
+// It has a station, but no food in its belly, no client and no queue.
+spec fn World.is_starved(self, keeper: Cleaner) -> Bool {
+  @habitat.stations.has(keeper) and @belly(keeper) == 0 and every fish in @habitat.ledger.clients {
+    fish.place != :served(keeper) and fish.place != :waiting(keeper)
+  }
+}
 
-  claim if is_starved {
-    not @habitat.stations.has(keeper) and @quitters == old @quitters + [keeper]
-  } else {
-    identical(self, old self)
+fn World.close_starved_stations(edit self) {
+  claim every keeper: Cleaner {
+    @has_settled(old self, keeper, (old self).is_starved(keeper))
   }
 
   // Giving up changes no parasite, meal or opinion, and costs no fish its place.
-  claim identical(@habitat.ledger, old @habitat.ledger)
+  claim identical(@habitat.ledger, old @habitat.ledger) and @habitat.steps == old @habitat.steps
 
-  if @belly(keeper) > 0 or not @habitat.ledger.is_deserted(keeper) { return }
+  for turn, keeper in Cleaner.all {
+    invariant identical(@habitat.ledger, old @habitat.ledger)
+      and @habitat.steps == old @habitat.steps
+    invariant every other: Cleaner {
+      @has_settled(old self, other, other.index() < turn and (old self).is_starved(other))
+    }
+
+    if @belly(keeper) == 0 and @habitat.ledger.is_deserted(keeper) { @give_up(keeper) }
+  }
+}
+
+// A cleaner that `quits` has lost its station and is in the news. It's otherwise as it was.
+spec fn World.has_settled(self, earlier: World, keeper: Cleaner, quits: Bool) -> Bool {
+  (was, now) = (earlier.wrasses[keeper.index()], @wrasses[keeper.index()])
+  now.has_same_temper(was)
+    and now.belly == was.belly
+    and @habitat.stations.has(keeper) == (earlier.habitat.stations.has(keeper) and not quits)
+    and @quitters.count(one => one == keeper)
+      == earlier.quitters.count(one => one == keeper) + (if quits { 1 } else { 0 })
+}
+
+fn World.give_up(edit self, keeper: Cleaner) {
+  proved require @habitat.ledger.is_deserted(keeper)
+  claim identical(@habitat.ledger, old @habitat.ledger) and @habitat.steps == old @habitat.steps
+  claim every other: Cleaner {
+    @has_settled(old self, other, other == keeper and old @habitat.stations.has(keeper))
+  }
+
   station = @habitat.stations.of(keeper) else return
   @wrasses[keeper.index()].abandoned = station.spot
   @close_station(keeper)

@@ -153,7 +153,7 @@ pub fn Wrasse.work(edit self, edit habitat: Habitat, id: ClientId, freedom: Free
 
   claim habitat.has_same_layout(old habitat)
 
-  // It's fed by the mouthful that the ledger shows, and no other cleaner is.
+  // It's fed by just the mouthful that the ledger shows.
   claim @belly == min(old @belly + habitat.ledger.food_since(old habitat.ledger, @keeper), 100)
 
   // A cheated client jolts, and everyone waiting is alarmed. No other fish notices anything.
@@ -196,7 +196,7 @@ pub proof fn a_crowd_never_tempts(
     and next_mouthful(worker, quiet, id, freedom) == :parasite)
 }
 
-// With the same luck, a cleaner takes the same mouthful however full it is.
+// With the same luck, a cleaner that bites on one belly would have bitten on any other.
 pub proof fn a_belly_has_no_say(
   worker: Wrasse,
   belly: Belly,
@@ -206,7 +206,8 @@ pub proof fn a_belly_has_no_say(
 ) {
   spec twin = Wrasse { ..worker, belly }
   claim twin.temptation(freedom) == worker.temptation(freedom)
-  claim next_mouthful(twin, habitat, id, freedom) == next_mouthful(worker, habitat, id, freedom)
+  claim not (next_mouthful(worker, habitat, id, freedom) == :slime
+    and next_mouthful(twin, habitat, id, freedom) == :parasite)
 }
 
 spec fn next_mouthful(

@@ -152,6 +152,15 @@ pub spec fn Ledger.only_witnesses_object(self, earlier: Ledger) -> Bool {
   }
 }
 
+// A cleaner has had no meal, and no fish has felt it bite.
+pub spec fn Ledger.has_same_diet(self, earlier: Ledger, host: Cleaner) -> Bool {
+  @meals_of(host) == earlier.meals_of(host)
+    and @clients.size == earlier.clients.size
+    and every id, fish in earlier.clients {
+      @clients[id].memory(host).bites_felt == fish.memory(host).bites_felt
+    }
+}
+
 // What a cleaner has eaten in a moment that's too short for two mouthfuls: 1 for a meal, and 2 for
 // a bite that a fish felt.
 pub spec fn Ledger.food_since(self, earlier: Ledger, host: Cleaner) -> Int {
