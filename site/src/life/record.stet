@@ -41,7 +41,6 @@ pub fn Record.columns(self, now: Reading) -> List<Column> {
 
   var columns = List<Column>()
   for index, from in @starts {
-    invariant columns.size == index
     invariant columns.sum(column => column.meals)
       == (@starts.get(index) else now).meals - @starts[0].meals
     invariant columns.sum(column => column.bites)

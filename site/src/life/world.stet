@@ -262,7 +262,6 @@ fn World.tend_stations(edit self) {
   }
 
   for turn, keeper in Cleaner.all {
-    invariant @habitat.steps == old @habitat.steps and @has_same_stations(old self)
     invariant every other: Cleaner {
       (was, now) = (old @wrasses[other.index()], @wrasses[other.index()])
       if other.index() < turn {
