@@ -3,8 +3,9 @@
 A coral lagoon in the browser, written in Stet and drawn by WebGPU. Cleaner wrasses eat parasites off
 larger fish, but would rather steal a bite of slime. A bitten client jolts, and the faces in the
 queue turn from green toward red. Residents can only reach the stations near their homes. Traveling
-shoals, a turtle and a manta can go anywhere, and walk out when they're cheated. A day lasts five
-minutes, and the coral glows at night.
+shoals, a turtle and a manta can go anywhere, and walk out when they're cheated. A cleaner that
+draws too few clients goes hungry, and gives up. A day lasts five minutes, and the coral glows at
+night.
 
     stet run    # serves it at http://127.0.0.1:8080, for a browser that has WebGPU
 
@@ -12,13 +13,16 @@ minutes, and the coral glows at night.
 
 - **Herd a shoal.** Drag through the water, and one follows the plankton. Let go at a station to
   give its cleaner an audience, and watch the bite risk on its label fall.
-- **Plant, drag or close stations,** up to six. An amber trail leads from a home that has only one
-  cleaner in reach, and a white trail from one that has a choice.
-- **Tap a cleaner's station** to see its chance of biting before audiences of up to eight, **or a
-  fish** to see what it thinks of each cleaner, and why.
+- **Plant, drag or close stations,** up to six, and pick who keeps each. An amber trail leads from a
+  home that has only one cleaner in reach, and a white trail from one that has a choice.
+- **See whether cheating pays.** Each label has a belly gauge, and each wrasse is plump or thin to
+  match. Plant Fang on the near sand between Nip and Pearl, and it starves. In Nip's place it doesn't.
+- **Tap a cleaner's station** to see its last ten minutes, and its chance of biting before audiences
+  of up to eight, **or a fish** to see what it thinks of each cleaner, and why.
 - **Read the corner panel,** which counts the real bites among the last 600 mouthfuls.
 - **With a keyboard,** Tab to the water and move the ring with the arrow keys. Enter or Space taps
-  there, or takes hold of a station or a shoal until it's pressed again.
+  there, or takes hold of a station or a shoal until it's pressed again. While you hold a seedling,
+  Tab goes from the water to the cleaners on offer.
 - Press P to pause, F to fast forward, N for a new station, and ? for a field guide. The reef begins
   paused if your device asks for reduced motion.
 
@@ -38,6 +42,9 @@ minutes, and the coral glows at night.
 - **A cleaner's record** has the last ten minutes in half-minute columns, with the running one last.
   Each has its meals and bites, and its belly and market as the column ended. It outlasts moving,
   closing and replanting. The reef is two minutes old when it opens, so it starts with five columns.
+- **A cleaner's card** keeps to the far side of the window from its station, and hides the title if
+  that's the left. A window of up to 720 pixels wide or 480 high counts as a phone's, where the card
+  stays put and may cover the station. It scrolls between its name and its buttons.
 - **A cleaner calms down** by a point a second, with or without a station.
 
 ## Other rules
@@ -72,7 +79,18 @@ of it, and of the `World` that moves the fish and keeps it.
   it has in private. The spectators are exactly the fish in its queue, and a label is given its
   risk by the formula that the die is thrown against.
 - **Planting, moving, closing, herding and resizing change no parasite, meal or opinion,** and no
-  cleaner's wariness. Only the passing of time does.
+  cleaner's wariness, belly or finished columns. Only the passing of time does.
+- **A belly starts at 50, and each step changes it by just the clock and that cleaner's own
+  mouthful,** by the amounts above.
+- **A cleaner gives up in just those steps that leave it with an empty belly, no client and no
+  queue.** It's put on the list for the news once. Giving up changes no parasite, meal or opinion,
+  and costs no fish its place.
+- **A belly has no say in a bite.** On the same throw, a cleaner that bites on one belly wouldn't
+  have taken a parasite on another, and a label's risk doesn't depend on it.
+- **A cleaner is planted if, and only if,** it has no station, its belly is at least 25, and there's
+  room. What counts as room is only tested.
+- A record has at most 20 columns, whose meals and bites add up to the change in that cleaner's
+  totals since the first began. When the columns turn over, and what each holds, is only tested.
 - A resident that has a choice is never at more risk than one that hasn't, nor a traveler than
   either, other things being equal.
 
@@ -96,9 +114,16 @@ a sum that isn't proved safe is checked as the page runs.
 - Which residents have a choice, how fish choose and walk out, how fast grudges fade, herding, and
   where a station may stand.
 - That over some minutes an audience or a rival really does cut the bites.
+- Who makes a living. On five reefs, for half an hour each, Fang gives up among rivals, but not if
+  shoals are called to it or it has Nip's place. Moss and the first three keep their stations.
+- That a cleaner which gives up swims off, leaves the hand empty and is announced on the page, and
+  that fish on their way to it choose again.
+- That the offer works by mouse, touch and keys, that a card fits a phone held either way, and that
+  on a desk it's clear of its station's label and coral.
 - What's on the screen. Tests open the page with a GPU, and look for the water, sand, trails, coral,
   cleaners, parasites, faces, meals, bites, lines of sight, the queues' glows, plankton and night,
-  and for five of the twelve kinds of client. They also read the labels, cards, hints and news.
+  and for five of the twelve kinds of client. They also read the labels, gauges, cards, charts,
+  hints and news. A wrasse's girth is tested on the CPU.
 
 The other fish's markings, the shadows, the pools of light on the sand and the background life were
 only checked by eye. It has only been run on Chromium's software GPU, so its frame rate on a real
@@ -113,5 +138,7 @@ In site/src, rules/ has the proved rules, and life/ has the creatures, which nee
 with life/world.stet. draw/ turns a world into a picture, from draw/scene.stet, with no images or
 meshes. panels/ has the words and buttons, and reef.stet has the page's state.
 
-The page uses Stet's look, icons, dialog, toasts, tooltips and shortcuts. It leaves out
-extra/data_table, since its few figures are bar charts, with nothing to sort or select.
+The page uses Stet's look, icons, dialog, toasts, tooltips and shortcuts, and extra/data_table for a
+record's figures. The offer is plain buttons and not a select from widgets/menus, since it has to
+stay open while the viewer presses on the sand. A card scrolls and has no tabs, so that a desk shows
+both of its charts at once.
