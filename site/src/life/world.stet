@@ -238,6 +238,18 @@ pub fn World.step(edit self) {
   claim never uses Wrasse.work except [World.tend_station]
   claim never uses Ledger.nibble except [Wrasse.work]
 
+  @move_fish()
+  @tend_stations()
+  @close_starved_stations()
+  if @habitat.steps % record.steps_a_column == 0 { @start_columns() }
+}
+
+fn World.move_fish(edit self) {
+  claim ledger.nobody_loses_anything(old @habitat.ledger.clients, @habitat.ledger.clients)
+  claim @habitat.steps == old @habitat.steps + 1 and identical(@wrasses, old @wrasses)
+  claim @has_same_stations(old self)
+    and every keeper: Cleaner { @has_same_living(old self, keeper) }
+
   if @habitat.steps % (steps_a_second / thoughts_a_second) == 0 { @think() }
   if @habitat.steps % steps_to_forgive == 0 { @forgive() }
   for resident in @residents {
@@ -248,9 +260,6 @@ pub fn World.step(edit self) {
   for edit echo in @echoes { echo.age += step_seconds }
   @echoes.retain(echo => echo.age < 1)
   @habitat.step()
-  @tend_stations()
-  @close_starved_stations()
-  if @habitat.steps % record.steps_a_column == 0 { @start_columns() }
 }
 
 fn World.tend_stations(edit self) {
