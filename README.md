@@ -11,8 +11,9 @@ night.
 
 ## What you can do
 
-- **Herd a shoal.** Drag through the water, and one follows the plankton. Let go at a station to
-  give its cleaner an audience, and watch the bite risk on its label fall.
+- **Herd a shoal.** Drag through the water, and one follows the plankton. Hold it at a station to
+  give its cleaner an audience, and watch the bite risk on its label fall. Let go there, and the
+  shoal queues.
 - **Plant, drag or close stations,** up to six, and pick who keeps each. An amber trail leads from a
   home that has only one cleaner in reach, and a white trail from one that has a choice.
 - **See whether cheating pays.** Each label has a belly gauge, and each wrasse is plump or thin to
@@ -25,6 +26,22 @@ night.
   Tab goes from the water to the cleaners on offer.
 - Press P to pause, F to fast forward, N for a new station, and ? for a field guide. The reef begins
   paused if your device asks for reduced motion.
+
+## Holding a shoal at a station
+
+- **A held shoal watches** the cleaner whose queue it would join if the viewer let go. The hint
+  names that cleaner. Each fish counts as one in the queue does: on the label, in the bite risk, on
+  the card and in the corner panel. A cleaner with no client is still labeled "No client".
+- **A fish has to be within sight,** which is 34 units, since only those that saw a bite may hold it
+  against a cleaner. So a shoal that's drawn from afar counts as it arrives, and one that's held at
+  the very edge of a station may circle in and out of the count.
+- **A watcher takes each mouthful as the queue does.** A parasite raises its opinion by 1. A bite
+  alarms it, lowers its opinion by 18, and counts as seen. It has a face, a glow and a line of sight.
+- **A watcher isn't queuing.** It's never called, never walks out, and doesn't keep a cleaner from
+  giving up. A queuing shoal gives up its places as soon as it's held at a station.
+- **The watching ends** when the plankton leaves the station, the station closes or the viewer lets
+  go, even on a paused reef. A shoal that's let go counts again as it joins the back of the queue.
+  If a station closes and the plankton is at its neighbor too, the shoal watches the neighbor.
 
 ## Making a living
 
