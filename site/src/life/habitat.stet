@@ -152,7 +152,7 @@ fn Habitat.swim(edit self, id: ClientId, goal: Vec2) {
 fn Habitat.interest(self, id: ClientId) -> Vec2? {
   match @ledger.clients[id].place {
     :away => none
-    :waiting(keeper) => queue.stage(try @foot(keeper))
+    :watching(keeper) | :waiting(keeper) => queue.stage(try @foot(keeper))
     :served(_) => @fish[id].body.at + vec2(@fish[id].body.facing, -0.3)
   }
 }

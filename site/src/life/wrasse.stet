@@ -156,9 +156,10 @@ pub fn Wrasse.work(edit self, edit habitat: Habitat, id: ClientId, freedom: Free
   // It's fed by just the mouthful that the ledger shows.
   claim @belly == min(old @belly + habitat.ledger.food_since(old habitat.ledger, @keeper), 100)
 
-  // A cheated client jolts, and everyone waiting is alarmed. No other fish notices anything.
+  // A cheated client jolts, and every spectator is alarmed. No other fish notices anything.
   claim every other, one in old habitat.fish {
-    is_watching = habitat.ledger.clients.get(other)?.place == :waiting(@keeper)
+    is_watching =
+      habitat.ledger.clients.get(other) is some(client) and ledger.looks_on(client, @keeper)
     if result?.mouthful == :slime and (other == id or is_watching) {
       if other == id { habitat.fish[other].jolt == 1 } else { habitat.fish[other].alarm == 1 }
     } else {
@@ -171,15 +172,17 @@ pub fn Wrasse.work(edit self, edit habitat: Habitat, id: ClientId, freedom: Free
 
   mouthful = try habitat.ledger.nibble(@keeper, @temptation(freedom), habitat.luck.below(100))
   @belly = hunger.after_mouthful(@belly, mouthful)
-  audience = habitat.ledger.queue(@keeper)
   if mouthful == :slime {
     habitat.fish[id].jolt = 1
     habitat.fish[id].body.velocity = vec2(@body.facing * 22, -20)
-    for spectator in audience { habitat.fish[spectator].alarm = 1 }
+    for other, client in habitat.ledger.clients {
+      if client.is_spectator(@keeper) { habitat.fish[other].alarm = 1 }
+    }
   }
 
   nose = @body.at + @body.forward() * (length / 2)
-  Service { keeper: @keeper, mouthful, freedom, spectators: audience.size, at: nose }
+  spectators = habitat.ledger.spectators(@keeper)
+  Service { keeper: @keeper, mouthful, freedom, spectators, at: nose }
 }
 
 // With the same luck, a cleaner that bites before a crowd would have bitten before fewer.

@@ -59,6 +59,18 @@ fn eat(edit worker: Wrasse, edit habitat: Habitat, wanted: Mouthful) {
   }
 }
 
+test "a bite alarms a watcher along with the queue, and both are noted as its audience" {
+  var habitat = station_with(:fang, 1), worker = fang_with(50)
+  habitat.ledger.watch(2, :fang)
+  eat(edit worker, edit habitat, :parasite)
+  expect habitat.fish.all(one => one.alarm == 0)
+  eat(edit worker, edit habitat, :slime)
+  expect habitat.fish.map(one => one.alarm) == [0, 1, 1]
+
+  worker.effort = steps_a_mouthful - 1
+  expect worker.work(edit habitat, 0, :captive)?.spectators == 2
+}
+
 fn fang_with(belly: Belly) -> Wrasse {
   Wrasse { keeper: :fang, body: Swimmer { at: Vec2.zero() }, belly }
 }

@@ -6,8 +6,11 @@ import ./temptation { Percent }
 pub const max_parasites = 8
 
 pub type Parasites = Int where 0 <= it <= max_parasites
-pub type Place = away | waiting(Cleaner) | served(Cleaner)
 pub type Mouthful = parasite | slime
+
+// A fish that's `watching` sees what the queue sees, but isn't in it. It has only one place, so it
+// can't count twice.
+pub type Place = away | watching(Cleaner) | waiting(Cleaner) | served(Cleaner)
 
 // Of the clients that wait for one cleaner, the one with the lowest `ticket` came first.
 pub data Client {
@@ -24,14 +27,23 @@ pub fn Client.opinion(self, of: Cleaner) -> Percent { @memory(of).opinion }
 // The cleaner that it's waiting for, or being served by.
 pub fn Client.host(self) -> Cleaner? {
   match @place {
-    :away => none
+    :away | :watching(_) => none
     :waiting(host) | :served(host) => host
   }
 }
 
+// The cleaner whose mouthfuls it feels or sees.
+pub fn Client.cleaner_in_view(self) -> Cleaner? {
+  if @place is :watching(watched) { watched } else { @host() }
+}
+
+pub fn Client.is_spectator(self, of: Cleaner) -> Bool {
+  @place == :waiting(of) or @place == :watching(of)
+}
+
 // The client as it is once a cleaner has taken a mouthful, whether from it or from another fish.
 pub fn Client.after(self, mouthful: Mouthful, taken_by: Cleaner) -> Client {
-  if @host() != taken_by { return self }
+  if @cleaner_in_view() != taken_by { return self }
 
   witness: Witness = if @place is :served(_) { :felt } else { :seen }
   var memories = @memories

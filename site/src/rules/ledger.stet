@@ -33,8 +33,9 @@ pub type Ledger {
   claim every method except [nibble] {
     nobody_loses_anything(old @clients, @clients) and @meals == old @meals
   }
-  // A fish keeps its place and its turn until it joins a queue, leaves, or is called.
-  claim every method except [join, leave, call_next] { nobody_moves(old @clients, @clients) }
+  // A fish keeps its place and its turn until it starts to watch, joins a queue, leaves, or is
+  // called.
+  claim every method except [watch, join, leave, call_next] { nobody_moves(old @clients, @clients) }
 
 pub spec fn nobody_loses_anything(before: [Client], after: [Client]) -> Bool {
   before.size == after.size and every id, fish in before {
@@ -57,6 +58,11 @@ spec fn nobody_else_changes(before: [Client], after: [Client], than: ClientId) -
   before.size == after.size and every id, fish in before { id == than or after[id] == fish }
 }
 
+// It's in a cleaner's queue, or is watching that cleaner from outside it.
+pub spec fn looks_on(fish: Client, host: Cleaner) -> Bool {
+  fish.place == :waiting(host) or fish.place == :watching(host)
+}
+
 pub fn Ledger.new(client_count: Size) -> Ledger {
   Ledger { clients: List.filled(client_count, Client {}), meals: List.filled(cleaner.count, 0) }
 }
@@ -74,7 +80,9 @@ pub fn Ledger.served_by(self, host: Cleaner) -> ClientId? {
 }
 
 pub fn Ledger.spectators(self, host: Cleaner) -> Size {
-  @clients.count(fish => fish.place == :waiting(host))
+  claim result == @clients.count(fish => looks_on(fish, host))
+
+  @clients.count(fish => fish.is_spectator(host))
 }
 
 // No fish is on a cleaner's stage, or in its queue.
@@ -87,7 +95,7 @@ pub fn Ledger.is_deserted(self, host: Cleaner) -> Bool {
 
 // Those who are waiting, in the order that they came.
 pub fn Ledger.queue(self, host: Cleaner) -> List<ClientId> {
-  claim result.size == @spectators(host)
+  claim result.size == @clients.count(fish => fish.place == :waiting(host))
   claim every id in result { id < @clients.size and @clients[id].place == :waiting(host) }
   claim every id, fish in @clients {
     if fish.place == :waiting(host) { result.has(id) }
@@ -142,11 +150,10 @@ pub spec fn Ledger.only_witnesses_object(self, earlier: Ledger) -> Bool {
   @clients.size == earlier.clients.size and every id, fish in @clients {
     every host: Cleaner {
       if fish.opinion(host) < earlier.clients[id].opinion(host) {
-        (fish.place == :served(host) or fish.place == :waiting(host))
-          and any victim, client in @clients {
-            client.place == :served(host)
-              and client.memory(host).bites_felt > earlier.clients[victim].memory(host).bites_felt
-          }
+        (fish.place == :served(host) or looks_on(fish, host)) and any victim, client in @clients {
+          client.place == :served(host)
+            and client.memory(host).bites_felt > earlier.clients[victim].memory(host).bites_felt
+        }
       }
     }
   }
@@ -186,7 +193,18 @@ pub fn Ledger.infest(edit self, id: ClientId) {
   @hatched += 1
 }
 
-// A client goes to the back of a queue, unless it's at that station already.
+// A fish starts to watch a cleaner, unless it has a place at a station already.
+pub fn Ledger.watch(edit self, id: ClientId, host: Cleaner) {
+  require id < @clients.size
+  spec fish = old @clients[id]
+  claim nobody_else_changes(old @clients, @clients, than: id)
+  claim @clients[id]
+    == if fish.place == :away { Client { ..fish, place: :watching(host) } } else { fish }
+
+  if @clients[id].place == :away { @clients[id].place = :watching(host) }
+}
+
+// A client goes to the back of a queue, unless it's in that queue or on that stage already.
 pub fn Ledger.join(edit self, id: ClientId, host: Cleaner) {
   require id < @clients.size
   spec fish = old @clients[id]
@@ -260,12 +278,12 @@ pub fn Ledger.forgive(edit self, id: ClientId, host: Cleaner) {
 // A cleaner takes one mouthful from its client, if it has a client with a parasite left.
 pub fn Ledger.nibble(edit self, host: Cleaner, temptation: Temptation, roll: Roll) -> Mouthful? {
   spec before = old @clients
-  spec audience = before.count(fish => fish.place == :waiting(host))
+  spec audience = before.count(fish => looks_on(fish, host))
 
   claim (result is not none)
     == before.any(fish => fish.place == :served(host) and fish.parasites > 0)
 
-  // The audience that holds a cleaner back is everyone who is waiting for it.
+  // The audience that holds a cleaner back is everyone who is waiting for it or watching it.
   claim if result is some(taken) {
     (taken == :slime) == (roll < temptation.bite_chance(audience))
   }
@@ -289,26 +307,34 @@ pub fn Ledger.nibble(edit self, host: Cleaner, temptation: Temptation, roll: Rol
       if @clients[id].opinion(judged) < fish.opinion(judged) {
         result == :slime
           and judged == host
-          and (fish.place == :served(host) or fish.place == :waiting(host))
+          and (fish.place == :served(host) or looks_on(fish, host))
       }
     }
   }
 
   // Nobody at the station misses a bite.
   claim every id, fish in before {
-    if result == :slime and (fish.place == :served(host) or fish.place == :waiting(host)) {
+    if result == :slime and (fish.place == :served(host) or looks_on(fish, host)) {
       @clients[id].opinion(host) < fish.opinion(host) or @clients[id].opinion(host) == 0
     }
   }
 
-  // The client remembers it as a bite that it felt, and the queue as one that they saw.
+  // The client remembers it as a bite that it felt, and the audience as one that they saw.
   claim every id, fish in before {
     every biter: Cleaner {
       (was, now) = (fish.memory(biter), @clients[id].memory(biter))
       bites = if result == :slime and biter == host { 1 } else { 0 }
       now.bites_felt == was.bites_felt + (if fish.place == :served(host) { bites } else { 0 })
-        and now.bites_seen
-          == was.bites_seen + (if fish.place == :waiting(host) { bites } else { 0 })
+        and now.bites_seen == was.bites_seen + (if looks_on(fish, host) { bites } else { 0 })
+    }
+  }
+
+  // A watcher takes it just as the queue does.
+  claim every id, fish in before {
+    if result is some(taken) and looks_on(fish, host) {
+      was = fish.opinion(host)
+      @clients[id].opinion(host)
+        == if taken == :slime { max(was - 18, 0) } else { min(was + 1, 100) }
     }
   }
 

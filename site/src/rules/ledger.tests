@@ -63,3 +63,39 @@ test "a fish has room for eight parasites" {
   for _ in 0..20 { ledger.infest(0) }
   expect ledger.clients[0].parasites == 8 and ledger.hatched == 8
 }
+
+test "a watcher stops a bite as a fish in the queue would, but only at the station that it watches" {
+  var ledger = busy_reef()
+  watched = each(Cleaner.nip, Cleaner.pearl)
+  ledger.watch(4, watched)
+  expect (ledger.nibble(:nip, bold, 24) == :parasite) == (watched == :nip)
+}
+
+test "a watcher's opinion goes from 50 to 51 at a parasite, and then to 33 at a bite" {
+  var ledger = busy_reef()
+  ledger.watch(4, :nip)
+  expect ledger.nibble(:nip, bold, honest_roll) == :parasite
+  expect ledger.clients[4].opinion(:nip) == 51
+  expect ledger.nibble(:nip, bold, cheating_roll) == :slime
+
+  watcher = ledger.clients[4]
+  expect (watcher.opinion(:nip), watcher.opinion(:pearl), watcher.parasites) == (33, 50, 2)
+  expect (watcher.memory(:nip).bites_felt, watcher.memory(:nip).bites_seen) == (0, 1)
+}
+
+test "a watcher is never called, and leaves a station deserted" {
+  var ledger = busy_reef()
+  ledger.watch(4, :moss)
+  ledger.call_next(:moss)
+  expect ledger.served_by(:moss) is none and ledger.is_deserted(:moss)
+}
+
+test "a watcher that joins the queue goes to the back, and still counts once" {
+  var ledger = busy_reef()
+  ledger.leave(0)
+  ledger.watch(4, :nip)
+  ledger.join(0, :nip)
+  expect ledger.spectators(:nip) == 3 and ledger.queue(:nip) == [1, 0]
+  ledger.join(4, :nip)
+  expect ledger.spectators(:nip) == 3 and ledger.queue(:nip) == [1, 0, 4]
+}
