@@ -61,18 +61,19 @@ pub fn Habitat.is_at(self, id: ClientId, keeper: Cleaner) -> Bool {
 }
 
 // Whether a cleaner has a station, and a fish is less than this far from its center.
-fn Habitat.is_near(self, id: ClientId, keeper: Cleaner, limit: F32) -> Bool {
+pub fn Habitat.is_near(self, id: ClientId, keeper: Cleaner, limit: F32) -> Bool {
   @foot(keeper) is some(foot) and (@fish[id].body.at - queue.center(foot)).length() < limit
 }
 
-// Each fish that the ledger has on a stage or in a queue is really within sight of that station.
+// Each fish that the ledger has on a stage, in a queue or watching is really within sight of that
+// station.
 pub spec fn Habitat.has_queues_in_sight(self) -> Bool {
   @fish.size == @ledger.clients.size and every id in 0..@fish.size { @is_in_sight_or_away(id) }
 }
 
 // The distance is written out, so that a change to `queue.sight` can't loosen the claim with it.
 spec fn Habitat.is_in_sight_or_away(self, id: Int) -> Bool {
-  if @ledger.clients[id].place is :waiting(keeper) | :served(keeper) {
+  if @ledger.clients[id].place is :watching(keeper) | :waiting(keeper) | :served(keeper) {
     @foot(keeper) is some(foot) and (@fish[id].body.at - queue.center(foot)).length() < 34
   }
 }
@@ -157,7 +158,8 @@ fn Habitat.interest(self, id: ClientId) -> Vec2? {
   }
 }
 
-// A fish is only in a queue while it wants to be, and is near enough to see.
+// A fish is only in a queue while it wants to be, and is near enough to see. A watcher has no
+// errand, so it leaves too, and the World admits it afresh once every fish has moved.
 fn Habitat.attend(edit self, id: ClientId) {
   if @fish[id].errand is some(keeper) and @foot(keeper) is not none {
     limit = if @is_at(id, keeper) { queue.sight } else { queue.arrival }
@@ -168,8 +170,8 @@ fn Habitat.attend(edit self, id: ClientId) {
   }
 }
 
-// A station that's closed, or carried away, loses its queue at once. That can't be left to the next
-// step, since the reef may be paused.
+// A station that's closed, or carried away, loses its audience at once. That can't be left to the
+// next step, since the reef may be paused.
 pub fn Habitat.dismiss_out_of_sight(edit self) {
   require @fish.size == @ledger.clients.size
   claim @has_queues_in_sight() and @ledger.has_same_accounts(old @ledger)
@@ -177,7 +179,7 @@ pub fn Habitat.dismiss_out_of_sight(edit self) {
   for id in 0..@fish.size {
     invariant every done in 0..id { @is_in_sight_or_away(done) }
 
-    keeper = @ledger.clients[id].host() else continue
+    keeper = @ledger.clients[id].cleaner_in_view() else continue
     if not @is_near(id, keeper, queue.sight) { @ledger.leave(id) }
   }
 }

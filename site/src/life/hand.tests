@@ -1,3 +1,5 @@
+import ./watchers
+
 const on_nip = vec2(0.24, 0.6)
 const open_water = vec2(0.3, 0.05)
 const open_sand = vec2(0.22, 0.89)
@@ -149,8 +151,10 @@ test "whatever the viewer does, only fish near an open station queue, and no sho
 
     // The reef may be paused, so this can't wait for the next step.
     expect_queues_near_stations(world.habitat)
+    watchers.expect_right_audiences(world)
     for _ in 0..10 { world.step() }
     expect_queues_near_stations(world.habitat)
+    watchers.expect_right_audiences(world)
   }
 
   hand.release(edit world)

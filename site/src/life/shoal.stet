@@ -179,6 +179,11 @@ pub fn Shoal.bait(self) -> Vec2? {
   if @plan is :herded(at) | :feeding(at) { at } else { none }
 }
 
+// The cleaner at whose station the viewer is holding its plankton.
+pub fn Shoal.held_at(self, habitat: Habitat) -> Cleaner? {
+  if @plan is :herded(bait) { habitat.keeper_near(bait) } else { none }
+}
+
 // How hard it is to draw it to a place. A shoal that's in a queue only answers from close by.
 pub fn Shoal.reluctance(self, habitat: Habitat, at: Vec2) -> F32 {
   distance = @members.map(id => (habitat.fish[id].body.at - at).length()).min()
@@ -189,12 +194,17 @@ pub fn Shoal.reluctance(self, habitat: Habitat, at: Vec2) -> F32 {
 pub fn Shoal.follow(edit self, edit habitat: Habitat, bait: Vec2) {
   for id in @members { habitat.fish[id].errand = none }
   @plan = :herded(bait)
+
+  // To watch is to give up queuing, even on a paused reef.
+  if @held_at(habitat) is not none {
+    for id in @members { habitat.ledger.leave(id) }
+  }
 }
 
 // If it's let go at a station, it queues there, whatever it thinks of the cleaner.
 pub fn Shoal.let_go(edit self, edit habitat: Habitat) {
   :herded(bait) = @plan else return
-  if habitat.keeper_near(bait) is some(keeper) {
+  if @held_at(habitat) is some(keeper) {
     @visit(edit habitat, keeper)
   } else {
     @adopt(:feeding(bait), 6)

@@ -15,6 +15,7 @@ import ./resident { Resident }
 import ./shoal { Shoal, Walkout }
 import ./stations { Stations }
 import ./swimmer { Swimmer }
+import ./watchers
 import ./wrasse { Service, Wrasse }
 
 // A grudge softens by one point in this many steps.
@@ -144,6 +145,7 @@ pub fn World.resize(edit self, aspect: F32) {
 
   // Rounding could take a fish from the very edge of sight to just beyond it.
   @habitat.dismiss_out_of_sight()
+  watchers.recount(edit @habitat, @shoals)
 }
 
 pub fn World.can_plant(self, keeper: Cleaner) -> Bool {
@@ -165,6 +167,7 @@ pub fn World.plant_station(edit self, keeper: Cleaner, spot: Vec2) -> Bool {
   if not @habitat.stations.plant(keeper, spot, @habitat.lagoon) { return false }
   @wrasses[keeper.index()].body = Swimmer { at: queue.stage(@habitat.lagoon.place(spot)) }
   @wrasses[keeper.index()].abandoned = none
+  watchers.recount(edit @habitat, @shoals)
   true
 }
 
@@ -174,11 +177,15 @@ pub fn World.move_station(edit self, keeper: Cleaner, spot: Vec2) {
   to = @habitat.foot(keeper) else return
   @wrasses[keeper.index()].body.at += to - from
   @habitat.dismiss_out_of_sight()
+  watchers.recount(edit @habitat, @shoals)
 }
 
 pub fn World.close_station(edit self, keeper: Cleaner) {
   @habitat.stations.close(keeper)
   @habitat.dismiss_out_of_sight()
+
+  // Plankton that was held there may be at a neighbor's station too.
+  watchers.admit(edit @habitat, @shoals)
 }
 
 // The shoals' indexes, starting with the one that would most readily answer a call from here.
@@ -191,9 +198,13 @@ pub fn World.nearest_shoal(self, at: Vec2) -> Size { @shoals_by_readiness(at)[0]
 
 pub fn World.lure_shoal(edit self, index: Size, at: Vec2) {
   @shoals[index].follow(edit @habitat, at)
+  watchers.recount(edit @habitat, @shoals)
 }
 
-pub fn World.release_shoal(edit self, index: Size) { @shoals[index].let_go(edit @habitat) }
+pub fn World.release_shoal(edit self, index: Size) {
+  @shoals[index].let_go(edit @habitat)
+  watchers.recount(edit @habitat, @shoals)
+}
 
 // Sends a station the nearest shoal that isn't visiting it already.
 pub fn World.call_shoal(edit self, keeper: Cleaner) {
@@ -201,6 +212,7 @@ pub fn World.call_shoal(edit self, keeper: Cleaner) {
   chosen = @shoals_by_readiness(foot).first_where(index => @shoals[index].plan != :visiting(keeper))
     else return
   @shoals[chosen].visit(edit @habitat, keeper)
+  watchers.recount(edit @habitat, @shoals)
 }
 
 // ## Time
@@ -260,6 +272,7 @@ fn World.move_fish(edit self) {
   for edit echo in @echoes { echo.age += step_seconds }
   @echoes.retain(echo => echo.age < 1)
   @habitat.step()
+  watchers.admit(edit @habitat, @shoals)
 }
 
 fn World.tend_stations(edit self) {

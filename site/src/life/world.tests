@@ -2,6 +2,7 @@ import shading { vec2 }
 import ./notes { Audience }
 import ./queue
 import ./reports
+import ./species { Species }
 import ./staging
 
 // This goes by what a viewer could see, and not by the ledger's own idea of who was there.
@@ -275,6 +276,14 @@ fn scenery(world: World) -> List<Vec2> {
   fish + cleaners + echoes + shoals + baits
 }
 
+fn without_watchers(take books: Ledger) -> Ledger {
+  for id in 0..books.clients.size {
+    if books.clients[id].place is :watching(_) { books.leave(id) }
+  }
+
+  books
+}
+
 test "in a window of any new shape, each station's scene is whole, and the rest keeps its spot" (
   seed: u8,
   widths: (u8, u8),
@@ -291,7 +300,10 @@ test "in a window of any new shape, each station's scene is whole, and the rest 
 
   before = copy world
   world.resize(0.3 + F32(widths.1) / 80)
-  expect world.habitat.ledger == before.habitat.ledger
+
+  // Held plankton keeps its spot in the window, which may take it to a station or away from one.
+  expect without_watchers(world.habitat.ledger) == without_watchers(before.habitat.ledger)
+  watchers.expect_right_audiences(world)
   (was, now) = (scenery(before), scenery(world))
   expect now.size == was.size
   for index, place in was { expect is_close(now[index], place) }
@@ -508,4 +520,34 @@ test "in half an hour, only a Fang that has rivals and no called shoals gives up
   expected: List<Cleaner> = if venture == :fang_among_rivals { [:fang] } else { [] }
   expect quitters_of(venture, 37) == expected
   expect [1, 2, 3, 4].count(seed => quitters_of(venture, seed) != expected) <= 1
+}
+
+// ## For the tests of watching, which can't reach into a World
+
+// A reef with no residents, and just one shoal.
+pub fn alone_with(species: Species) -> World {
+  World { ..quiet_reef(), shoals: World(1).shoals.filter(shoal => shoal.species == species) }
+}
+
+// The first few residents, which can only reach Nip, are its client and its queue.
+pub fn with_line_at_nip(take world: World, size: Size) -> World {
+  foot = world.habitat.foot(:nip) else panic("Nip has a station")
+  world.residents = World(1).residents[..size]
+  for id in 0..size {
+    world.habitat.fish[id].body.at = if id == 0 {
+      queue.stage(foot)
+    } else {
+      queue.place(foot, id - 1)
+    }
+
+    for _ in 0..8 { world.habitat.ledger.infest(id) }
+  }
+
+  staging.gather(edit world.habitat, :nip, world.residents.map(one => one.id))
+  world
+}
+
+pub fn with_a_throw_skipped(take world: World) -> World {
+  _ = world.habitat.luck.below(100)
+  world
 }
