@@ -272,6 +272,31 @@ test "a shoal follows golden plankton to a station, and queues there" {
   expect is_blue(skin(dive, :blue_tang, 0.1, 0.16))
 }
 
+test "a shoal that's held at a station has faces, and lines of sight that flare at a bite" {
+  set_time_limit(15m)
+
+  // It's taken while the reef is paused, so that the twin's shoal is taken at the very same step.
+  var dive = Dive(is_still: true)
+  tang = in_plain_view(dive.twin, :blue_tang) else panic("the reef opens with blue tangs")
+  dive.press(dive.twin.habitat.fish[tang].body.at)
+  dive.point(vec2(46, 83))
+  dive.tab.press("p")
+  shoal = copy dive.twin.shoals[0].members
+  dive.wait_until(world => (world.shoals[0].center - vec2(46, 83)).length() < 7)
+  dive.draw_when(world => {
+    shoal.all(id => 0.5 < world.habitat.fish[id].alarm < 0.6)
+      and shoal.all(id => world.habitat.ledger.clients[id].place == :watching(:nip))
+  })
+
+  // They swim close together, so some hide each other's lines.
+  habitat = dive.twin.habitat
+  expect shoal.count(id => line_contrast(dive, id, :nip, color => color.r - color.g) > 40) >= 3
+  for id in shoal {
+    face = dive.color(signs.face_place(habitat.fish[id]) - vec2(0, 0.9))
+    expect habitat.opinion(id, :nip) == 67 and face.r > 200 and face.g > 215 and face.b < 180
+  }
+}
+
 test "a seedling is gray where it can't grow, and green for Moss where it's planted" {
   set_time_limit(15m)
   var dive = Dive()

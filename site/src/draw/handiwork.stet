@@ -37,9 +37,7 @@ pub fn marks(world: World, hand: Hand) -> List<Mark> {
   var all = seedling_marks(habitat, hand)
   for shoal in world.shoals {
     if shoal.bait() is some(at) { all += plankton(at, habitat.time()) }
-    if shoal.plan is :herded(at)
-        and habitat.keeper_near(at) is some(keeper)
-        and habitat.foot(keeper) is some(foot) {
+    if shoal.held_at(habitat) is some(keeper) and habitat.foot(keeper) is some(foot) {
       all.push(around_station(foot, plankton_gold))
     }
   }

@@ -50,11 +50,11 @@ pub fn behind_fish(habitat: Habitat) -> List<Mark> {
   var marks = List<Mark>()
   for id, one in habitat.fish {
     client = habitat.ledger.clients[id]
-    keeper = client.host() else continue
+    keeper = client.cleaner_in_view() else continue
     foot = habitat.foot(keeper) else continue
     color = tints.of_opinion(client.opinion(keeper))
     marks.push(Mark(:glow, one.body.at, 5.5 + one.species.length * 0.35, color, 0.6))
-    if client.place is :waiting(_) { marks.push(line_of_sight(one, queue.stage(foot))) }
+    if client.is_spectator(keeper) { marks.push(line_of_sight(one, queue.stage(foot))) }
   }
 
   marks
@@ -75,7 +75,7 @@ fn faces(habitat: Habitat) -> List<Mark> {
   var marks = List<Mark>()
   for id, one in habitat.fish {
     shock = max(one.jolt, one.alarm)
-    host = habitat.ledger.clients[id].host()
+    host = habitat.ledger.clients[id].cleaner_in_view()
     if host is none and shock == 0 { continue }
 
     // A fish that storms off still scowls for a moment.

@@ -1,4 +1,5 @@
 import ../life/staging { gather, serve }
+import ../rules/client { Mouthful }
 import ./mark { Symbol }
 
 // Nip is serving fish 0, with 1 and 2 watching, and Ziggy is serving 3, with 4 watching. Fish 5 is
@@ -44,4 +45,15 @@ test "each fish at a station glows with its own opinion of that cleaner, and no 
   expect glows.map(glow => glow.at) == [0, 1, 2, 3, 4].map(id => place_of(id))
   expect glows.map(glow => glow.color)
     == [10, 32, 32, 80, 60].map(opinion => tints.of_opinion(opinion))
+}
+
+test "a watcher has the face, the glow and the line of sight that it would have in the queue" {
+  var watching = two_queues(), queuing = two_queues()
+  watching.ledger.watch(6, :nip)
+  queuing.ledger.join(6, :nip)
+  mouthful = each(Mouthful.parasite, Mouthful.slime)
+  serve(edit watching, :nip, mouthful)
+  serve(edit queuing, :nip, mouthful)
+  expect drawn(watching, :ray).size == 4 and faces(watching).size == 6
+  expect behind_fish(watching) == behind_fish(queuing) and faces(watching) == faces(queuing)
 }
