@@ -430,6 +430,56 @@ test "whatever a pointer can do in the water, the keys can do too" {
   expect_labels_match_twin(dive)
 }
 
+type Means = mouse | finger | keys
+
+test "a shoal that's held by the mouse, a finger or the keys counts alike on the label" {
+  set_time_limit(15m)
+  means = each(Means.all)
+  var dive = if means == :finger {
+    Dive { tab: looking.still_phone(880, 550), twin: World.opening() }
+  } else {
+    Dive(is_still: true)
+  }
+
+  // The keys can reach both of these exactly. The fusiliers are the nearest shoal to the first.
+  (water, stage) = (vec2(40, 22), vec2(43, 55))
+  match means {
+    :mouse => {
+      dive.press(water)
+      dive.point(stage)
+    }
+    :finger => {
+      dive.tab.finger_down(css("canvas"), 200.0, 110.0)
+      dive.tab.finger_move(css("canvas"), 215.0, 275.0)
+      dive.hand.press(edit dive.twin, water / Lagoon().size)
+      dive.hand.move(edit dive.twin, stage / Lagoon().size)
+    }
+    :keys => {
+      dive.tab.press("tab")
+      press_enter_at(edit dive, water)
+      steer(edit dive, stage)
+    }
+  }
+
+  expect dive.tab.is_visible(
+    "Keep holding to let the fusiliers watch Nip. Let go, and the fusiliers will queue there."
+  )
+
+  // They're still too far off to see.
+  expect dive.tab.texts(css(".audience"))[0] == "2 watching · 18% bite risk"
+  dive.hurry_until(world => world.habitat.steps == 126 * 60)
+  expect dive.twin.habitat.ledger.queue(:nip).size == 1
+  expect dive.tab.texts(css(".audience"))[0] == "9 watching · 6% bite risk"
+
+  match means {
+    :mouse => dive.tab.pointer_up()
+    :finger => dive.tab.finger_up()
+    :keys => dive.tab.press("enter")
+  }
+
+  expect dive.tab.texts(css(".audience"))[0].starts_with("1 watching")
+}
+
 // ## Night
 
 test "at night the water is dark, and the coral glows" {

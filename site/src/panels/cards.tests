@@ -90,6 +90,20 @@ test "a fish's card tells of its choices, its parasites and its opinions" {
   expect dive.tab.count(css(".subject")) == 0
 }
 
+test "a held fusilier's card counts the bite that it saw" {
+  set_time_limit(8m)
+  var dive = Dive(is_still: true)
+  id = dive.twin.shoals[1].members.last() else panic("a shoal has members")
+  dive.press(dive.twin.habitat.fish[id].body.at)
+  dive.point(vec2(42, 55))
+  before = dive.tab.texts(css(".subject small"))
+  expect dive.tab.texts(css(".subject h2")) == ["Fusilier"] and before[0] == "felt 0, saw 1"
+
+  dive.hurry_until(world => world.habitat.fish[id].alarm > 0)
+  expect dive.tab.texts(css(".subject small")) == ["felt 0, saw 2", before[1], before[2]]
+  expect dive.tab.texts(css(".subject .figure"))[0] == "{dive.twin.habitat.opinion(id, :nip)}"
+}
+
 test "a fish's situation depends on the stations in its reach" {
   var world = World(1)
   expect situation(world, 11) == "A resident with a choice of 2 cleaners"

@@ -24,6 +24,10 @@ pub view Guide(on.close) {
       " come in from the open sea, in cool colors. If they're cheated they walk out, which leaves the cleaner wary for a while."
     </p>
     <p>
+      <b>"Holding a shoal"</b>
+      " at a station lets it watch without queuing. Each fish in sight holds the cleaner back, and judges it, as one in the queue does. Let go there, and the shoal joins the back of the queue."
+    </p>
+    <p>
       <b>"Try"</b>
       " herding a shoal to Nip, and watch its bite risk fall. Then plant a rival beside it, or close every other station."
     </p>

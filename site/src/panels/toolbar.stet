@@ -33,8 +33,12 @@ fn hint(world: World, hand: Hand, is_paused: Bool) -> Text {
   match hand.grip {
     :seedling(keeper) => "Press on open sand to plant {keeper.title}. Residents can only reach a station near their home."
     :coral(_, _) => "An amber trail leads from a home that has no other cleaner in reach."
-    :lure(shoal) =>
-      "Let go at a station, and the {world.shoals[shoal].species.party} will queue there."
+    :lure(shoal) => {
+      party = world.shoals[shoal].species.party
+      keeper = world.shoals[shoal].held_at(world.habitat)
+        else return "Let go at a station, and the {party} will queue there."
+      "Keep holding to let the {party} watch {keeper.title}. Let go, and the {party} will queue there."
+    }
     :empty | :undecided(_) if is_paused => "The reef is paused."
     :empty | :undecided(_) if world.habitat.stations.open.is_empty() => {
       advice = if world.first_to_plant() is none { "" } else { " Plant a station." }

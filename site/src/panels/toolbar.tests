@@ -1,3 +1,4 @@
+import shading { vec2 }
 import test_tabs { BrowserTab, css, role, wait }
 import ../looking { Dive }
 import ../rules/cleaner { Cleaner }
@@ -41,6 +42,7 @@ test "keys pick up a seedling, put it down, and open the field guide" {
   tab.press("?")
   expect tab.has_text(role(:dialog), "A red ring is a stolen bite.")
   expect tab.has_text(role(:dialog), "Does cheating pay? Plant Fang")
+  expect tab.has_text(role(:dialog), "Holding a shoal at a station lets it watch")
   tab.click("Back to the reef")
   expect tab.count(role(:dialog)) == 0
 }
@@ -139,4 +141,17 @@ test "when every idle cleaner is hungry, the toolbar names the one that will be 
   expect hint(lagoon, Hand(), false) == "There's nowhere to be cleaned."
   lagoon.run(2)
   expect obstacle(lagoon) is none
+}
+
+test "while a shoal is held at a station, the hint names that cleaner" {
+  var lagoon = World(1), hand = Hand()
+  hand.press(edit lagoon, vec2(0.3, 0.05))
+  in_open_water = "Let go at a station, and the fusiliers will queue there."
+  expect hint(lagoon, hand, false) == in_open_water
+
+  hand.move(edit lagoon, vec2(0.79, 0.6))
+  expect hint(lagoon, hand, false)
+    == "Keep holding to let the fusiliers watch Ziggy. Let go, and the fusiliers will queue there."
+  lagoon.close_station(:ziggy)
+  expect hint(lagoon, hand, false) == in_open_water
 }
