@@ -36,10 +36,16 @@ pub fn Habitat.foot(self, keeper: Cleaner) -> Vec2? {
 
 // The cleaner whose queue is at this place.
 pub fn Habitat.keeper_near(self, at: Vec2) -> Cleaner? {
+  claim if result is some(found) { @is_at_station(at, found) }
+
   (keeper, distance) = try @stations.open
     .map(station => (station.keeper, (queue.center(@lagoon.place(station.spot)) - at).length()))
     .min_by(choice => choice.1)
   if distance < queue.arrival { keeper } else { none }
+}
+
+pub spec fn Habitat.is_at_station(self, at: Vec2, keeper: Cleaner) -> Bool {
+  @foot(keeper) is some(foot) and (queue.center(foot) - at).length() < 23
 }
 
 // Where a place will be once the lagoon is reshaped. A station is the same size in any window, so
@@ -109,12 +115,14 @@ pub fn Habitat.dismiss_clean_clients(edit self) {
 pub fn Habitat.step(edit self) {
   require @fish.size == @ledger.clients.size
   claim @has_queues_in_sight() and @ledger.has_same_accounts(old @ledger)
-  claim identical(@stations, old @stations)
+  claim identical(@stations, old @stations) and @steps == old @steps + 1
+  claim every client in @ledger.clients { client.place is not :watching(_) }
 
   @steps += 1
   goals = @goals()
   for id, goal in goals {
     invariant every done in 0..id { @is_in_sight_or_away(done) }
+    invariant every done in 0..id { @ledger.clients[done].place is not :watching(_) }
 
     @swim(id, goal)
     @attend(id)

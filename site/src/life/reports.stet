@@ -2,6 +2,7 @@
 import shading { Vec2, vec2 }
 import ../rules/cleaner { Cleaner }
 import ../rules/hunger { Belly }
+import ../rules/ledger
 import ../rules/temptation { Freedom, Percent, Temptation }
 import ./queue
 import ./stations { Market, Station }
@@ -23,6 +24,10 @@ pub fn all(world: World) -> List<Report> {
 }
 
 fn of_station(world: World, station: Station) -> Report {
+  // Each fish that queues or watches is counted once.
+  claim result.spectators
+    == world.habitat.ledger.clients.count(fish => ledger.looks_on(fish, station.keeper))
+
   // The risk on a label is the one that `Wrasse.work` rolls against.
   claim every id, fish in world.habitat.ledger.clients {
     if fish.place == :served(station.keeper) {

@@ -100,6 +100,8 @@ pub fn Shoal.stretch(edit self, factor: Vec2) {
 // ## Deciding
 
 pub fn Shoal.think(edit self, edit habitat: Habitat) {
+  claim @is_held_as(old self)
+
   @patience = max(@patience - 1, 0)
   match @plan {
     :offshore => if @patience == 0 { @cruise(habitat.lagoon) }
@@ -156,6 +158,13 @@ fn Shoal.favorite(self, habitat: Habitat, except: Cleaner?) -> Cleaner? {
 
 // It walks out if one of its own was bitten, or if what it saw has cost the cleaner its trust.
 pub fn Shoal.react_to_bite(edit self, edit habitat: Habitat, biter: Cleaner) -> Walkout? {
+  claim @is_held_as(old self)
+
+  // A shoal that's held never walks out.
+  claim if old @plan is :herded(_) {
+    result is none and identical(self, old self) and identical(habitat, old habitat)
+  }
+
   if @plan != :visiting(biter) or not @members.any(id => habitat.is_at(id, biter)) { return none }
   was_bitten = @members.any(id => habitat.ledger.served_by(biter) == id)
   if not was_bitten and @trust(habitat, biter) >= least_trust { return none }
@@ -182,6 +191,12 @@ pub fn Shoal.bait(self) -> Vec2? {
 // The cleaner at whose station the viewer is holding its plankton.
 pub fn Shoal.held_at(self, habitat: Habitat) -> Cleaner? {
   if @plan is :herded(bait) { habitat.keeper_near(bait) } else { none }
+}
+
+// It has been neither taken nor let go, and any plankton that's held out to it hasn't moved.
+pub spec fn Shoal.is_held_as(self, earlier: Shoal) -> Bool {
+  @members == earlier.members
+    and if @plan is :herded(_) or earlier.plan is :herded(_) { identical(@plan, earlier.plan) }
 }
 
 // How hard it is to draw it to a place. A shoal that's in a queue only answers from close by.

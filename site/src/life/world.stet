@@ -40,6 +40,7 @@ pub type World {
 }
   claim every keeper: Cleaner { @wrasses.get(keeper.index())?.keeper == keeper }
   claim @habitat.has_queues_in_sight()
+  claim watchers.are_in_order(@habitat, @shoals)
   // Nothing that the viewer does changes a parasite, a meal or an opinion. Only time does.
   claim every pub method except [run, step] {
     @habitat.ledger.has_same_accounts(old @habitat.ledger)
@@ -223,6 +224,7 @@ pub fn World.run(edit self, seconds: Int) {
 
 pub fn World.step(edit self) {
   claim @habitat.ledger.only_witnesses_object(old @habitat.ledger)
+  claim @habitat.ledger.only_clients_are_cleaned(old @habitat.ledger)
 
   // However many are watching, no cleaner gets a second turn, or loses its wariness any faster.
   claim @habitat.steps == old @habitat.steps + 1
@@ -277,6 +279,7 @@ fn World.move_fish(edit self) {
 
 fn World.tend_stations(edit self) {
   claim @habitat.ledger.only_witnesses_object(old @habitat.ledger)
+  claim @habitat.ledger.only_clients_are_cleaned(old @habitat.ledger)
   claim @habitat.steps == old @habitat.steps and @has_same_stations(old self)
   claim every keeper: Cleaner {
     @wrasses[keeper.index()].is_one_turn_after(old @wrasses[keeper.index()], @habitat.steps)
@@ -296,6 +299,7 @@ fn World.tend_stations(edit self) {
 
     invariant @habitat.ledger.follows(old @habitat.ledger)
     invariant @habitat.ledger.only_witnesses_object(old @habitat.ledger)
+    invariant @habitat.ledger.only_clients_are_cleaned(old @habitat.ledger)
 
     @tend_station(keeper)
   }
@@ -323,7 +327,13 @@ fn World.think(edit self) {
   @habitat.hatch_parasites()
   @habitat.dismiss_clean_clients()
   for resident in @residents { resident.think(edit @habitat) }
-  for edit shoal in @shoals { shoal.think(edit @habitat) }
+  for edit shoal in @shoals {
+    invariant watchers.have_same_holds(@shoals, old @shoals)
+
+    shoal.think(edit @habitat)
+  }
+
+  proof watchers.stay_in_order(old @habitat, old @shoals, @habitat, @shoals)
 }
 
 fn World.forgive(edit self) {
@@ -334,10 +344,13 @@ fn World.forgive(edit self) {
   for id in 0..@habitat.fish.size {
     for keeper in Cleaner.all { @habitat.ledger.forgive(id, keeper) }
   }
+
+  proof watchers.stay_in_order(old @habitat, old @shoals, @habitat, @shoals)
 }
 
 fn World.tend_station(edit self, keeper: Cleaner) {
   claim @habitat.ledger.only_witnesses_object(old @habitat.ledger)
+  claim @habitat.ledger.only_clients_are_cleaned(old @habitat.ledger)
   claim every id, fish in old @habitat.ledger.clients {
     place = @habitat.ledger.clients[id].place
     place == fish.place or (fish.place == :waiting(keeper) and place == :served(keeper))
@@ -378,10 +391,14 @@ fn World.tend_station(edit self, keeper: Cleaner) {
 
   @habitat.ledger.call_next(keeper)
   @wrasses[keeper.index()].swim(@habitat, foot)
+  proof watchers.stay_in_order(old @habitat, old @shoals, @habitat, @shoals)
+  prove @habitat.has_queues_in_sight()
 
   id = @wrasses[keeper.index()].client_on_stage(@habitat) else return
   freedom = @freedom(id)
-  service = @wrasses[keeper.index()].work(edit @habitat, id, freedom) else return
+  outcome = @wrasses[keeper.index()].work(edit @habitat, id, freedom)
+  proof watchers.stay_in_order(old @habitat, old @shoals, @habitat, @shoals)
+  service = outcome else return
   @echoes.push(Echo { service })
   @notes.record(service)
   if service.mouthful == :slime { @react_to_bite(keeper) }
@@ -400,10 +417,13 @@ fn World.react_to_bite(edit self, biter: Cleaner) {
   customers = @habitat.customers(biter)
   for resident in @residents { resident.react_to_bite(edit @habitat, biter) }
   for edit shoal in @shoals {
+    invariant watchers.have_same_holds(@shoals, old @shoals)
+
     if shoal.react_to_bite(edit @habitat, biter) is some(walkout) { @news = walkout }
   }
 
   @wrasses[biter.index()].lose_customers(customers - @habitat.customers(biter))
+  proof watchers.stay_in_order(old @habitat, old @shoals, @habitat, @shoals)
 }
 
 // It has a station, but no food in its belly, no client and no queue.
@@ -419,17 +439,29 @@ fn World.close_starved_stations(edit self) {
   }
 
   // Giving up changes no parasite, meal or opinion, and costs no fish its place.
-  claim identical(@habitat.ledger, old @habitat.ledger) and @habitat.steps == old @habitat.steps
+  claim @has_only_lost_watchers(old self)
 
   for turn, keeper in Cleaner.all {
-    invariant identical(@habitat.ledger, old @habitat.ledger)
-      and @habitat.steps == old @habitat.steps
+    invariant @has_only_lost_watchers(old self)
     invariant every other: Cleaner {
       @has_settled(old self, other, other.index() < turn and (old self).is_starved(other))
     }
 
     if @belly(keeper) == 0 and @habitat.ledger.is_deserted(keeper) { @give_up(keeper) }
   }
+}
+
+// No time has passed, and the only change to the ledger is for those who watched a cleaner that had
+// no client.
+spec fn World.has_only_lost_watchers(self, earlier: World) -> Bool {
+  (was, now) = (earlier.habitat.ledger, @habitat.ledger)
+  @habitat.steps == earlier.habitat.steps
+    and now.has_same_queues(was)
+    and every id, fish in was.clients {
+      if fish.place is :watching(keeper) and was.clients.any(one => one.place == :served(keeper)) {
+        now.clients[id].place == fish.place
+      }
+    }
 }
 
 // A cleaner that `quits` has lost its station and is in the news. It's otherwise as it was.
@@ -444,7 +476,7 @@ spec fn World.has_settled(self, earlier: World, keeper: Cleaner, quits: Bool) ->
 
 fn World.give_up(edit self, keeper: Cleaner) {
   proved require @habitat.ledger.is_deserted(keeper)
-  claim identical(@habitat.ledger, old @habitat.ledger) and @habitat.steps == old @habitat.steps
+  claim @has_only_lost_watchers(old self)
   claim every other: Cleaner {
     @has_settled(old self, other, other == keeper and old @habitat.stations.has(keeper))
   }

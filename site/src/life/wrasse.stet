@@ -152,6 +152,9 @@ pub fn Wrasse.work(edit self, edit habitat: Habitat, id: ClientId, freedom: Free
   }
 
   claim habitat.has_same_layout(old habitat)
+  claim if (old habitat).has_queues_in_sight() { habitat.has_queues_in_sight() }
+  claim ledger.nobody_moves(old habitat.ledger.clients, habitat.ledger.clients)
+  claim habitat.ledger.only_clients_are_cleaned(old habitat.ledger)
 
   // It's fed by just the mouthful that the ledger shows.
   claim @belly == min(old @belly + habitat.ledger.food_since(old habitat.ledger, @keeper), 100)

@@ -48,7 +48,7 @@ pub spec fn nobody_loses_anything(before: [Client], after: [Client]) -> Bool {
   }
 }
 
-spec fn nobody_moves(before: [Client], after: [Client]) -> Bool {
+pub spec fn nobody_moves(before: [Client], after: [Client]) -> Bool {
   before.size == after.size and every id, fish in before {
     after[id].place == fish.place and after[id].ticket == fish.ticket
   }
@@ -125,6 +125,25 @@ pub spec fn Ledger.has_same_accounts(self, earlier: Ledger) -> Bool {
     and every id, fish in earlier.clients {
       @clients[id].parasites == fish.parasites and @clients[id].memories == fish.memories
     }
+}
+
+// Fish may have started or stopped watching, but nothing else has changed.
+pub spec fn Ledger.has_same_queues(self, earlier: Ledger) -> Bool {
+  @has_same_accounts(earlier) and every id, fish in earlier.clients {
+    @clients[id].ticket == fish.ticket
+      and if fish.place is :waiting(_) | :served(_) {
+        @clients[id].place == fish.place
+      } else {
+        @clients[id].place is :away | :watching(_)
+      }
+  }
+}
+
+// Only a fish that's on a stage has lost a parasite.
+pub spec fn Ledger.only_clients_are_cleaned(self, earlier: Ledger) -> Bool {
+  @clients.size == earlier.clients.size and every id, fish in @clients {
+    fish.place is :served(_) or fish.parasites >= earlier.clients[id].parasites
+  }
 }
 
 // No hatching, meal or bite has been forgotten, and any opinion that's lower has a new bite to show
