@@ -121,8 +121,10 @@ pub fn Habitat.step(edit self) {
   @steps += 1
   goals = @goals()
   for id, goal in goals {
-    invariant every done in 0..id { @is_in_sight_or_away(done) }
-    invariant every done in 0..id { @ledger.clients[done].place is not :watching(_) }
+    // Each fish's place is settled once it has moved, and no later fish disturbs it.
+    invariant every done in 0..id {
+      @is_in_sight_or_away(done) and @ledger.clients[done].place is not :watching(_)
+    }
 
     @swim(id, goal)
     @attend(id)

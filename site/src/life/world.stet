@@ -182,6 +182,17 @@ pub fn World.move_station(edit self, keeper: Cleaner, spot: Vec2) {
 }
 
 pub fn World.close_station(edit self, keeper: Cleaner) {
+  // It disturbs no other cleaner's client, queue or watchers, and puts no fish in a queue.
+  claim every id, fish in old @habitat.ledger.clients {
+    now = @habitat.ledger.clients[id]
+    now.ticket == fish.ticket
+      and if fish.cleaner_in_view() is some(other) and other != keeper {
+        now.place == fish.place
+      } else {
+        now.place is :away | :watching(_)
+      }
+  }
+
   @habitat.stations.close(keeper)
   @habitat.dismiss_out_of_sight()
 
@@ -344,8 +355,6 @@ fn World.forgive(edit self) {
   for id in 0..@habitat.fish.size {
     for keeper in Cleaner.all { @habitat.ledger.forgive(id, keeper) }
   }
-
-  proof watchers.stay_in_order(old @habitat, old @shoals, @habitat, @shoals)
 }
 
 fn World.tend_station(edit self, keeper: Cleaner) {
@@ -439,10 +448,10 @@ fn World.close_starved_stations(edit self) {
   }
 
   // Giving up changes no parasite, meal or opinion, and costs no fish its place.
-  claim @has_only_lost_watchers(old self)
+  claim @has_only_moved_watchers(old self)
 
   for turn, keeper in Cleaner.all {
-    invariant @has_only_lost_watchers(old self)
+    invariant @has_only_moved_watchers(old self)
     invariant every other: Cleaner {
       @has_settled(old self, other, other.index() < turn and (old self).is_starved(other))
     }
@@ -453,7 +462,7 @@ fn World.close_starved_stations(edit self) {
 
 // No time has passed, and the only change to the ledger is for those who watched a cleaner that had
 // no client.
-spec fn World.has_only_lost_watchers(self, earlier: World) -> Bool {
+spec fn World.has_only_moved_watchers(self, earlier: World) -> Bool {
   (was, now) = (earlier.habitat.ledger, @habitat.ledger)
   @habitat.steps == earlier.habitat.steps
     and now.has_same_queues(was)
@@ -476,7 +485,7 @@ spec fn World.has_settled(self, earlier: World, keeper: Cleaner, quits: Bool) ->
 
 fn World.give_up(edit self, keeper: Cleaner) {
   proved require @habitat.ledger.is_deserted(keeper)
-  claim @has_only_lost_watchers(old self)
+  claim @has_only_moved_watchers(old self)
   claim every other: Cleaner {
     @has_settled(old self, other, other == keeper and old @habitat.stations.has(keeper))
   }
