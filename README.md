@@ -80,12 +80,12 @@ of it, and of the `World` that moves the fish and keeps it.
 
 - **A cleaner serves one client at a time.** Calling the next one never drops a client, never leaves
   the cleaner idle while a fish waits, and picks the one that has waited longest. A newcomer goes to
-  the back. A fish's place only changes when that fish joins, leaves or is called.
+  the back. A fish's place only changes when that fish starts to watch, joins, leaves or is called.
 - **Every parasite removed is exactly one meal,** for the cleaner that took it. A bite removes none,
   and is no meal. Each parasite that ever hatched is either on a fish or has been eaten, and no
   cleaner's count of meals ever falls.
 - **Only fish that felt or saw a bite lower their opinion,** and only of the cleaner that bit. Those
-  are its client, which jolts, and the fish in its queue, which are alarmed. They all lower it,
+  are its client, which jolts, and its queue and watchers, which are alarmed. They all lower it,
   unless it's already 0. Each of them is really within sight of that station, which is 34 units, or
   about five small fish. That holds after every step and every gesture, even on a paused reef.
 - **More spectators never make the same cleaner more likely to cheat,** given the same kind of
@@ -93,15 +93,21 @@ of it, and of the `World` that moves the fish and keeps it.
   throw that means a bite before a crowd means one before fewer. The audience doesn't change what
   kind of client a fish is. Whoever is watching, a cleaner's wariness wears off by a point a second
   at most, and it gets no more than one turn a step. Two spectators at least halve the chance that
-  it has in private. The spectators are exactly the fish in its queue, and a label is given its
-  risk by the formula that the die is thrown against.
+  it has in private. The spectators are exactly the fish in its queue and its watchers, each counted
+  once. A label is given that number, and its risk by the formula that the die is thrown against.
+- **A fish only watches while its own shoal's plankton is held at that station,** so with none held
+  there are no watchers. A fish that's held at a station and in sight of it always has some place in
+  the ledger. That the right station is found, and that the fish leaves any queue, is only tested.
+- **A watcher takes a mouthful as the queue does,** gaining 1 for a parasite and losing 18 for a bite.
+- **A watcher is never called, and loses no parasite.** Its starting or stopping changes no other
+  fish's place or turn, and a shoal that's held never walks out.
 - **Planting, moving, closing, herding and resizing change no parasite, meal or opinion,** and no
   cleaner's wariness, belly or finished columns. Only the passing of time does.
 - **A belly starts at 50, and each step changes it by just the clock and that cleaner's own
   mouthful,** by the amounts above.
 - **A cleaner gives up in just those steps that leave it with an empty belly, no client and no
-  queue.** It's put on the list for the news once. Giving up changes no parasite, meal or opinion,
-  and costs no fish its place.
+  queue,** whoever is watching. It's put on the list for the news once. Giving up changes no
+  parasite, meal or opinion, and costs no fish its place on a stage or in a queue.
 - **A belly has no say in a bite.** On the same throw, a cleaner that bites on one belly wouldn't
   have taken a parasite on another, and a label's risk doesn't depend on it.
 - **A cleaner is planted if, and only if,** it has no station, its belly is at least 25, and there's
@@ -126,6 +132,9 @@ a sum that isn't proved safe is checked as the page runs.
 - That each cleaner does get its turns, and so calls its next client.
 - That a fish which wants a cleaner gets into its queue, however long that is, and keeps its place
   when the station is nudged or the window is reshaped.
+- That just the right fish watch, against a plain model, as stations are moved, planted and closed
+  and the window is reshaped. Also that a held shoal makes no cleaner wary, queues at the back when
+  it's let go, and counts alike by mouse, touch and keys.
 - That the keys can do all that a pointer can, and that a finger's tap on the water presses no
   button.
 - Which residents have a choice, how fish choose and walk out, how fast grudges fade, herding, and
