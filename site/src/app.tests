@@ -260,7 +260,9 @@ test "a shoal follows golden plankton to a station, and queues there" {
   tang = in_plain_view(dive.twin, :blue_tang) else panic("the reef opens with blue tangs")
   dive.press(dive.twin.habitat.fish[tang].body.at)
   dive.point(vec2(25, 55))
-  expect dive.tab.is_visible("Let go at a station, and the blue tangs will queue there.")
+  expect dive.tab.is_visible(
+    "Keep holding to let the blue tangs watch Nip. Let go, and the blue tangs will queue there."
+  )
   dive.draw()
   plankton = dive.color(vec2(25, 55))
   expect plankton.r > 200 and plankton.g > 200

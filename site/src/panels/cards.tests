@@ -56,7 +56,7 @@ test "a cleaner's meals and bites outlast closing, planting, dragging, herding a
   dive.release()
   dive.press(vec2(100, 5))
   dive.point(vec2(50, 70))
-  expect dive.tab.has_text(css(".hint"), "Let go at a station")
+  expect dive.tab.has_text(css(".hint"), "watch Nip. Let go, and the")
   dive.release()
   dive.tab.resize(1000, 550)
   wait(100ms)
