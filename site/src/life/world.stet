@@ -493,6 +493,8 @@ fn World.give_up(edit self, keeper: Cleaner) {
   station = @habitat.stations.of(keeper) else return
   @wrasses[keeper.index()].abandoned = station.spot
   @close_station(keeper)
+  prove @habitat.steps == old @habitat.steps
+  prove @habitat.ledger.has_same_queues(old @habitat.ledger)
   @quitters.push(keeper)
 }
 
