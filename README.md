@@ -76,31 +76,31 @@ night.
 ## The rules, and what's proved
 
 The `Ledger` in site/src/rules holds every parasite, meal, queue and opinion. These rules are proved
-of it, and of the `World` that moves the fish and keeps it.
+of it, and of the `World` that moves the fish and keeps it. A step is a sixtieth of a second.
 
 - **A cleaner serves one client at a time.** Calling the next one never drops a client, never leaves
   the cleaner idle while a fish waits, and picks the one that has waited longest. A newcomer goes to
-  the back. A fish's place only changes when that fish starts to watch, joins, leaves or is called.
+  the back.
 - **Every parasite removed is exactly one meal,** for the cleaner that took it. A bite removes none,
   and is no meal. Each parasite that ever hatched is either on a fish or has been eaten, and no
   cleaner's count of meals ever falls.
 - **Only fish that felt or saw a bite lower their opinion,** and only of the cleaner that bit. Those
   are its client, which jolts, and its queue and watchers, which are alarmed. They all lower it,
-  unless it's already 0. Each of them is really within sight of that station, which is 34 units, or
-  about five small fish. That holds after every step and every gesture, even on a paused reef.
+  unless it's already 0. Each is always within sight of that station, even on a paused reef. Sight
+  is 34 units, or about five small fish.
 - **More spectators never make the same cleaner more likely to cheat,** given the same kind of
-  client and the same wariness. Each mouthful takes one throw of the same hundred-sided die, and a
-  throw that means a bite before a crowd means one before fewer. The audience doesn't change what
-  kind of client a fish is. Whoever is watching, a cleaner's wariness wears off by a point a second
-  at most, and it gets no more than one turn a step. Two spectators at least halve the chance that
-  it has in private. The spectators are exactly the fish in its queue and its watchers, each counted
-  once. A label is given that number, and its risk by the formula that the die is thrown against.
-- **A fish only watches while its own shoal's plankton is held at that station,** so with none held
-  there are no watchers. A fish that's held at a station and in sight of it always has some place in
-  the ledger. That the right station is found, and that the fish leaves any queue, is only tested.
-- **A watcher takes a mouthful as the queue does,** gaining 1 for a parasite and losing 18 for a bite.
-- **A watcher is never called, and loses no parasite.** Its starting or stopping changes no other
-  fish's place or turn, and a shoal that's held never walks out.
+  client and the same wariness. Each mouthful takes one throw of a hundred-sided die, and a throw
+  that means a bite before a crowd means one before fewer. Two spectators at least halve the chance.
+- **A crowd never hurries a cleaner's mouthfuls,** makes its wariness wear off faster than a point a
+  second, or changes what kind of client a fish is.
+- **A label is given the audience and the risk that its cleaner really goes by.** The audience is
+  the fish in its queue and its watchers, each counted once.
+- **A fish only watches while its own shoal's plankton is held at that station.** It's only tested
+  that a held shoal does start to watch the right cleaner, and that letting go ends the hold.
+- **A watcher takes a mouthful as the queue does.** Its opinion gains 1 for a parasite and loses 18
+  for a bite, within 0 to 100.
+- **A watcher is never called, and loses no parasite.** Only a fish in the queue is called, and only
+  one on the stage is cleaned. A shoal that's held never walks out.
 - **Planting, moving, closing, herding and resizing change no parasite, meal or opinion,** and no
   cleaner's wariness, belly or finished columns. Only the passing of time does.
 - **A belly starts at 50, and each step changes it by just the clock and that cleaner's own
@@ -112,17 +112,21 @@ of it, and of the `World` that moves the fish and keeps it.
   have taken a parasite on another, and a label's risk doesn't depend on it.
 - **A cleaner is planted if, and only if,** it has no station, its belly is at least 25, and there's
   room. What counts as room is only tested.
-- A record has at most 20 columns, whose meals and bites add up to the change in that cleaner's
-  totals since the first began. When the columns turn over, and what each holds, is only tested.
+- A record has at most 20 columns, which add up to the meals and bites that it was given over that
+  time. It's only tested that those are the cleaner's real totals, and land in the right columns.
 - A resident that has a choice is never at more risk than one that hasn't, nor a traveler than
   either, other things being equal.
+
+**When a fish joins or leaves a queue isn't proved.** So it's only tested that a waiting fish keeps
+its turn, that a held fish stays out of every queue, and that holding a shoal costs no other fish
+its place.
 
 It's also proved that no cleaner keeps two stations, and the compiler checks that the page can only
 make a `World` through `first_world`.
 
-The proofs stop at the `World`, the `Hand` that works it, and the audience and risk for the labels.
-They don't cover the page's handlers, or what it draws. They're about calls that return: an index or
-a sum that isn't proved safe is checked as the page runs.
+The proofs stop at the `World`, and the audience and risk for the labels. They don't cover what a
+press or a key does to the reef, beyond the rules above, or what the page draws. Nor do they rule
+out a crash: an index or a sum that isn't proved safe is checked as the page runs.
 
 ## What's only tested
 
