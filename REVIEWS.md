@@ -56,3 +56,63 @@ These are known gaps, or look deliberate. I tried each.
   client", while the hint says that the fusiliers are watching it.
 - **Should a cleaner's card stay open while a shoal is held?** The ticket and README.md say that
   watchers count "on the card", but taking hold of a shoal puts that card away, so it can't be seen.
+
+## 2027-01-08, second review, of commit 5b1a369
+
+The code hasn't changed since the review above, so its bugs still stand. I looked elsewhere: at what
+a press picks out in a crowd, what the panels and news cover on small screens, mixing the mouse with
+the keys, and the page as `stet run` serves it. These held:
+
+- With no shoal held at a station, the reef matched the one from before the ticket (94dbd67) after
+  each of 4,000 random gestures, over nearly three hours of reef time.
+- Left alone for half an hour in each of 15 windows, Nip, Pearl and Ziggy kept their stations. So
+  did Fang in Nip's place, or with shoals called to it.
+- The served page logged no error but a missing favicon, and its memory stayed under 6 MB over two
+  minutes of fast forward. A drag survived a right click, and ended when it was let go over a panel
+  or outside the window.
+- Escape in the field guide left a card or a seedling alone, and an open table of figures kept up.
+
+### Bugs, worst first
+
+Both are small, and neither breaks a rule of SPEC.md. They were seen on the page, from a fresh load
+with reduced motion. Places are in pixels from the top left, and times are reef time.
+
+1. **The manta takes presses that land on a station's coral, or on another fish.**
+   - Input: at 880 × 550, run for 178 seconds, and pause. The manta and the eight fusiliers are in
+     Ziggy's queue. Press at (728, 354), on Ziggy's branching coral, where no fish is drawn, and
+     drag to (450, 440).
+   - Right answer: Ziggy's card opens, and its station moves. The hint says "Drag a station to move
+     it. Tap a fish or a station to meet it."
+   - What it did: the manta's card opened, the station stayed, and the hand had hold of the manta.
+   - At the same moment, press at (770, 347), on the head of a fusilier that's drawn in front of the
+     manta. The card is again the manta's, but a drag from there herds the fusiliers. So the viewer
+     reads one fish's opinions while leading another shoal.
+
+2. **A label runs off the side of a phone, and loses its count of watchers.**
+   - Input: on an 844 × 390 touch screen, drag Nip from (190, 240) to (60, 240), and put its card
+     away. Turn the phone to 390 × 844.
+   - Right answer: all of "1 watching · 26% bite risk" shows, since the station is in view. The
+     ticket has the viewer read the audience from the label.
+   - What it did: 30 pixels of the label were off the screen, and it read "tching · 26% bite risk".
+   - It can read as a wrong number, with no turning. At 375 × 553, drag Nip from (78, 345) to
+     (20, 345), call three shoals, put the card away, and run for 9 seconds. Only the foot of the 1
+     in "16 watching" is left, so it looks like ".6 watching".
+
+### For the owner to decide
+
+These look deliberate, or are allowed. I saw each on the page.
+
+- **Should a plain tap on the sand take a shoal out of its queue?** README.md says that a drag
+  herds. At 880 × 550, with no card open, a tap at (560, 310) just misses Pearl's queue. Its label
+  goes from "5 watching" to "No client", and the blue tangs have to queue again.
+- **Should the mouse take over a station that the keys are holding?** At 880 × 550, rest the mouse
+  at (850, 300), and take hold of Pearl with the arrow keys and Enter. Move the mouse by one pixel,
+  and Pearl jumps 330, loses its queue, and leaves Ziggy with a monopoly.
+- **Should panels cover this much of a phone?** At 667 × 375, the corner panel opens over the whole
+  of Pearl's label. It can be folded, but unfolds again whenever a card is put away. At 375 × 667,
+  the news lies over the sand where the field guide says to plant Fang, and takes the presses there.
+- **Should the field guide say that its experiment is a matter of luck?** At 1920 × 1080, plant Moss
+  at once at (826, 832), which is the guide's near sand. It has given up within 210 seconds, so the
+  honest cleaner seems to fare no better than Fang. Without the page, Moss gave up in 7 of 40
+  plantings there. The earlier ticket allowed one in five, but neither the guide nor README.md
+  says so.
