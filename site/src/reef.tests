@@ -1,0 +1,71 @@
+// What a press does on the page. Places are in pixels, and each reef begins paused.
+import test_tabs { BoundingBox, BrowserTab, css, wait }
+import ./looking { Dive }
+
+with test_tabs
+
+fn label_of(tab: BrowserTab, name: Str) -> BoundingBox {
+  index = tab.texts(css(".label b")).find_where(one => one == name) else panic("it has a label")
+  tab.bounding_boxes(css(".label"))[index]
+}
+
+fn press_at(tab: BrowserTab, x: F64, y: F64) {
+  tab.point_at(css("canvas"), x, y)
+  tab.pointer_down()
+}
+
+// ## Taps
+
+// Moss is planted beside Nip in one window, and the two stations overlap in the next.
+fn crowded(from: (Int, Int), moss: (F64, F64), to: (Int, Int)) -> BrowserTab {
+  tab = looking.still_phone(from.0, from.1)
+  tab.tap("Plant a station")
+  tab.finger_down(css("canvas"), moss.0, moss.1)
+  tab.finger_up()
+  tab.tap("Put away")
+  tab.resize(to.0, to.1)
+  wait(50ms)
+  expect tab.texts(css(".label small"))[3] == "Competition"
+  tab
+}
+
+test "a tap that slips opens a crowded station's card, and leaves it where it was" {
+  set_time_limit(8m)
+  tab = crowded((390, 844), (94.0, 425.0), (844, 390))
+  before = label_of(tab, "Nip")
+  tab.finger_down(css("canvas"), 202.0, 245.0)
+  tab.finger_move(css("canvas"), 203.0, 245.0)
+  tab.finger_up()
+  expect tab.texts(css(".subject h2")) == ["Nip"]
+  expect label_of(tab, "Nip") == before
+  expect tab.texts(css(".label small"))[3] == "Competition"
+}
+
+test "Enter takes hold of a crowded station and lets it go, without moving it" {
+  set_time_limit(8m)
+  tab = crowded((700, 900), (168.0, 420.0), (1600, 900))
+  before = label_of(tab, "Nip")
+  tab.focus(css("canvas"))
+  tab.point_at(css("canvas"), 384.0, 570.0)
+  for hands_full in [1, 0] {
+    tab.press("enter")
+    expect tab.texts(css(".subject h2")) == ["Nip"]
+    expect tab.count(css("canvas.holding")) == hands_full
+    expect label_of(tab, "Nip") == before
+  }
+}
+
+test "a tap on the sand leaves a queue alone, and a drag from there herds it" {
+  set_time_limit(8m)
+  tab = Dive(is_still: true).tab
+  for slip in [0.0, 5.0] {
+    press_at(tab, 560.0, 310.0)
+    tab.point_at(css("canvas"), 560.0 + slip, 310.0)
+    tab.pointer_up()
+    expect tab.texts(css(".audience"))[1] == "5 watching · 1% bite risk"
+  }
+
+  press_at(tab, 560.0, 310.0)
+  tab.point_at(css("canvas"), 560.0, 100.0)
+  expect tab.is_visible("Let go at a station, and the blue tangs will queue there.")
+}
