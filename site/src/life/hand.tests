@@ -122,6 +122,21 @@ type Gesture =
   | call(Cleaner)
   | resize(u8)
 
+fn perform(edit hand: Hand, edit world: World, gesture: Gesture) {
+  match gesture {
+    :press(x, y) => hand.press(edit world, vec2(F32(x), F32(y)) / 255)
+    :move(x, y) => hand.move(edit world, vec2(F32(x), F32(y)) / 200 - 0.1)
+    :release => hand.release(edit world)
+    :steer(x, y) => hand.steer(edit world, vec2(F32(x), F32(y)) / 8)
+    :enter => hand.take_or_let_go(edit world)
+    :seedling => hand.toggle_seedling(world)
+    :pick(keeper) => hand.pick(world, keeper)
+    :close(keeper) => world.close_station(keeper)
+    :call(keeper) => world.call_shoal(keeper)
+    :resize(width) => world.resize(0.3 + F32(width) / 80)
+  }
+}
+
 fn expect_queues_near_stations(habitat: Habitat) {
   for id, client in habitat.ledger.clients {
     keeper = client.host() else continue
@@ -136,18 +151,7 @@ test "whatever the viewer does, only fish near an open station queue, and no sho
   var world = World(1), hand = Hand()
   if is_busy { world.run(15) }
   for gesture in gestures {
-    match gesture {
-      :press(x, y) => hand.press(edit world, vec2(F32(x), F32(y)) / 255)
-      :move(x, y) => hand.move(edit world, vec2(F32(x), F32(y)) / 200 - 0.1)
-      :release => hand.release(edit world)
-      :steer(x, y) => hand.steer(edit world, vec2(F32(x), F32(y)) / 8)
-      :enter => hand.take_or_let_go(edit world)
-      :seedling => hand.toggle_seedling(world)
-      :pick(keeper) => hand.pick(world, keeper)
-      :close(keeper) => world.close_station(keeper)
-      :call(keeper) => world.call_shoal(keeper)
-      :resize(width) => world.resize(0.3 + F32(width) / 80)
-    }
+    perform(edit hand, edit world, gesture)
 
     // The reef may be paused, so this can't wait for the next step.
     expect_queues_near_stations(world.habitat)
@@ -160,4 +164,72 @@ test "whatever the viewer does, only fish near an open station queue, and no sho
   hand.release(edit world)
   expect world.shoals.all(shoal => shoal.plan is not :herded(_))
   expect world.habitat.fish.all(one => one.body.at.is_finite())
+}
+
+// ## Taps
+
+// A busy reef that the viewer has played with, and then reshaped. The hand holds at most a
+// seedling.
+fn after(gestures: [Gesture], width: u8) -> (Hand, World) {
+  var world = World(1), hand = Hand()
+  expect world.plant_station(:moss, vec2(0.32, 0.39))
+  world.run(15)
+  for gesture in gestures { perform(edit hand, edit world, gesture) }
+  hand.release(edit world)
+  world.resize(0.3 + F32(width) / 80)
+  (hand, world)
+}
+
+// A grid over the window, and the coral of every station.
+fn spots_to_try(habitat: Habitat) -> List<Vec2> {
+  List.filled_by(36, k => (vec2(F32(k % 6), F32(k / 6)) + 0.5) / 6)
+    + habitat.stations.open.map(station => station.spot - vec2(0, 3) / habitat.lagoon.size)
+}
+
+test "wherever a tap lands and however it slips, the reef is as it was, but for what it plants" (
+  gestures: List<Gesture>,
+  width: u8,
+  slips: List<(i8, i8)>,
+) {
+  (first_hand, first_world) = after(gestures, width)
+  for spot in spots_to_try(first_world.habitat) {
+    var hand = copy first_hand, world = copy first_world, expected = copy first_world
+    hand.move(edit world, spot)
+    if hand.planting_site(world.habitat) is some(site) {
+      expect expected.plant_station(site.keeper, site.spot)
+    }
+
+    hand.press(edit world, spot)
+    for (x, y) in slips {
+      slip = vec2(F32(x), F32(y)).normalize_or_zero() * 1.99
+      hand.move(edit world, spot + slip / world.habitat.lagoon.size)
+    }
+
+    hand.release(edit world)
+    expect world.habitat.stations == expected.habitat.stations
+    expect world.shoals == expected.shoals
+    expect world.habitat.fish == expected.habitat.fish
+    expect world.habitat.ledger == expected.habitat.ledger
+  }
+}
+
+test "wherever Enter is pressed, and however often, every station stays where it is" (
+  gestures: List<Gesture>,
+  width: u8,
+) {
+  (first_hand, first_world) = after(gestures, width)
+  for spot in spots_to_try(first_world.habitat) {
+    var hand = copy first_hand, world = copy first_world
+    hand.move(edit world, spot)
+    for _ in 0..4 {
+      hand.take_or_let_go(edit world)
+      stations = copy world.habitat.stations
+      expect stations.open[..first_world.habitat.stations.open.size]
+        == first_world.habitat.stations.open
+
+      // The page does this as any key comes up.
+      hand.steer(edit world, Vec2.zero())
+      expect world.habitat.stations == stations
+    }
+  }
 }
