@@ -6,7 +6,7 @@ import ./habitat { Habitat }
 import ./stations { Station }
 import ./world { World }
 
-// A press has to move this far to be a drag.
+// A press that stays this near to where it began is a tap.
 const slack: F32 = 2
 
 // An arrow key moves the hand this far, which is too short to step over the smallest fish.
@@ -16,20 +16,22 @@ const middle = vec2(0.5, 0.5)
 // What the viewer has picked out to read about.
 pub type Subject = cleaner(Cleaner) | fish(ClientId)
 
-// A press is `undecided` while it may still be either a tap, or the start of herding a shoal.
-// `start` and `offset` are measured as spots are, so they survive a change of the window's shape.
+// A press is `undecided` while it may still be either a tap, or the start of herding that shoal.
+// `offset` is measured as spots are, so it survives a change of the window's shape.
 pub type Grip =
   | empty
   | seedling(Cleaner)
   | coral(keeper: Cleaner, offset: Vec2)
-  | undecided(start: Vec2)
+  | undecided(shoal: Size)
   | lure(shoal: Size)
 
-// `spot` is where the pointer or the arrow keys last put it.
+// `spot` is where the pointer or the arrow keys last put it. `tap_start` is the spot where a press
+// began, until it ends or becomes a drag.
 pub type Hand {
   pub readonly spot: Vec2? = none,
   pub readonly grip: Grip = :empty,
   pub subject: Subject? = none,
+  tap_start: Vec2? = none,
 }
 
 pub fn Hand.new() -> Hand { Hand {} }
@@ -63,22 +65,18 @@ pub fn Hand.press(edit self, edit world: World, spot: Vec2) {
   claim world.habitat.ledger.has_same_accounts(old world.habitat.ledger)
 
   @release(edit world)
-  @spot = spot
+  (@spot, @tap_start) = (spot, spot)
   at = world.habitat.lagoon.place(spot)
   if @grip is :seedling(keeper) {
     site = @planting_site(world.habitat) else return
     if not world.plant_station(keeper, site.spot) { return }
     (@grip, @subject) = (:coral(keeper, Vec2.zero()), :cleaner(keeper))
   } else if fish_at(world.habitat, at) is some(id) {
-    (@grip, @subject) = (:undecided(spot), :fish(id))
+    (@grip, @subject) = (:undecided(world.nearest_shoal(at)), :fish(id))
   } else if station_at(world.habitat, at) is some(station) {
     (@grip, @subject) = (:coral(station.keeper, station.spot - spot), :cleaner(station.keeper))
-  } else if @subject is not none {
-    // A tap that puts a card away shouldn't also pull a shoal out of its queue.
-    (@grip, @subject) = (:undecided(spot), none)
   } else {
-    @grip = :lure(world.nearest_shoal(at))
-    @move(edit world, spot)
+    (@grip, @subject) = (:undecided(world.nearest_shoal(at)), none)
   }
 }
 
@@ -89,19 +87,22 @@ pub fn Hand.move(edit self, edit world: World, to: Vec2) {
   spot = to.max(vec2(0, 0)).min(vec2(1, 1))
   @spot = spot
   at = world.habitat.lagoon.place(spot)
-  if @grip is :undecided(start) {
-    from = world.habitat.lagoon.place(start)
-    if (at - from).length() > slack { @grip = :lure(world.nearest_shoal(from)) }
+  if @tap_start is some(start) and (at - world.habitat.lagoon.place(start)).length() <= slack {
+    return
   }
 
+  @tap_start = none
   match @grip {
     :coral(keeper, offset) => {
       room =
         world.habitat.stations.room_near(keeper, spot + offset, world.habitat.lagoon) else return
       world.move_station(keeper, room)
     }
-    :lure(shoal) => world.lure_shoal(shoal, at)
-    :empty | :seedling(_) | :undecided(_) => {}
+    :undecided(shoal) | :lure(shoal) => {
+      @grip = :lure(shoal)
+      world.lure_shoal(shoal, at)
+    }
+    :empty | :seedling(_) => {}
   }
 }
 
@@ -110,6 +111,7 @@ pub fn Hand.release(edit self, edit world: World) {
 
   if @grip is :lure(shoal) { world.release_shoal(shoal) }
   if @grip is not :seedling(_) { @grip = :empty }
+  @tap_start = none
 }
 
 // A station that was given up is no longer there to hold.
@@ -134,9 +136,15 @@ pub fn Hand.take_or_let_go(edit self, edit world: World) {
     return
   }
 
-  is_planting = @grip is :seedling(_)
-  @press(edit world, @spot else middle)
-  if is_planting or @grip is :undecided(_) { @release(edit world) }
+  (spot, is_planting, had_card) = (@spot else middle, @grip is :seedling(_), @subject is not none)
+  @press(edit world, spot)
+  if @grip is :undecided(_) and @subject is none and not had_card {
+    // As a tap it would do nothing, so it's a drag from the start.
+    @tap_start = none
+    @move(edit world, spot)
+  } else if is_planting or @grip is :undecided(_) {
+    @release(edit world)
+  }
 }
 
 // Whether a press would pick something out.

@@ -9,12 +9,12 @@ fn tap(edit hand: Hand, edit world: World, spot: Vec2) {
   hand.release(edit world)
 }
 
-test "a shoal follows a press, and queues at the station where it's let go" {
+test "a shoal follows a drag, and queues at the station where it's let go" {
   var world = World(1), hand = Hand()
   hand.press(edit world, open_water)
-  :lure(index) = hand.grip else panic("the press lured nothing")
-  members = copy world.shoals[index].members
   hand.move(edit world, on_nip)
+  :lure(index) = hand.grip else panic("the drag lured nothing")
+  members = copy world.shoals[index].members
   world.run(8)
   expect members.all(id => (world.habitat.fish[id].body.at - vec2(42, 66)).length() < 22)
   expect members.all(id => not world.habitat.is_at(id, :nip))
@@ -26,7 +26,9 @@ test "a shoal follows a press, and queues at the station where it's let go" {
 
 test "a shoal that's let go in open water feeds, and then chooses for itself" {
   var world = World(1), hand = Hand()
-  tap(edit hand, edit world, open_water)
+  hand.press(edit world, open_water - vec2(0.02, 0))
+  hand.move(edit world, open_water)
+  hand.release(edit world)
   index = world.shoals.find_where(shoal => shoal.plan is :feeding(_)) else panic("none is feeding")
   world.run(8)
   expect world.shoals[index].plan is :visiting(_)
@@ -231,5 +233,18 @@ test "wherever Enter is pressed, and however often, every station stays where it
       hand.steer(edit world, Vec2.zero())
       expect world.habitat.stations == stations
     }
+  }
+}
+
+test "a press is a drag once it strays beyond 2 units, even if it comes back" {
+  var world = World(1), hand = Hand()
+  (start, unit) = (each(on_nip, open_water), vec2(1, 0) / world.habitat.lagoon.size)
+  hand.press(edit world, start)
+  path: List<(F32, Bool)> = [(1.99, false), (-1.99, false), (2.01, true), (1, true)]
+  for (along, is_drag) in path {
+    hand.move(edit world, start + unit * along)
+    moved = (world.habitat.foot(:nip) else panic("Nip has a station")).x - 0.24 * 176
+    expect (moved - if is_drag and start == on_nip { along } else { 0 }).abs() < 0.001
+    expect world.shoals.any(shoal => shoal.plan is :herded(_)) == (is_drag and start == open_water)
   }
 }

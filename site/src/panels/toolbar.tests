@@ -146,6 +146,7 @@ test "when every idle cleaner is hungry, the toolbar names the one that will be 
 test "while a shoal is held at a station, the hint names that cleaner" {
   var lagoon = World(1), hand = Hand()
   hand.press(edit lagoon, vec2(0.3, 0.05))
+  hand.move(edit lagoon, vec2(0.35, 0.05))
   in_open_water = "Let go at a station, and the fusiliers will queue there."
   expect hint(lagoon, hand, false) == in_open_water
 
