@@ -30,3 +30,19 @@ test "the field notes show the world's bite rates, and a walkout makes the news"
     "Travelers",
   ]
 }
+
+test "a row that stands for only four mouthfuls says that they're too few, and has no bar" {
+  set_time_limit(8m)
+  var dive = Dive(is_still: true)
+  tab = dive.tab
+  expect tab.texts(css(".notes .figure")) == ["15%", "6%", "4%", "12%", "3%", "2%"]
+
+  tab.click(css(".label b", text: "Ziggy"))
+  tab.click("Close station")
+  dive.twin.close_station(:ziggy)
+  dive.hurry_until(world => world.habitat.steps == (121 + 383) * 60)
+  expect tab.texts(css(".notes .figure")) == ["too few", "19%", "2%", "8%", "–", "0%"]
+  expect tab.count(css(".notes .track")) == 5
+  expect tab.count(css(".notes ul:first-child li:first-child .track")) == 0
+  expect tab.has_text(css(".notes"), "all the cleaners together")
+}
