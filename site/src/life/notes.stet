@@ -32,6 +32,9 @@ pub fn Notes.bite_rate_for(self, freedom: Freedom) -> Percent? {
 
 // It's rounded to the nearest percent, and is none if there's nothing to go by.
 fn bite_rate(services: [Service]) -> Percent? {
+  // There's a figure just when no one mouthful is worth more than five points of it.
+  claim (result is not none) == (services.size * 5 >= 100)
+
   if services.is_empty() { return none }
   bites = services.count(service => service.mouthful == :slime)
   (bites * 100 + services.size / 2) / services.size
