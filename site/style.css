@@ -150,6 +150,8 @@ small { color: #a9d3e2; font-size: 11.5px; }
 
 .notes { padding: 9px 14px; }
 .notes summary { min-height: 0; margin: 0; padding: 0; font-size: 12.5px; font-weight: 600; }
+.notes > small { display: block; }
+.too-few { grid-column: 2 / -1; color: #a9d3e2; white-space: nowrap; }
 .comparisons { display: grid; gap: 7px 18px; margin-top: 5px; }
 
 .guide { width: 38rem; background: #062438; }
@@ -173,8 +175,8 @@ small { color: #a9d3e2; font-size: 11.5px; }
   .masthead { top: 9px; left: 12px; }
   .masthead h1 { font-size: 20px; }
   .masthead p, .notes .track { display: none; }
-  .notes .bars li { grid-template-columns: 1fr auto; font-size: 12px; }
-  .comparisons { grid-template-columns: 1fr 1fr; }
+  .notes .bars li { grid-template-columns: auto auto; justify-content: space-between; font-size: 12px; }
+  .comparisons { grid-template-columns: 12fr 13fr; column-gap: 12px; }
   .panel { width: 350px; max-height: calc(100% - 110px); overflow-y: auto; }
   .label { padding: 1px 6px; font-size: 11px; }
   .label small, .audience { font-size: 10px; }

@@ -128,8 +128,12 @@ test "bites before a held shoal make Nip no warier, and all go under '4 or more 
   for mouthful in [Mouthful.slime, :slime, :parasite, :slime] { eat(edit reef, mouthful) }
   expect party(reef).all(id => reef.habitat.opinion(id, :nip) == 0)
   expect reef.wrasses[0].wariness == 0 and reef.news is none and watching(reef, :nip) == 8
-  expect reef.notes.bite_rate_before(:crowd) == 75
-  expect reef.notes.bite_rate_before(:few) is none and reef.notes.bite_rate_before(:nobody) is none
+
+  // The panel needs 20 mouthfuls for a figure.
+  for nth in 4..20 { eat(edit reef, if nth % 4 == 0 { :parasite } else { :slime }) }
+  expect reef.notes.bite_rate_before(:crowd) == :bites(75)
+  expect reef.notes.bite_rate_before(:few) == :unseen
+  expect reef.notes.bite_rate_before(:nobody) == :unseen
 }
 
 test "a shoal that's let go queues behind those who were there, and is never counted twice" {

@@ -104,11 +104,11 @@ test "with no stations nobody is cleaned, and the reef recovers when one opens" 
 test "left to itself, the reef treats a watched client better, and a captive one worst" {
   var world = World(each(1, 2, 3))
   world.run(300)
-  [some(alone), some(few), some(crowd)] = Audience.all.map(
+  [:bites(alone), :bites(few), :bites(crowd)] = Audience.all.map(
     audience => world.notes.bite_rate_before(audience)
   ) else panic("an audience is missing")
   expect alone > few > crowd
-  [some(captive), some(choosy), some(traveling)] = Freedom.all.map(
+  [:bites(captive), :bites(choosy), :bites(traveling)] = Freedom.all.map(
     freedom => world.notes.bite_rate_for(freedom)
   ) else panic("a kind of client is missing")
   expect captive > 2 * max(choosy, traveling)

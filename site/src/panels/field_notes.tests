@@ -1,4 +1,4 @@
-import test_tabs { css }
+import test_tabs { css, wait }
 import ../looking { Dive }
 
 with test_tabs
@@ -19,8 +19,12 @@ test "the field notes show the world's bite rates, and a walkout makes the news"
   notes = dive.twin.notes
   rates = Audience.all.map(audience => notes.bite_rate_before(audience))
     + Freedom.all.map(freedom => notes.bite_rate_for(freedom))
-  expect dive.tab.texts(css(".notes .figure"))
-    == rates.map(rate => rate.map(percent => "{percent}%") else "–")
+  expect dive.tab.texts(css(".notes .figure")) == rates.map(rate => if rate is :bites(percent) {
+    "{percent}%"
+  } else {
+    panic("every row has a figure by now")
+  })
+
   expect dive.tab.texts(css(".notes li > :first-child")) == [
     "Nobody watching",
     "1 to 3 watching",
@@ -45,4 +49,13 @@ test "a row that stands for only four mouthfuls says that they're too few, and h
   expect tab.count(css(".notes .track")) == 5
   expect tab.count(css(".notes ul:first-child li:first-child .track")) == 0
   expect tab.has_text(css(".notes"), "all the cleaners together")
+
+  // On a phone, every row is one line high, and would have room for "too few" beside its title.
+  tab.resize(390, 844)
+  wait(300ms)
+  words = tab.bounding_box(css(".too-few"))
+  titles = tab.bounding_boxes(css(".notes li > :first-child"))
+  for index, row in tab.bounding_boxes(css(".notes li")) {
+    expect row.height < 20.0 and titles[index].width + 6.0 + words.width <= row.width
+  }
 }
