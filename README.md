@@ -17,7 +17,9 @@ night.
 - **Plant, drag or close stations,** up to six, and pick who keeps each. An amber trail leads from a
   home that has only one cleaner in reach, and a white trail from one that has a choice.
 - **See whether cheating pays.** Each label has a belly gauge, and each wrasse is plump or thin to
-  match. Plant Fang on the near sand between Nip and Pearl, and it starves. In Nip's place it doesn't.
+  match. Plant Fang on the sand halfway between Pearl and the groupers' home. Within half an hour,
+  Fang usually gives up there, and Moss sometimes does, but the spot and luck matter. Then try Fang
+  in Nip's place.
 - **Tap a cleaner's station** to see its last ten minutes, and its chance of biting before audiences
   of up to eight, **or a fish** to see what it thinks of each cleaner, and why.
 - **Read the corner panel,** which counts the real bites among the last 600 mouthfuls.
@@ -144,8 +146,10 @@ out a crash: an index or a sum that isn't proved safe is checked as the page run
 - Which residents have a choice, how fish choose and walk out, how fast grudges fade, herding, and
   where a station may stand.
 - That over some minutes an audience or a rival really does cut the bites.
-- Who makes a living. On five reefs, for half an hour each, Fang gives up among rivals, but not if
-  shoals are called to it or it has Nip's place. Moss and the first three keep their stations.
+- Who makes a living. On at least four reefs of five, for half an hour each, Fang gives up among
+  rivals, but not if shoals are called to it or it has Nip's place, and Moss and the first three keep
+  their stations. Planted where the field guide says, at 16 different moments, Fang gives up more
+  often than not, and Moss less often.
 - That a cleaner which gives up swims off, leaves the hand empty and is announced on the page, and
   that fish on their way to it choose again.
 - That the offer works by mouse, touch and keys, that a card fits a phone held either way, and that

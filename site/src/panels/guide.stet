@@ -49,7 +49,7 @@ pub view Guide(on.close) {
     </p>
     <p>
       <b>"Does cheating pay?"</b>
-      " Plant Fang on the near sand between Nip and Pearl, fast forward, and watch its belly. Try the same with a shoal called to it every 20 seconds, or with Moss. Then close Nip, and give Fang its monopoly."
+      " Plant Fang on the sand halfway between Pearl and the groupers' home, fast forward, and watch its belly. The groupers are the two big red fish. Within half an hour of reef time, Fang usually gives up there, and Moss sometimes does, but the spot and luck matter. Try the same with a shoal called to Fang every 20 seconds, or with Moss. Then close Nip, and give Fang its monopoly."
     </p>
     <p>
       <b>"With a keyboard,"</b>
