@@ -69,3 +69,40 @@ test "a tap on the sand leaves a queue alone, and a drag from there herds it" {
   tab.point_at(css("canvas"), 560.0, 100.0)
   expect tab.is_visible("Let go at a station, and the blue tangs will queue there.")
 }
+
+// ## What a press picks
+
+// The manta and the fusiliers are in Ziggy's queue.
+fn crowd_at_ziggy() -> BrowserTab {
+  var dive = Dive(is_still: true)
+  dive.hurry_until(world => world.habitat.steps == (121 + 178) * 60)
+  dive.tab
+}
+
+test "a press on coral beside the manta takes the station" {
+  set_time_limit(8m)
+  tab = crowd_at_ziggy()
+  before = label_of(tab, "Ziggy")
+  press_at(tab, 728.0, 354.0)
+  tab.point_at(css("canvas"), 450.0, 440.0)
+  expect tab.texts(css(".subject h2")) == ["Ziggy"]
+  expect label_of(tab, "Ziggy").x < before.x - 200.0
+  expect tab.texts(css(".hint"))
+    == ["An amber trail leads from a home that has no other cleaner in reach."]
+}
+
+test "a press on the manta, or on a fusilier in front of it, meets that fish and herds its shoal" {
+  set_time_limit(8m)
+  tab = crowd_at_ziggy()
+  for (x, y, title, party) in [
+    (770.0, 347.0, "Fusilier", "fusiliers"),
+    (755.0, 315.0, "Manta ray", "manta"),
+  ] {
+    press_at(tab, x, y)
+    expect tab.texts(css(".subject h2")) == [title]
+    tab.point_at(css("canvas"), 500.0, 40.0)
+    expect tab.is_visible("Let go at a station, and the {party} will queue there.")
+    tab.pointer_up()
+    tab.press("escape")
+  }
+}
