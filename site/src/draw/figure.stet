@@ -1,12 +1,14 @@
 // A creature as the GPU draws it: where it is, how it's turned, and what's happening to it.
-import shading { Quad, Rgb, Rgba, Vec2, noise, rgb, sin, smoothstep, white }
+import shading { Quad, Rgb, Rgba, Vec2, noise, rgb, sin, smoothstep, vec2, white }
 import ../life/fish { Fish, parasite_offset }
+import ../life/habitat { Habitat }
 import ../life/species { Species }
 import ../life/swimmer { Swimmer }
 import ../life/world { World }
 import ../life/wrasse { Wrasse }
 import ../rules/client { max_parasites }
 import ../rules/hunger
+import ../rules/ledger { ClientId }
 import ./finned
 import ./giants
 import ./light { Light }
@@ -28,14 +30,23 @@ pub data Figure {
   jolt: F32 = 0,
 }
 
-// The clients from large to small, and then the cleaners, which nothing should hide.
+// The clients from back to front, and then the cleaners, which nothing should hide.
 pub fn all(world: World) -> List<Figure> {
   habitat = world.habitat
-  clients =
-    List.filled_by(habitat.fish.size, id => of_client(habitat.fish[id], habitat.parasites(id)))
-  clients.sorted_by(figure => -figure.size)
+  back_to_front(habitat).map(id => of_client(habitat.fish[id], habitat.parasites(id)))
     + habitat.stations.open.map(station => of_cleaner(world.wrasses[station.keeper.index()]))
     + world.wrasses.filter(worker => worker.abandoned is not none).map(of_cleaner)
+}
+
+// The client that's drawn at a place, and the front one if there are several.
+pub fn client_at(habitat: Habitat, at: Vec2) -> ClientId? {
+  back_to_front(habitat).last_where(id => of_client(habitat.fish[id], habitat.parasites(id)).covers(at))
+}
+
+// Smaller fish are in front of larger ones.
+fn back_to_front(habitat: Habitat) -> List<ClientId> {
+  ids = List.filled_by(habitat.fish.size, id => ClientId(id))
+  ids.sorted_by(id => -habitat.fish[id].species.length)
 }
 
 fn of_client(one: Fish, parasites: Int) -> Figure {
@@ -62,6 +73,12 @@ fn of_cleaner(worker: Wrasse) -> Figure {
 pub fn Figure.quad(self) -> Quad {
   reach = @size * margin
   Quad { center: @body.at, across: @body.forward() * reach, down: @body.down() * reach }
+}
+
+fn Figure.covers(self, at: Vec2) -> Bool {
+  (offset, forward) = ((at - @body.at) / @size, @body.forward())
+  point = vec2(offset.dot(forward) / forward.length_squared(), offset.dot(@body.down()))
+  point.x.abs() < margin and point.y.abs() < margin and @paint(point, 0.01).a > 0.5
 }
 
 pub fn Figure.color_at(self, uv: Vec2, at: Vec2, light: Light) -> Rgba? {

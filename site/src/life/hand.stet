@@ -1,5 +1,6 @@
 // Turns the viewer's presses and drags into changes to the world.
 import shading { Vec2, vec2 }
+import ../draw/figure
 import ../rules/cleaner { Cleaner }
 import ../rules/ledger { ClientId }
 import ./habitat { Habitat }
@@ -71,12 +72,17 @@ pub fn Hand.press(edit self, edit world: World, spot: Vec2) {
     site = @planting_site(world.habitat) else return
     if not world.plant_station(keeper, site.spot) { return }
     (@grip, @subject) = (:coral(keeper, Vec2.zero()), :cleaner(keeper))
-  } else if fish_at(world.habitat, at) is some(id) {
-    (@grip, @subject) = (:undecided(world.nearest_shoal(at)), :fish(id))
-  } else if station_at(world.habitat, at) is some(station) {
-    (@grip, @subject) = (:coral(station.keeper, station.spot - spot), :cleaner(station.keeper))
-  } else {
-    (@grip, @subject) = (:undecided(world.nearest_shoal(at)), none)
+    return
+  }
+
+  @subject = subject_at(world.habitat, at)
+  @grip = match @subject {
+    some(:cleaner(keeper)) => {
+      station = world.habitat.stations.of(keeper) else panic("it was picked by its station")
+      :coral(keeper, station.spot - spot)
+    }
+    some(:fish(id)) => :undecided(world.shoal_of(id) else world.nearest_shoal(at))
+    none => :undecided(world.nearest_shoal(at))
   }
 }
 
@@ -150,10 +156,16 @@ pub fn Hand.take_or_let_go(edit self, edit world: World) {
 // Whether a press would pick something out.
 pub fn Hand.is_over_subject(self, habitat: Habitat) -> Bool {
   at = habitat.lagoon.place(@spot else return false)
-  fish_at(habitat, at) is not none or station_at(habitat, at) is not none
+  subject_at(habitat, at) is not none
 }
 
-fn fish_at(habitat: Habitat, at: Vec2) -> ClientId? {
+fn subject_at(habitat: Habitat, at: Vec2) -> Subject? {
+  if figure.client_at(habitat, at) is some(id) { return :fish(id) }
+  if station_at(habitat, at) is some(station) { return :cleaner(station.keeper) }
+  :fish(try fish_near(habitat, at))
+}
+
+fn fish_near(habitat: Habitat, at: Vec2) -> ClientId? {
   distances = habitat.fish.map(one => (one.body.at - at).length() / one.species.length)
   nearest = try distances.min()
   if nearest < 0.42 { distances.find(nearest) } else { none }

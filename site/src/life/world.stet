@@ -208,6 +208,11 @@ fn World.shoals_by_readiness(self, at: Vec2) -> List<Size> {
 
 pub fn World.nearest_shoal(self, at: Vec2) -> Size { @shoals_by_readiness(at)[0] }
 
+// Which shoal a fish travels with. A resident has none.
+pub fn World.shoal_of(self, id: ClientId) -> Size? {
+  @shoals.find_where(shoal => shoal.members.has(id))
+}
+
 pub fn World.lure_shoal(edit self, index: Size, at: Vec2) {
   @shoals[index].follow(edit @habitat, at)
   watchers.recount(edit @habitat, @shoals)
