@@ -160,9 +160,21 @@ pub fn Hand.is_over_subject(self, habitat: Habitat) -> Bool {
 }
 
 fn subject_at(habitat: Habitat, at: Vec2) -> Subject? {
-  if figure.client_at(habitat, at) is some(id) { return :fish(id) }
+  if (figure.client_at(habitat, at) else fish_within_stride(habitat, at)) is some(id) {
+    return :fish(id)
+  }
+
   if station_at(habitat, at) is some(station) { return :cleaner(station.keeper) }
   :fish(try fish_near(habitat, at))
+}
+
+// A fish that's thinner than a stride counts as that thick at its middle, or the keys could step
+// over it.
+fn fish_within_stride(habitat: Habitat, at: Vec2) -> ClientId? {
+  habitat.fish.find_where(one => {
+    offset = one.body.at - at
+    max(offset.x.abs(), offset.y.abs()) <= stride / 2
+  })
 }
 
 fn fish_near(habitat: Habitat, at: Vec2) -> ClientId? {

@@ -1,6 +1,7 @@
 import shading { direction }
 import ../draw/figure { Figure }
 import ../draw/light { Light }
+import ./fish { Fish }
 import ./watchers
 
 const on_nip = vec2(0.24, 0.6)
@@ -283,6 +284,11 @@ fn coverage(drawn: Figure, at: Vec2, light: Light) -> F32 {
   if 0 <= uv.x <= 1 and 0 <= uv.y <= 1 { drawn.color_at(uv, at, light)?.a else 0 } else { 0 }
 }
 
+// A fish's outline takes in a square of 3 units about its middle, however thin it's drawn.
+fn is_at_middle(one: Fish, at: Vec2) -> Bool {
+  (at.x - one.body.at.x).abs() <= 1.5 and (at.y - one.body.at.y).abs() <= 1.5
+}
+
 test "a press picks the front fish that's drawn there, or else a station, or else a fish nearby" (
   seed: u8,
   calls: List<Cleaner>,
@@ -300,6 +306,8 @@ test "a press picks the front fish that's drawn there, or else a station, or els
       // A pixel on a fish's very edge may go either way.
       if coverage(front, at, light) < 0.9 { continue }
       expect hand.subject is some(:fish(id)) and habitat.fish[id].body.at == front.body.at
+    } else if habitat.fish.any(one => is_at_middle(one, at)) {
+      expect hand.subject is some(:fish(id)) and is_at_middle(habitat.fish[id], at)
     } else if station_at(habitat, at) is some(station) {
       expect hand.subject == :cleaner(station.keeper)
     } else {
@@ -331,5 +339,17 @@ test "a drag herds the shoal of the traveler whose card its press opened, howeve
     var world = copy at_drag
     hand.move(edit world, vec2(spot.x, if spot.y < 0.5 { 1 } else { 0 }))
     expect world.shoals.all(shoal => (shoal.plan is :herded(_)) == shoal.members.has(id))
+  }
+}
+
+test "wherever the keys' strides fall, one of them meets a fusilier that's over a station's coral" {
+  var reef = world.alone_with(:fusilier)
+  reef.call_shoal(:nip)
+  while reef.echoes.is_empty() { reef.step() }
+  id = reef.habitat.ledger.served_by(:nip) else panic("Nip has a client")
+  for shift in 0..100 {
+    corner = reef.habitat.fish[id].body.at - 6 + vec2(F32(shift % 10), F32(shift / 10)) * 0.29
+    stops = List.filled_by(16, k => corner + vec2(F32(k % 4), F32(k / 4)) * stride)
+    expect stops.any(at => subject_at(reef.habitat, at) == :fish(id))
   }
 }
