@@ -1,5 +1,6 @@
 import shading { vec2 }
 import test_tabs { BrowserTab, css, wait }
+import ../life/lagoon { Lagoon }
 import ../looking { Dive }
 
 with test_tabs
@@ -55,4 +56,43 @@ test "a label near the left edge is whole when its audience grows to 16" {
   tab.press("p")
   expect tab.texts(css(".audience"))[0] == "16 watching · 4% bite risk"
   expect tab.bounding_boxes(css(".label"))[0].x == 0.0
+}
+
+test "in any window, every label is wholly inside, and as near to its usual place as that allows" {
+  set_time_limit(8m)
+  var dive = Dive(is_still: true)
+  for (from, to) in [
+    (vec2(42, 70), vec2(12, 68)),
+    (vec2(139, 78), vec2(166, 70)),
+    (vec2(93, 58), vec2(90, 38)),
+  ] {
+    dive.press(from)
+    dive.point(to)
+    dive.release()
+    dive.tab.press("escape")
+  }
+
+  var edges_met = Set<Text>()
+  for (width, height) in [
+    (880, 550), (390, 844), (844, 390), (320, 568), (740, 1100), (1200, 300),
+  ] {
+    dive.tab.resize(width, height)
+    wait(50ms)
+    boxes = dive.tab.bounding_boxes(css(".label"))
+    unit = F64(height) / F64(Lagoon(F32(width) / F32(height)).size.y)
+    for index, station in dive.twin.habitat.stations.open {
+      // It usually stands on a point that's 21.5 units above its coral's foot.
+      box = boxes[index]
+      x = F64(station.spot.x) * F64(width) - box.width / 2.0
+      y = F64(station.spot.y) * F64(height) - 21.5 * unit - box.height
+      (right, bottom) = (F64(width) - box.width, F64(height) - box.height)
+      expect (box.x - x.clamp(0.0, right)).abs() < 0.1
+        and (box.y - y.clamp(0.0, bottom)).abs() < 0.1
+      if x < 0.0 { edges_met.add("left") }
+      if x > right { edges_met.add("right") }
+      if y < 0.0 { edges_met.add("top") }
+    }
+  }
+
+  expect edges_met.size == 3
 }
