@@ -48,9 +48,12 @@ canvas:focus-visible { outline: none; }
 
 small { color: #a9d3e2; font-size: 11.5px; }
 
+/* A label stands on the point (--x, --y), or as near to it as the window's edges allow. */
 .label {
   position: fixed;
-  translate: -50% -100%;
+  top: 0;
+  left: 0;
+  translate: clamp(0px, var(--x) - 50%, 100vw - 100%) max(0px, var(--y) - 100%);
   display: grid;
   gap: 0;
   justify-items: center;

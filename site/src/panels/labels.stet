@@ -10,8 +10,8 @@ pub view Labels() {
     <button
       class="plain glass label"
       class.inert={reef.hand.grip != :empty}
-      style.left="{F64(report.spot.x) * 100.0}%"
-      style.top="{F64(report.spot.y) * 100.0}%"
+      style.--x="{F64(report.spot.x) * 100.0}vw"
+      style.--y="{F64(report.spot.y) * 100.0}dvh"
       aria-pressed={reef.hand.subject == :cleaner(report.keeper)}
       on.click={reef.meet(report.keeper)}
     >
