@@ -40,7 +40,8 @@ pub fn all(world: World) -> List<Figure> {
 
 // The client that's drawn at a place, and the front one if there are several.
 pub fn client_at(habitat: Habitat, at: Vec2) -> ClientId? {
-  back_to_front(habitat).last_where(id => of_client(habitat.fish[id], habitat.parasites(id)).covers(at))
+  back_to_front(habitat)
+    .last_where(id => of_client(habitat.fish[id], habitat.parasites(id)).covers(at))
 }
 
 // Smaller fish are in front of larger ones.

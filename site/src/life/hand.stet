@@ -65,6 +65,23 @@ pub fn Hand.planting_site(self, habitat: Habitat) -> Station? {
 pub fn Hand.press(edit self, edit world: World, spot: Vec2) {
   claim world.habitat.ledger.has_same_accounts(old world.habitat.ledger)
 
+  // Every press begins as a tap. It moves no station, and costs no fish its place or its errand.
+  claim @tap_start is some(start) and identical(start, spot) and @grip is not :lure(_)
+  claim world.habitat.stations.keeps_all_of(old world.habitat.stations)
+  claim world.habitat.ledger.has_same_queues(old world.habitat.ledger)
+  claim if old @grip is not :lure(_) {
+    identical(world.habitat.fish, old world.habitat.fish)
+      and identical(world.shoals, old world.shoals)
+  }
+
+  // A traveler whose card it opens is in the shoal that a drag would herd.
+  claim if old @grip is not :seedling(_) and @subject is some(:fish(id)) {
+    @grip is :undecided(index)
+      and if world.shoals.any(shoal => shoal.members.has(id)) {
+        world.shoals[index].members.has(id)
+      }
+  }
+
   @release(edit world)
   (@spot, @tap_start) = (spot, spot)
   at = world.habitat.lagoon.place(spot)
@@ -88,6 +105,15 @@ pub fn Hand.press(edit self, edit world: World, spot: Vec2) {
 
 pub fn Hand.move(edit self, edit world: World, to: Vec2) {
   claim world.habitat.ledger.has_same_accounts(old world.habitat.ledger)
+
+  // A press that stays within 2 units of where it began is still a tap, and changes nothing.
+  claim if old @tap_start is some(start)
+      and @spot is some(now)
+      and (world.habitat.lagoon.place(now) - world.habitat.lagoon.place(start)).length() <= 2 {
+    identical(world, old world) and identical(self, Hand { ..old self, spot: now })
+  } else if old @grip is :undecided(index) | :lure(index) {
+    @grip == :lure(index) and world.shoals[index].plan is :herded(_)
+  }
 
   // A drag goes on beyond the window's edge.
   spot = to.max(vec2(0, 0)).min(vec2(1, 1))
@@ -114,6 +140,8 @@ pub fn Hand.move(edit self, edit world: World, to: Vec2) {
 
 pub fn Hand.release(edit self, edit world: World) {
   claim world.habitat.ledger.has_same_accounts(old world.habitat.ledger)
+  claim world.habitat.ledger.has_same_queues(old world.habitat.ledger)
+  claim if old @grip is not :lure(_) { identical(world, old world) }
 
   if @grip is :lure(shoal) { world.release_shoal(shoal) }
   if @grip is not :seedling(_) { @grip = :empty }
@@ -136,6 +164,7 @@ pub fn Hand.steer(edit self, edit world: World, way: Vec2) {
 // lets go. Anything else is a tap.
 pub fn Hand.take_or_let_go(edit self, edit world: World) {
   claim world.habitat.ledger.has_same_accounts(old world.habitat.ledger)
+  claim world.habitat.stations.keeps_all_of(old world.habitat.stations)
 
   if @grip is :coral(_, _) | :lure(_) {
     @release(edit world)

@@ -16,7 +16,8 @@ test "bites are counted by their audience, and by their client's freedom" {
 
   expect Audience.all.map(audience => notes.bite_rate_before(audience))
     == [:bites(100), :bites(50), :bites(0)]
-  expect Freedom.all.map(freedom => notes.bite_rate_for(freedom)) == [:bites(67), :unseen, :bites(0)]
+  expect Freedom.all.map(freedom => notes.bite_rate_for(freedom))
+    == [:bites(67), :unseen, :bites(0)]
 }
 
 test "3 bites among 19 mouthfuls are too few to go by, and among 20 they're 15%" {

@@ -36,6 +36,12 @@ pub fn Stations.of(self, keeper: Cleaner) -> Station? {
 
 pub fn Stations.has(self, keeper: Cleaner) -> Bool { @of(keeper) is not none }
 
+// No station has moved or closed, though more may have been planted.
+pub spec fn Stations.keeps_all_of(self, earlier: Stations) -> Bool {
+  @open.size >= earlier.open.size
+    and every index, station in earlier.open { identical(@open[index], station) }
+}
+
 pub fn Stations.idle_cleaners(self) -> List<Cleaner> {
   Cleaner.all.filter(keeper => not @has(keeper))
 }

@@ -130,7 +130,10 @@ test "bites before a held shoal make Nip no warier, and all go under '4 or more 
   expect reef.wrasses[0].wariness == 0 and reef.news is none and watching(reef, :nip) == 8
 
   // The panel needs 20 mouthfuls for a figure.
-  for nth in 4..20 { eat(edit reef, if nth % 4 == 0 { :parasite } else { :slime }) }
+  for nth in 4..20 {
+    eat(edit reef, if nth % 4 == 0 { :parasite } else { :slime })
+  }
+
   expect reef.notes.bite_rate_before(:crowd) == :bites(75)
   expect reef.notes.bite_rate_before(:few) == :unseen
   expect reef.notes.bite_rate_before(:nobody) == :unseen

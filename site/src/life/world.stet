@@ -163,6 +163,7 @@ pub fn World.plant_station(edit self, keeper: Cleaner, spot: Vec2) -> Bool {
       and not old @habitat.stations.has(keeper)
       and old @habitat.stations.has_room(keeper, spot, @habitat.lagoon))
   claim if result { @habitat.stations.has(keeper) } else { identical(self, old self) }
+  claim @habitat.ledger.has_same_queues(old @habitat.ledger)
 
   if not @can_plant(keeper) { return false }
   if not @habitat.stations.plant(keeper, spot, @habitat.lagoon) { return false }
