@@ -22,21 +22,39 @@ night.
   in Nip's place.
 - **Tap a cleaner's station** to see its last ten minutes, and its chance of biting before audiences
   of up to eight, **or a fish** to see what it thinks of each cleaner, and why.
-- **Read the corner panel,** which counts the real bites among the last 600 mouthfuls.
+- **Read the corner panel,** which counts the real bites among the last 600 mouthfuls, for all the
+  cleaners together. A row with 1 to 19 of them says "too few", and one with none has a dash.
 - **With a keyboard,** Tab to the water and move the ring with the arrow keys. Enter or Space taps
   there, or takes hold of a station or a shoal until it's pressed again. While you hold a seedling,
   Tab goes from the water to the cleaners on offer.
 - Press P to pause, F to fast forward, N for a new station, and ? for a field guide. The reef begins
   paused if your device asks for reduced motion.
 
+## Taps and drags
+
+- **A press that stays within 2 units of where it began is a tap,** however long it lasts. A small
+  fish is about 7 units long. A tap opens a card, puts one away or plants a seedling, and does
+  nothing else. A press that has strayed further is a drag, even if it comes back.
+- **Enter takes hold at once** of a station, or of a shoal if it's on bare water or sand with no card
+  open. It moves no station by itself, but a shoal that it takes does leave its queue.
+- **A press picks the fish that's drawn there,** and the front one of several. Next comes a station,
+  and last a fish that's only near. A thin fish counts as 3 units thick at its middle, so that the
+  arrow keys can't step over it. A press goes through a wrasse, to whatever is behind it.
+- **A drag from a traveler herds its own shoal.** One from a resident, the water or the sand herds
+  the shoal that was nearest at the press, though a shoal that's visiting a station only answers from
+  close by.
+- **Taking hold of a shoal may put a cleaner's card away,** so its label is the place to watch.
+- **The mouse takes over what the keys hold.** Moving it carries that station or shoal to the pointer.
+
 ## Holding a shoal at a station
 
 - **A held shoal watches** the cleaner whose queue it would join if the viewer let go. The hint
   names that cleaner. Each fish counts as one in the queue does: on the label, in the bite risk, on
-  the card and in the corner panel. A cleaner with no client is still labeled "No client".
-- **A fish has to be within sight,** which is 34 units, since only those that saw a bite may hold it
-  against a cleaner. So a shoal that's drawn from afar counts as it arrives, and one that's held at
-  the very edge of a station may circle in and out of the count.
+  the card and in the corner panel. An idle cleaner's label says only "No client", whoever is
+  watching.
+- **A held fish counts only within sight,** which is 34 units, since only those that saw a bite may
+  hold it against a cleaner. So a shoal that's drawn from afar counts as it arrives, and one that's
+  held toward the edge of a station may circle in and out of the count.
 - **A watcher takes each mouthful as the queue does.** A parasite raises its opinion by 1. A bite
   alarms it, lowers its opinion by 18, and counts as seen. It has a face, a glow and a line of sight.
 - **A watcher isn't queuing.** It's never called, never walks out, and doesn't keep a cleaner from
@@ -71,8 +89,12 @@ night.
 - Nothing is saved, so a reload opens the reef afresh.
 - Stations keep their spots when the window is reshaped, even if they then overlap. Moving them could
   change who has a monopoly.
-- The corner panel mixes all the cleaners. So now and then a larger audience shows a point or two
-  more bites, though no one cleaner behaves that way.
+- The corner panel counts all the cleaners together, and that can still put its rows out of order.
+  If a greedy cleaner has the crowds and an honest one works alone, a larger audience can show more
+  bites, though no one cleaner is likelier to bite before it.
+- A label stays wholly inside the window, as near to its usual place as that allows.
+- On a small screen, the news and the corner panel may cover labels and sand, and take the presses
+  there. The panel can be folded, but unfolds again after a card.
 - If one bite drives off two shoals, only one makes the news.
 
 ## The rules, and what's proved
@@ -114,6 +136,13 @@ of it, and of the `World` that moves the fish and keeps it. A step is a sixtieth
   have taken a parasite on another, and a label's risk doesn't depend on it.
 - **A cleaner is planted if, and only if,** it has no station, its belly is at least 25, and there's
   room. What counts as room is only tested.
+- **A tap never moves a station, or costs a fish its place,** and Enter moves no station by itself.
+  That's proved of the `Hand`, for a press, for each move within 2 units of it, and for letting go.
+  It's only tested that the page passes it the right events.
+- **The traveler whose card a press opens is in the shoal that a drag from there herds.** Which fish
+  a press picks is only tested.
+- The corner panel is given a figure for a row just when that has 20 mouthfuls or more, and a dash
+  just when it has none. Sorting mouthfuls into rows, and the figures themselves, are only tested.
 - A record has at most 20 columns, which add up to the meals and bites that it was given over that
   time. It's only tested that those are the cleaner's real totals, and land in the right columns.
 - A resident that has a choice is never at more risk than one that hasn't, nor a traveler than
@@ -126,9 +155,9 @@ its place.
 It's also proved that no cleaner keeps two stations, and the compiler checks that the page can only
 make a `World` through `first_world`.
 
-The proofs stop at the `World`, and the audience and risk for the labels. They don't cover what a
-press or a key does to the reef, beyond the rules above, or what the page draws. Nor do they rule
-out a crash: an index or a sum that isn't proved safe is checked as the page runs.
+The proofs stop at the `World`, the `Hand`, and the audience and risk for the labels. They don't
+cover what a press or a key does to the reef, beyond the rules above, or what the page draws. Nor do
+they rule out a crash: an index or a sum that isn't proved safe is checked as the page runs.
 
 ## What's only tested
 
@@ -143,6 +172,9 @@ out a crash: an index or a sum that isn't proved safe is checked as the page run
   it's let go, and counts alike by mouse, touch and keys.
 - That the keys can do all that a pointer can, and that a finger's tap on the water presses no
   button.
+- That a press picks what the shaders paint there, on crowded reefs in any window.
+- That labels keep inside the left, right and top edges of six windows, and that "too few" fits its
+  row on a phone.
 - Which residents have a choice, how fish choose and walk out, how fast grudges fade, herding, and
   where a station may stand.
 - That over some minutes an audience or a rival really does cut the bites.
@@ -170,7 +202,8 @@ one isn't known.
 
 In site/src, rules/ has the proved rules, and life/ has the creatures, which need no GPU. Start
 with life/world.stet. draw/ turns a world into a picture, from draw/scene.stet, with no images or
-meshes. panels/ has the words and buttons, and reef.stet has the page's state.
+meshes. life/hand.stet asks draw/figure.stet which fish is under a press, so the outlines are only
+written once. panels/ has the words and buttons, and reef.stet has the page's state.
 
 The page uses Stet's look, icons, dialog, toasts, tooltips and shortcuts, and extra/data_table for a
 record's figures. The offer is plain buttons and not a select from widgets/menus, since it has to

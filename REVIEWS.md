@@ -1,5 +1,8 @@
 # Reviews
 
+The five bugs below have since been fixed, and the owner has answered the questions. README.md gives
+today's rules and limits.
+
 ## 2027-01-08, of commit c0d5bb6
 
 I read the rules, the creatures and the panels, and drove the page in Chromium by mouse, finger and
