@@ -193,6 +193,11 @@ small { color: #a9d3e2; font-size: 11.5px; }
   .toolbar { flex-direction: column; align-items: center; text-align: center; }
 }
 
+/* Where the corner panel spans a phone on its side, another line would cover more labels. */
+@media (min-width: 500px) and (max-width: 720px) {
+  .notes > small { position: absolute; top: 10px; right: 40px; }
+}
+
 @media (max-height: 480px) {
   .panel.offer { top: 12px; }
   .choices { grid-template-columns: none; grid-auto-flow: column; grid-auto-columns: minmax(0, 108px); }
