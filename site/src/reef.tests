@@ -22,7 +22,7 @@ fn crowded(from: (Int, Int), moss: (F64, F64), to: (Int, Int)) -> BrowserTab {
   tab.tap("Plant a station")
   tab.finger_down(css("canvas"), moss.0, moss.1)
   tab.finger_up()
-  tab.tap("Put away")
+  tab.click("Put away")
   tab.resize(to.0, to.1)
   wait(50ms)
   expect tab.texts(css(".label small"))[3] == "Competition"

@@ -47,8 +47,8 @@ test "a label near the left edge is whole when its audience grows to 16" {
   set_time_limit(8m)
   tab = looking.still_phone(375, 553)
   drag(tab, (78.0, 345.0), (20.0, 345.0))
-  for _ in 0..3 { tab.tap("Call a shoal") }
-  tab.tap("Put away")
+  for _ in 0..3 { tab.click("Call a shoal") }
+  tab.click("Put away")
   tab.set_frame_rate(4)
   wait(250ms)
   tab.press("f")
