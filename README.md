@@ -41,8 +41,8 @@ night.
   and last a fish that's only near. A thin fish counts as 3 units thick at its middle, so that the
   arrow keys can't step over it. A press goes through a wrasse, to whatever is behind it.
 - **A drag from a traveler herds its own shoal.** One from a resident, the water or the sand herds
-  the shoal that was nearest at the press, though a shoal that's visiting a station only answers from
-  close by.
+  the shoal that was nearest at the press. A shoal that's visiting a station counts as 60 units
+  further off than it is, unless it's within 14.
 - **Taking hold of a shoal may put a cleaner's card away,** so its label is the place to watch.
 - **The mouse takes over what the keys hold.** Moving it carries that station or shoal to the pointer.
 
