@@ -106,3 +106,57 @@ test "a press on the manta, or on a fusilier in front of it, meets that fish and
     tab.press("escape")
   }
 }
+
+test "a drag from a resident herds a free shoal before a visiting one, unless that's much nearer" {
+  set_time_limit(8m)
+  (x, y, title, party) = each(
+    (265.0, 436.0, "Coral grouper", "fusiliers"),
+    (482.0, 400.0, "Butterflyfish", "blue tangs"),
+  )
+  tab = Dive(is_still: true).tab
+  press_at(tab, x, y)
+  tab.point_at(css("canvas"), 400.0, 60.0)
+  expect tab.texts(css(".subject h2")) == [title]
+  expect tab.texts(css(".hint")) == ["Let go at a station, and the {party} will queue there."]
+}
+
+// ## Enter
+
+// The mouse only points, and it's the key that presses.
+fn point_and_enter(tab: BrowserTab, x: F64, y: F64) {
+  tab.focus(css("canvas"))
+  tab.point_at(css("canvas"), x, y)
+  tab.press("enter")
+}
+
+test "Enter on bare sand takes a shoal out of its queue, and an idle label counts no watchers" {
+  set_time_limit(8m)
+  tab = Dive(is_still: true).tab
+  point_and_enter(tab, 560.0, 310.0)
+  expect tab.is_visible(
+    "Keep holding to let the blue tangs watch Pearl. Let go, and the blue tangs will queue there."
+  )
+  expect tab.texts(css(".audience"))[1] == "No client"
+}
+
+test "with a card open, Enter on bare sand only puts it away" {
+  set_time_limit(8m)
+  tab = Dive(is_still: true).tab
+  tab.click(css(".label b", text: "Nip"))
+  expect tab.count(css(".subject")) == 1
+  point_and_enter(tab, 560.0, 310.0)
+  expect tab.count(css(".subject")) == 0 and tab.count(css("canvas.holding")) == 0
+  expect tab.texts(css(".audience"))[1] == "5 watching · 1% bite risk"
+}
+
+test "the mouse takes over a station that the keys hold, with no button down" {
+  set_time_limit(8m)
+  tab = Dive(is_still: true).tab
+  point_and_enter(tab, 466.0, 280.0)
+  tab.point_at(css("canvas"), 800.0, 250.0)
+  pearl = label_of(tab, "Pearl")
+  expect (pearl.x + pearl.width / 2.0 - 800.0).abs() < 2.0
+  expect tab.count(css("canvas.holding")) == 1
+  expect tab.texts(css(".audience"))[1] == "No client"
+  expect tab.texts(css(".label small"))[2] == "Monopoly"
+}

@@ -353,3 +353,12 @@ test "wherever the keys' strides fall, one of them meets a fusilier that's over 
     expect stops.any(at => subject_at(reef.habitat, at) == :fish(id))
   }
 }
+
+test "Enter on the sand by a queuing shoal has all of it watch, though the reef is paused" {
+  var world = World.opening(), hand = Hand()
+  tangs = copy world.shoals[0].members
+  expect tangs.size == 6 and tangs.all(id => world.habitat.is_at(id, :pearl))
+  hand.move(edit world, vec2(560, 310) / vec2(880, 550))
+  hand.take_or_let_go(edit world)
+  expect tangs.all(id => world.habitat.ledger.clients[id].place == :watching(:pearl))
+}

@@ -223,6 +223,37 @@ test "when every shoal is called to Pearl, no fish is left hanging just outside 
   expect longest > 23
 }
 
+test "six calls bring all six shoals to a station, and a seventh changes nothing" {
+  var world = World.opening()
+  for _ in 0..6 { world.call_shoal(:nip) }
+  expect world.shoals.count(shoal => shoal.plan == :visiting(:nip)) == 6
+  before = copy world
+  world.call_shoal(:nip)
+  expect world.shoals == before.shoals
+  expect world.habitat.fish == before.habitat.fish and world.habitat.ledger == before.habitat.ledger
+}
+
+// How far a shoal's nearest fish is from a place, to the nearest unit.
+fn distance_of(world: World, species: Species, at: Vec2) -> F32? {
+  school = world.habitat.fish.filter(one => one.species == species)
+  school.map(one => (one.body.at - at).length().round()).min()
+}
+
+test "a free shoal answers from 66 units off before visiting ones from 52, but not from 17" {
+  world = World.opening()
+  (grouper, butterflyfish) = (vec2(265, 436) / 5, vec2(482, 400) / 5)
+  visiting = world.shoals.filter(shoal => shoal.plan is :visiting(_)).map(shoal => shoal.species)
+  expect visiting.has(:manta) and not visiting.has(:fusilier)
+  expect world.shoals[0].species == :blue_tang and world.shoals[0].plan == :visiting(:pearl)
+
+  expect distance_of(world, :fusilier, grouper) == 66
+  expect distance_of(world, :manta, grouper) == 52 and distance_of(world, :blue_tang, grouper) == 53
+  expect world.shoals[world.nearest_shoal(grouper)].species == :fusilier
+
+  expect distance_of(world, :blue_tang, butterflyfish) == 17
+  expect world.shoals[world.nearest_shoal(butterflyfish)].species == :blue_tang
+}
+
 const upright: F32 = 390.0 / 844.0
 const sideways: F32 = 844.0 / 390.0
 

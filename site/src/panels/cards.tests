@@ -277,3 +277,24 @@ test "on a phone held either way, a card shows its record and its buttons, and s
       .count(box => is_inside(box, card))
     == 3
 }
+
+// The title is only made transparent, which a tab can't see. So this asks whether the style sheet's
+// selector for that matches.
+fn is_title_hidden(tab: BrowserTab) -> Bool { tab.count(css("main:has(.on-left) h1")) == 1 }
+
+test "a card opens on the far side from its station, and hides the title if that's the left" {
+  set_time_limit(8m)
+  tab = Dive(is_still: true).tab
+  tab.click(css(".label b", text: "Nip"))
+  expect tab.bounding_box(css(".subject")).x > 440.0 and not is_title_hidden(tab)
+  tab.click(css(".label b", text: "Pearl"))
+  expect tab.bounding_box(css(".subject")).x == 12.0 and is_title_hidden(tab)
+  expect tab.texts(css(".subject p"))[0] == "Gentle, and at ease"
+}
+
+test mood {
+  9  => "at ease"
+  10 => "a little wary"
+  49 => "a little wary"
+  50 => "shaken by walkouts"
+}

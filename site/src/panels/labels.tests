@@ -96,3 +96,15 @@ test "in any window, every label is wholly inside, and as near to its usual plac
 
   expect edges_met.size == 3
 }
+
+test "a station that no home can reach has passing trade, and leaves its rival a monopoly" {
+  set_time_limit(8m)
+  var dive = Dive(is_still: true)
+  dive.press(vec2(466, 280) / 5)
+  dive.point(vec2(378, 205) / 5)
+  dive.release()
+  expect dive.tab.texts(css(".label small")) == ["Monopoly", "Passing trade", "Monopoly"]
+  dive.tab.click("Show the figures")
+  expect dive.tab.texts(css(".figures td:last-child"))
+    == ["Competition", "Competition", "Competition", "Competition", "Passing trade"]
+}
