@@ -1,0 +1,100 @@
+// How time passes. In each step the fish move, each cleaner takes a turn, and the starved give up.
+part of world
+
+// A grudge softens by one point in this many steps.
+const steps_to_forgive = 2 * steps_a_second
+
+pub fn World.run(edit self, seconds: Int) {
+  for _ in 0..seconds * steps_a_second { @step() }
+}
+
+pub fn World.step(edit self) {
+  claim @habitat.ledger.only_witnesses_object(old @habitat.ledger)
+  claim @habitat.ledger.only_clients_are_cleaned(old @habitat.ledger)
+
+  // However many are watching, no cleaner gets a second turn, or loses its wariness any faster.
+  claim @habitat.steps == old @habitat.steps + 1
+  claim every keeper: Cleaner {
+    @wrasses[keeper.index()].is_one_turn_after(old @wrasses[keeper.index()], @habitat.steps)
+  }
+
+  // A belly changes by the clock and by that cleaner's own mouthful, and by nothing else.
+  claim every keeper: Cleaner { @has_lived_one_step(old self, keeper, @habitat.steps) }
+
+  // A station only goes when its cleaner's belly is empty, and each that goes is announced once.
+  claim every keeper: Cleaner {
+    (had, has) = (old @habitat.stations.has(keeper), @habitat.stations.has(keeper))
+    notices = @quitters.count(one => one == keeper) - (old @quitters).count(one => one == keeper)
+    if had and not has { @belly(keeper) == 0 and notices == 1 } else { has == had and notices == 0 }
+  }
+
+  // No cleaner hangs on with nothing to eat and nobody to serve.
+  claim every keeper: Cleaner { not @is_starved(keeper) }
+
+  // Every station that goes is closed by this, whose claims spare one that has a client or a queue.
+  claim never uses Stations.close except [World.close_starved_stations]
+
+  // Every mouthful goes through these two, whose claims keep the audience away from the die.
+  claim never uses Wrasse.work except [World.tend_station]
+  claim never uses Ledger.nibble except [Wrasse.work]
+
+  @move_fish()
+  @tend_stations()
+  @close_starved_stations()
+  if @habitat.steps % record.steps_a_column == 0 { @start_columns() }
+}
+
+fn World.move_fish(edit self) {
+  claim ledger.nobody_loses_anything(old @habitat.ledger.clients, @habitat.ledger.clients)
+  claim @habitat.steps == old @habitat.steps + 1 and identical(@wrasses, old @wrasses)
+  claim @has_same_stations(old self)
+    and every keeper: Cleaner { @has_same_living(old self, keeper) }
+
+  if @habitat.steps % (steps_a_second / thoughts_a_second) == 0 { @think() }
+  if @habitat.steps % steps_to_forgive == 0 { @forgive() }
+  for resident in @residents {
+    @habitat.fish[resident.id].haunt = resident.haunt(@habitat.lagoon, @habitat.time())
+  }
+
+  for edit shoal in @shoals { shoal.swim(edit @habitat) }
+  for edit echo in @echoes { echo.age += step_seconds }
+  @echoes.retain(echo => echo.age < 1)
+  @habitat.step()
+  watchers.admit(edit @habitat, @shoals)
+}
+
+fn World.think(edit self) {
+  claim ledger.nobody_loses_anything(old @habitat.ledger.clients, @habitat.ledger.clients)
+  claim @has_same_stations(old self)
+    and every keeper: Cleaner { @has_same_living(old self, keeper) }
+
+  @habitat.hatch_parasites()
+  @habitat.dismiss_clean_clients()
+  for resident in @residents { resident.think(edit @habitat) }
+  for edit shoal in @shoals {
+    invariant watchers.have_same_holds(@shoals, old @shoals)
+
+    shoal.think(edit @habitat)
+  }
+
+  proof watchers.stay_in_order(old @habitat, old @shoals, @habitat, @shoals)
+}
+
+fn World.forgive(edit self) {
+  claim ledger.nobody_loses_anything(old @habitat.ledger.clients, @habitat.ledger.clients)
+  claim @has_same_stations(old self)
+    and every keeper: Cleaner { @has_same_living(old self, keeper) }
+
+  for id in 0..@habitat.fish.size {
+    for keeper in Cleaner.all { @habitat.ledger.forgive(id, keeper) }
+  }
+}
+
+fn World.start_columns(edit self) {
+  claim identical(self, World { ..old self, records: @records })
+
+  for keeper in Cleaner.all {
+    now = @reading(keeper)
+    @records[keeper.index()].start_column(now)
+  }
+}
