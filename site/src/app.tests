@@ -120,10 +120,10 @@ test "a cleaner dances over its station, with a black stripe on a pale body" {
   dive.draw_when(world => {
     world.habitat.ledger.served_by(:nip) is none
       and latest_echo(world, :nip) is none
-      and world.wrasses[0].body.facing.abs() > 0.99
+      and world.wrasse(:nip).body.facing.abs() > 0.99
   })
 
-  body = dive.twin.wrasses[0].body
+  body = dive.twin.wrasse(:nip).body
   expect (body.at - nip).length() < 19
   across = dive.colors(body.at - body.down() * 0.6, body.at + body.down() * 0.6)
   expect across.any(color => color.b < 110 and color.r < 110)

@@ -34,7 +34,7 @@ pub data Figure {
 pub fn all(world: World) -> List<Figure> {
   habitat = world.habitat
   back_to_front(habitat).map(id => of_client(habitat.fish[id], habitat.parasites(id)))
-    + habitat.stations.open.map(station => of_cleaner(world.wrasses[station.keeper.index()]))
+    + habitat.stations.open.map(station => of_cleaner(world.wrasse(station.keeper)))
     + world.wrasses.filter(worker => worker.abandoned is not none).map(of_cleaner)
 }
 

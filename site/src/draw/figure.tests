@@ -21,5 +21,5 @@ test "a cleaner that gives up is drawn as it swims off, and one that the viewer 
   expect reef.quitters == [:nip]
   cleaners = all(reef).filter(figure => figure.species is none)
   expect cleaners.map(figure => figure.tint) == [tints.of_cleaner(:ziggy), tints.of_cleaner(:nip)]
-  expect cleaners[1].body == reef.wrasses[0].body
+  expect cleaners[1].body == reef.wrasse(:nip).body
 }

@@ -64,13 +64,13 @@ test "a press that stays put is still a tap, though the window is reshaped under
 
 test "a station is dragged by the place where it's held, and its cleaner goes with it" {
   var world = World(1), hand = Hand()
-  before = world.wrasses[0].body.at
+  before = world.wrasse(:nip).body.at
   hand.press(edit world, on_nip)
   hand.move(edit world, on_nip + vec2(0.05, 0.1))
   hand.release(edit world)
   hand.move(edit world, open_sand)
   expect world.habitat.foot(:nip) is some(foot) and (foot - vec2(51, 81.4)).length() < 0.1
-  expect (world.wrasses[0].body.at - before - vec2(8.8, 11)).length() < 0.1
+  expect (world.wrasse(:nip).body.at - before - vec2(8.8, 11)).length() < 0.1
 }
 
 test "a seedling stays in the hand until there's room for it" {

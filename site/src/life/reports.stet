@@ -33,7 +33,7 @@ fn of_station(world: World, station: Station) -> Report {
     if fish.place == :served(station.keeper) {
       urge = Temptation {
         greed: station.keeper.greed,
-        wariness: world.wrasses[station.keeper.index()].wariness,
+        wariness: world.wrasse(station.keeper).wariness,
         freedom: world.freedom(id),
       }
 
@@ -52,7 +52,7 @@ fn of_station(world: World, station: Station) -> Report {
     market: habitat.stations.market(station),
     has_client: client is not none,
     spectators: habitat.ledger.spectators(keeper),
-    temptation: world.wrasses[keeper.index()].temptation(freedom),
+    temptation: world.wrasse(keeper).temptation(freedom),
     belly: world.belly(keeper),
   }
 }

@@ -127,7 +127,7 @@ test "bites before a held shoal make Nip no warier, and all go under '4 or more 
   var reef = busy(held_at_nip(), 0)
   for mouthful in [Mouthful.slime, :slime, :parasite, :slime] { eat(edit reef, mouthful) }
   expect party(reef).all(id => reef.habitat.opinion(id, :nip) == 0)
-  expect reef.wrasses[0].wariness == 0 and reef.news is none and watching(reef, :nip) == 8
+  expect reef.wrasse(:nip).wariness == 0 and reef.news is none and watching(reef, :nip) == 8
 
   // The panel needs 20 mouthfuls for a figure.
   for nth in 4..20 {

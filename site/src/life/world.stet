@@ -49,15 +49,11 @@ pub type World {
   }
   // Nor can the viewer embolden or hurry a cleaner, as by bringing it a crowd.
   claim every pub method except [run, step] {
-    every keeper: Cleaner {
-      @wrasses[keeper.index()].has_same_temper(old @wrasses[keeper.index()])
-    }
+    every index, was in old @wrasses { @wrasses[index].has_same_temper(was) }
   }
   // Nor can the viewer feed or starve one.
   claim every pub method except [run, step] {
-    every keeper: Cleaner {
-      @wrasses[keeper.index()].belly == old @wrasses[keeper.index()].belly
-    }
+    every index, was in old @wrasses { @wrasses[index].belly == was.belly }
   }
   // A cleaner's record outlasts moving, closing and replanting.
   claim every pub method except [run, step] { @records == old @records }
@@ -92,7 +88,9 @@ pub fn World.opening() -> World {
   world
 }
 
-pub fn World.belly(self, keeper: Cleaner) -> Belly { @wrasses[keeper.index()].belly }
+pub fn World.wrasse(self, keeper: Cleaner) -> read Wrasse { @wrasses[keeper.index()] }
+
+pub fn World.belly(self, keeper: Cleaner) -> Belly { @wrasse(keeper).belly }
 
 fn World.reading(self, keeper: Cleaner) -> Reading {
   Reading {

@@ -40,7 +40,7 @@ test "a cleaner grows wary when customers walk out" {
   var world = World(1), wariest = 0
   for _ in 0..120 {
     world.run(1)
-    wariest = max(wariest, world.wrasses[Cleaner.ziggy.index()].wariness)
+    wariest = max(wariest, world.wrasse(:ziggy).wariness)
   }
 
   expect wariest > 10
@@ -51,9 +51,9 @@ test "a cleaner without a station calms down by a point a second" {
   world.wrasses[0].wariness = 30
   world.close_station(:nip)
   world.run(10)
-  expect world.wrasses[0].wariness == 20
+  expect world.wrasse(:nip).wariness == 20
   world.run(30)
-  expect world.wrasses[0].wariness == 0
+  expect world.wrasse(:nip).wariness == 0
 }
 
 // The bites that Nip's captive neighbors have felt.
@@ -298,7 +298,7 @@ fn scenery(world: World) -> List<Vec2> {
   })
 
   cleaners = habitat.stations.open.map(station => {
-    seen_from(habitat, station.keeper, world.wrasses[station.keeper.index()].body.at)
+    seen_from(habitat, station.keeper, world.wrasse(station.keeper).body.at)
   })
 
   echoes = world.echoes.map(echo => seen_from(habitat, echo.service.keeper, echo.service.at))
@@ -383,7 +383,7 @@ test "a closed cleaner keeps a full belly, calms down, and is planted again with
   world.run(10)
   books = copy world.habitat.ledger
   expect world.plant_station(:nip, vec2(0.24, 0.64))
-  expect (world.belly(:nip), world.wrasses[0].wariness) == (80, 20)
+  expect (world.belly(:nip), world.wrasse(:nip).wariness) == (80, 20)
   expect world.habitat.ledger == books and books.meals_of(:nip) == 124
 }
 
@@ -438,7 +438,7 @@ fn last_chance() -> (World, Size) {
   while world.habitat.ledger.served_by(:nip) is none { world.step() }
   world.wrasses[0].belly = 0
   world.step()
-  expect world.wrasses[0].client_on_stage(world.habitat) is none
+  expect world.wrasse(:nip).client_on_stage(world.habitat) is none
   expect world.habitat.stations.has(:nip)
   (world, id)
 }
@@ -506,13 +506,13 @@ test "a cleaner that gives up swims out of the window, and is back when it's pla
   var world = quiet_reef()
   keeper = each(Cleaner.nip, Cleaner.ziggy)
   world.run(102)
-  expect 0 < world.wrasses[keeper.index()].body.at.x < 176
+  expect 0 < world.wrasse(keeper).body.at.x < 176
   world.run(48)
-  expect not (-6 < world.wrasses[keeper.index()].body.at.x < 182)
+  expect not (-6 < world.wrasse(keeper).body.at.x < 182)
 
   expect world.plant_station(keeper, vec2(0.5, 0.6))
   world.run(1)
-  worker = world.wrasses[keeper.index()]
+  worker = world.wrasse(keeper)
   expect worker.abandoned is none and (worker.body.at - vec2(88, 50.5)).length() < 6
 }
 

@@ -45,7 +45,7 @@ table mood(wariness: Int) -> Str {
 }
 
 view CleanerCard(keeper: Cleaner) {
-  live worker = reef.world.wrasses[keeper.index()]
+  live worker = reef.world.wrasse(keeper)
   live meals = reef.world.habitat.ledger.meals_of(keeper)
   live bites = reef.world.habitat.ledger.bites_of(keeper)
   live station = reef.stations.first_where(report => report.keeper == keeper)

@@ -179,7 +179,7 @@ pub spec fn Ledger.only_witnesses_object(self, earlier: Ledger) -> Bool {
 }
 
 // A cleaner has had no meal, and no fish has felt it bite.
-pub spec fn Ledger.has_same_diet(self, earlier: Ledger, host: Cleaner) -> Bool {
+pub spec fn Ledger.has_eaten_nothing_since(self, earlier: Ledger, host: Cleaner) -> Bool {
   @meals_of(host) == earlier.meals_of(host)
     and @clients.size == earlier.clients.size
     and every id, fish in earlier.clients {

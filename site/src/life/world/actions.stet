@@ -44,8 +44,9 @@ pub fn World.plant_station(edit self, keeper: Cleaner, spot: Vec2) -> Bool {
 
   if not @can_plant(keeper) { return false }
   if not @habitat.stations.plant(keeper, spot, @habitat.lagoon) { return false }
-  @wrasses[keeper.index()].body = Swimmer { at: queue.stage(@habitat.lagoon.place(spot)) }
-  @wrasses[keeper.index()].abandoned = none
+  edit worker = @wrasses[keeper.index()]
+  worker.body = Swimmer { at: queue.stage(@habitat.lagoon.place(spot)) }
+  worker.abandoned = none
   watchers.recount(edit @habitat, @shoals)
   true
 }

@@ -3,7 +3,7 @@ part of world
 
 fn World.close_starved_stations(edit self) {
   claim every keeper: Cleaner {
-    @has_settled(old self, keeper, (old self).is_starved(keeper))
+    @has_quit_just_if(old self, keeper, (old self).is_starved(keeper))
   }
 
   // Giving up changes no parasite, meal or opinion, and costs no fish its place.
@@ -12,7 +12,7 @@ fn World.close_starved_stations(edit self) {
   for turn, keeper in Cleaner.all {
     invariant @has_only_moved_watchers(old self)
     invariant every other: Cleaner {
-      @has_settled(old self, other, other.index() < turn and (old self).is_starved(other))
+      @has_quit_just_if(old self, other, other.index() < turn and (old self).is_starved(other))
     }
 
     if @belly(keeper) == 0 and @habitat.ledger.is_deserted(keeper) { @give_up(keeper) }
@@ -23,7 +23,7 @@ fn World.give_up(edit self, keeper: Cleaner) {
   proved require @habitat.ledger.is_deserted(keeper)
   claim @has_only_moved_watchers(old self)
   claim every other: Cleaner {
-    @has_settled(old self, other, other == keeper and old @habitat.stations.has(keeper))
+    @has_quit_just_if(old self, other, other == keeper and old @habitat.stations.has(keeper))
   }
 
   station = @habitat.stations.of(keeper) else return
@@ -56,9 +56,10 @@ spec fn World.has_only_moved_watchers(self, earlier: World) -> Bool {
     }
 }
 
-// A cleaner that `quits` has lost its station and is in the news. It's otherwise as it was.
-spec fn World.has_settled(self, earlier: World, keeper: Cleaner, quits: Bool) -> Bool {
-  (was, now) = (earlier.wrasses[keeper.index()], @wrasses[keeper.index()])
+// A cleaner has lost its station and is in the news if it `quits`, and not if it doesn't. Either
+// way, its temper and its belly are as they were.
+spec fn World.has_quit_just_if(self, earlier: World, keeper: Cleaner, quits: Bool) -> Bool {
+  (was, now) = (earlier.wrasse(keeper), @wrasse(keeper))
   now.has_same_temper(was)
     and now.belly == was.belly
     and @habitat.stations.has(keeper) == (earlier.habitat.stations.has(keeper) and not quits)

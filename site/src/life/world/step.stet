@@ -12,14 +12,10 @@ pub fn World.step(edit self) {
   claim @habitat.ledger.only_witnesses_object(old @habitat.ledger)
   claim @habitat.ledger.only_clients_are_cleaned(old @habitat.ledger)
 
-  // However many are watching, no cleaner gets a second turn, or loses its wariness any faster.
+  // Whatever its audience, no cleaner gets a second turn, or loses its wariness any faster. Its
+  // belly changes by the clock and by its own mouthful, and by nothing else.
   claim @habitat.steps == old @habitat.steps + 1
-  claim every keeper: Cleaner {
-    @wrasses[keeper.index()].is_one_turn_after(old @wrasses[keeper.index()], @habitat.steps)
-  }
-
-  // A belly changes by the clock and by that cleaner's own mouthful, and by nothing else.
-  claim every keeper: Cleaner { @has_lived_one_step(old self, keeper, @habitat.steps) }
+  claim every keeper: Cleaner { @has_had_one_turn(old self, keeper) }
 
   // A station only goes when its cleaner's belly is empty, and each that goes is announced once.
   claim every keeper: Cleaner {
@@ -45,10 +41,8 @@ pub fn World.step(edit self) {
 }
 
 fn World.move_fish(edit self) {
-  claim ledger.nobody_loses_anything(old @habitat.ledger.clients, @habitat.ledger.clients)
+  claim @has_taken_nothing(old self)
   claim @habitat.steps == old @habitat.steps + 1 and identical(@wrasses, old @wrasses)
-  claim @has_same_stations(old self)
-    and every keeper: Cleaner { @has_same_living(old self, keeper) }
 
   if @habitat.steps % (steps_a_second / thoughts_a_second) == 0 { @think() }
   if @habitat.steps % steps_to_forgive == 0 { @forgive() }
@@ -64,9 +58,7 @@ fn World.move_fish(edit self) {
 }
 
 fn World.think(edit self) {
-  claim ledger.nobody_loses_anything(old @habitat.ledger.clients, @habitat.ledger.clients)
-  claim @has_same_stations(old self)
-    and every keeper: Cleaner { @has_same_living(old self, keeper) }
+  claim @has_taken_nothing(old self)
 
   @habitat.hatch_parasites()
   @habitat.dismiss_clean_clients()
@@ -81,9 +73,7 @@ fn World.think(edit self) {
 }
 
 fn World.forgive(edit self) {
-  claim ledger.nobody_loses_anything(old @habitat.ledger.clients, @habitat.ledger.clients)
-  claim @has_same_stations(old self)
-    and every keeper: Cleaner { @has_same_living(old self, keeper) }
+  claim @has_taken_nothing(old self)
 
   for id in 0..@habitat.fish.size {
     for keeper in Cleaner.all { @habitat.ledger.forgive(id, keeper) }
@@ -97,4 +87,17 @@ fn World.start_columns(edit self) {
     now = @reading(keeper)
     @records[keeper.index()].start_column(now)
   }
+}
+
+// ## For the claims
+
+// No fish has lost a parasite or any trust, no station has gone, and no cleaner has had its turn.
+spec fn World.has_taken_nothing(self, earlier: World) -> Bool {
+  ledger.nobody_loses_anything(earlier.habitat.ledger.clients, @habitat.ledger.clients)
+    and @has_same_stations_and_quitters(earlier)
+    and every keeper: Cleaner { @has_had_no_turn(earlier, keeper) }
+}
+
+spec fn World.has_same_stations_and_quitters(self, earlier: World) -> Bool {
+  identical(@habitat.stations, earlier.habitat.stations) and @quitters == earlier.quitters
 }

@@ -2,80 +2,45 @@
 part of world
 
 fn World.tend_stations(edit self) {
-  claim @habitat.ledger.only_witnesses_object(old @habitat.ledger)
-  claim @habitat.ledger.only_clients_are_cleaned(old @habitat.ledger)
-  claim @habitat.steps == old @habitat.steps and @has_same_stations(old self)
-  claim every keeper: Cleaner {
-    @wrasses[keeper.index()].is_one_turn_after(old @wrasses[keeper.index()], @habitat.steps)
-      and @has_lived_one_step(old self, keeper, @habitat.steps)
-  }
+  claim @has_only_served_clients(old self)
+  claim every keeper: Cleaner { @has_had_one_turn(old self, keeper) }
 
   for turn, keeper in Cleaner.all {
+    invariant @has_only_served_clients(old self) and @habitat.ledger.follows(old @habitat.ledger)
     invariant every other: Cleaner {
-      (was, now) = (old @wrasses[other.index()], @wrasses[other.index()])
       if other.index() < turn {
-        now.is_one_turn_after(was, @habitat.steps)
-          and @has_lived_one_step(old self, other, @habitat.steps)
+        @has_had_one_turn(old self, other)
       } else {
-        now.has_same_temper(was) and @has_same_living(old self, other)
+        @has_had_no_turn(old self, other)
       }
     }
-
-    invariant @habitat.ledger.follows(old @habitat.ledger)
-    invariant @habitat.ledger.only_witnesses_object(old @habitat.ledger)
-    invariant @habitat.ledger.only_clients_are_cleaned(old @habitat.ledger)
 
     @tend_station(keeper)
   }
 }
 
 fn World.tend_station(edit self, keeper: Cleaner) {
-  claim @habitat.ledger.only_witnesses_object(old @habitat.ledger)
-  claim @habitat.ledger.only_clients_are_cleaned(old @habitat.ledger)
-  claim every id, fish in old @habitat.ledger.clients {
-    place = @habitat.ledger.clients[id].place
-    place == fish.place or (fish.place == :waiting(keeper) and place == :served(keeper))
-  }
-
-  // Nothing that happens at its station makes a cleaner bolder, or touches another cleaner.
-  claim @habitat.steps == old @habitat.steps
-  claim every other: Cleaner {
-    (was, now) = (old @wrasses[other.index()], @wrasses[other.index()])
-    if other == keeper {
-      now.is_one_turn_after(was, @habitat.steps)
-    } else {
-      now.has_same_temper(was)
-    }
-  }
-
-  // Only this cleaner's belly changes, and only by the clock and its own mouthful.
-  claim @has_same_stations(old self)
-  claim @has_lived_one_step(old self, keeper, @habitat.steps)
-  claim every other: Cleaner { other == keeper or @has_same_living(old self, other) }
-
-  // The cleaner works once at most, with its own client's freedom, and with the reef's luck.
+  claim @has_only_served_clients(old self) and @has_moved_only_its_next_client(old self, keeper)
+  claim @has_had_one_turn(old self, keeper)
+  claim every other: Cleaner { other == keeper or @has_had_no_turn(old self, other) }
   claim Wrasse.work.calls.size <= 1
-  claim before Wrasse.work(worker, water, id, freedom) {
-    worker.keeper == keeper
-      and worker.wariness
-        == wrasse.calmed(old @wrasses[keeper.index()].wariness, old @habitat.steps)
-      and water.ledger.clients.get(id)?.place == :served(keeper)
-      and freedom == (old self).freedom(id)
-      and water.luck == old @habitat.luck
+  claim before Wrasse.work(one, water, id, freedom) {
+    (old self).is_fair_start(keeper, one, water, id, freedom)
   }
 
-  @wrasses[keeper.index()].pass_time(@habitat.steps, @habitat.stations.has(keeper))
+  edit worker = @wrasses[keeper.index()]
+  worker.pass_time(@habitat.steps, @habitat.stations.has(keeper))
   foot = @habitat.foot(keeper) else {
-    @wrasses[keeper.index()].swim_off(@habitat.lagoon)
+    worker.swim_off(@habitat.lagoon)
     return
   }
 
   @habitat.ledger.call_next(keeper)
-  @wrasses[keeper.index()].swim(@habitat, foot)
+  worker.swim(@habitat, foot)
   proof watchers.stay_in_order(old @habitat, old @shoals, @habitat, @shoals)
   prove @habitat.has_queues_in_sight()
 
-  id = @wrasses[keeper.index()].client_on_stage(@habitat) else return
+  id = worker.client_on_stage(@habitat) else return
   freedom = @freedom(id)
   outcome = @wrasses[keeper.index()].work(edit @habitat, id, freedom)
   proof watchers.stay_in_order(old @habitat, old @shoals, @habitat, @shoals)
@@ -89,7 +54,7 @@ fn World.react_to_bite(edit self, biter: Cleaner) {
   claim @habitat.has_same_layout(old @habitat) and identical(@habitat.ledger, old @habitat.ledger)
   claim @habitat.steps == old @habitat.steps
   claim every keeper: Cleaner {
-    (was, now) = (old @wrasses[keeper.index()], @wrasses[keeper.index()])
+    (was, now) = (old @wrasse(keeper), @wrasse(keeper))
     now.effort == was.effort
       and now.belly == was.belly
       and if keeper == biter { now.wariness >= was.wariness } else { now.wariness == was.wariness }
@@ -109,16 +74,52 @@ fn World.react_to_bite(edit self, biter: Cleaner) {
 
 // ## For the claims
 
-spec fn World.has_lived_one_step(self, earlier: World, keeper: Cleaner, steps: Int) -> Bool {
-  left = wrasse.clocked(earlier.belly(keeper), steps, earlier.habitat.stations.has(keeper))
-  @belly(keeper) == min(left + @habitat.ledger.food_since(earlier.habitat.ledger, keeper), 100)
+// No time has passed and no station has gone. Only a client has lost a parasite, and only the
+// witnesses of a bite think less of a cleaner.
+spec fn World.has_only_served_clients(self, earlier: World) -> Bool {
+  @habitat.steps == earlier.habitat.steps
+    and @has_same_stations_and_quitters(earlier)
+    and @habitat.ledger.only_clients_are_cleaned(earlier.habitat.ledger)
+    and @habitat.ledger.only_witnesses_object(earlier.habitat.ledger)
 }
 
-spec fn World.has_same_living(self, earlier: World, keeper: Cleaner) -> Bool {
-  @belly(keeper) == earlier.belly(keeper)
-    and @habitat.ledger.has_same_diet(earlier.habitat.ledger, keeper)
+// Every fish has its old place, unless it has gone from this cleaner's queue to its stage.
+spec fn World.has_moved_only_its_next_client(self, earlier: World, keeper: Cleaner) -> Bool {
+  every id, fish in earlier.habitat.ledger.clients {
+    place = @habitat.ledger.clients[id].place
+    place == fish.place or (fish.place == :waiting(keeper) and place == :served(keeper))
+  }
 }
 
-spec fn World.has_same_stations(self, earlier: World) -> Bool {
-  identical(@habitat.stations, earlier.habitat.stations) and @quitters == earlier.quitters
+// A cleaner is no bolder than the clock has made it, and at most one step nearer its next mouthful.
+// Its belly has changed by the clock and by its own mouthful, and by nothing else.
+spec fn World.has_had_one_turn(self, earlier: World, keeper: Cleaner) -> Bool {
+  left = wrasse.clocked(earlier.belly(keeper), @habitat.steps, earlier.habitat.stations.has(keeper))
+  @wrasse(keeper).is_one_turn_after(earlier.wrasse(keeper), @habitat.steps)
+    and @belly(keeper)
+      == min(left + @habitat.ledger.food_since(earlier.habitat.ledger, keeper), 100)
+}
+
+// A cleaner's temper and belly are as they were, and it has had no meal or bite.
+spec fn World.has_had_no_turn(self, earlier: World, keeper: Cleaner) -> Bool {
+  @wrasse(keeper).has_same_temper(earlier.wrasse(keeper))
+    and @belly(keeper) == earlier.belly(keeper)
+    and @habitat.ledger.has_eaten_nothing_since(earlier.habitat.ledger, keeper)
+}
+
+// A cleaner starts work in just the mood that the clock left it in, on its own client, with that
+// client's freedom, and with the reef's luck.
+spec fn World.is_fair_start(
+  self,
+  keeper: Cleaner,
+  worker: Wrasse,
+  water: Habitat,
+  id: ClientId,
+  freedom: Freedom,
+) -> Bool {
+  worker.keeper == keeper
+    and worker.wariness == wrasse.calmed(@wrasse(keeper).wariness, @habitat.steps)
+    and water.ledger.clients.get(id)?.place == :served(keeper)
+    and freedom == @freedom(id)
+    and water.luck == @habitat.luck
 }
