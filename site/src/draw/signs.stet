@@ -1,5 +1,5 @@
-// Chooses the marks that show what's going on: who can go where, who is watching, and what they
-// make of it.
+// Chooses the marks that show what's going on: who can go where, who is in each audience, and
+// what they make of it.
 import shading { Vec2, direction, rgb, sqrt, vec2, white }
 import ../life/fish { Fish }
 import ../life/habitat { Habitat }

@@ -2,7 +2,7 @@ import ../life/staging { gather, serve }
 import ../rules/client { Mouthful }
 import ./mark { Symbol }
 
-// Nip is serving fish 0, with 1 and 2 watching, and Ziggy is serving 3, with 4 watching. Fish 5 is
+// Nip is serving fish 0, with 1 and 2 queuing, and Ziggy is serving 3, with 4 queuing. Fish 5 is
 // on its way to Nip, and fish 6 has no errand. Each is in a place of its own.
 fn two_queues() -> Habitat {
   var habitat = Habitat(List.filled_by(7, id => Fish(:anthias, place_of(id))), 1)
@@ -31,7 +31,7 @@ test "each spectator has a line of sight to its own cleaner's stage, and no othe
 test "only an alarmed spectator's line flares red" {
   var habitat = two_queues()
   habitat.fish[2].alarm = 1
-  [calm, alarmed, elsewhere] = drawn(habitat, :ray) else panic("three are watching")
+  [calm, alarmed, elsewhere] = drawn(habitat, :ray) else panic("three are queuing")
   expect calm.color == white and elsewhere.color == white
   expect alarmed.color.r > 0.9 and alarmed.color.g < 0.1 and alarmed.color.b < 0.1
   expect alarmed.radius > 2 * calm.radius and alarmed.amount > 2 * calm.amount

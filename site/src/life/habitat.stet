@@ -1,5 +1,5 @@
 // What all of the reef's creatures share. It carries each fish on its errand, and keeps the
-// Ledger's queues in line with where the fish really are.
+// Ledger's queues in line with where the fish really are. It leaves the watchers to watchers.stet.
 import random { Rng }
 import shading { Vec2, vec2 }
 import ../rules/cleaner { Cleaner }
@@ -71,17 +71,20 @@ pub fn Habitat.is_near(self, id: ClientId, keeper: Cleaner, limit: F32) -> Bool 
   @foot(keeper) is some(foot) and (@fish[id].body.at - queue.center(foot)).length() < limit
 }
 
-// Each fish that the ledger has on a stage, in a queue or watching is really within sight of that
-// station.
+// Each fish that the ledger has on a stage or in a queue is really within sight of that station.
 pub spec fn Habitat.has_queues_in_sight(self) -> Bool {
-  @fish.size == @ledger.clients.size and every id in 0..@fish.size { @is_in_sight_or_away(id) }
+  @fish.size == @ledger.clients.size and every id in 0..@fish.size { @is_in_sight_if_queuing(id) }
 }
 
-// The distance is written out, so that a change to `queue.sight` can't loosen the claim with it.
-spec fn Habitat.is_in_sight_or_away(self, id: Int) -> Bool {
-  if @ledger.clients[id].place is :watching(keeper) | :waiting(keeper) | :served(keeper) {
-    @foot(keeper) is some(foot) and (@fish[id].body.at - queue.center(foot)).length() < 34
-  }
+spec fn Habitat.is_in_sight_if_queuing(self, id: Int) -> Bool {
+  if @ledger.clients[id].place is :waiting(keeper) | :served(keeper) { @is_in_sight(id, keeper) }
+}
+
+// The distance is written out, so that a change to `queue.sight` can't loosen the claims with it.
+pub spec fn Habitat.is_in_sight(self, id: Int, keeper: Cleaner) -> Bool {
+  @foot(keeper) is some(foot)
+    and @fish.get(id) is some(one)
+    and (one.body.at - queue.center(foot)).length() < 34
 }
 
 // No fish or station has moved.
@@ -116,15 +119,12 @@ pub fn Habitat.step(edit self) {
   require @fish.size == @ledger.clients.size
   claim @has_queues_in_sight() and @ledger.has_same_accounts(old @ledger)
   claim identical(@stations, old @stations) and @steps == old @steps + 1
-  claim every client in @ledger.clients { client.place is not :watching(_) }
 
   @steps += 1
   goals = @goals()
   for id, goal in goals {
     // Each fish's place is settled once it has moved, and no later fish disturbs it.
-    invariant every done in 0..id {
-      @is_in_sight_or_away(done) and @ledger.clients[done].place is not :watching(_)
-    }
+    invariant every done in 0..id { @is_in_sight_if_queuing(done) }
 
     @swim(id, goal)
     @attend(id)
@@ -159,7 +159,7 @@ fn Habitat.swim(edit self, id: ClientId, goal: Vec2) {
   one.alarm = max(one.alarm - step_seconds / 1.4, 0.0)
 }
 
-// A spectator watches the stage, and a client holds its pose.
+// A spectator faces the stage, and a client holds its pose.
 fn Habitat.interest(self, id: ClientId) -> Vec2? {
   match @ledger.clients[id].place {
     :away => none
@@ -168,28 +168,31 @@ fn Habitat.interest(self, id: ClientId) -> Vec2? {
   }
 }
 
-// A fish is only in a queue while it wants to be, and is near enough to see. A watcher has no
-// errand, so it leaves too, and the World admits it afresh once every fish has moved.
+// A fish is only in a queue while it wants to be, and is near enough to see.
 fn Habitat.attend(edit self, id: ClientId) {
   if @fish[id].errand is some(keeper) and @foot(keeper) is not none {
     limit = if @is_at(id, keeper) { queue.sight } else { queue.arrival }
-    if @is_near(id, keeper, limit) { @ledger.join(id, keeper) } else { @ledger.leave(id) }
+    if @is_near(id, keeper, limit) { @ledger.join(id, keeper) } else { @leave_queue(id) }
   } else {
     @fish[id].errand = none
-    @ledger.leave(id)
+    @leave_queue(id)
   }
 }
 
-// A station that's closed, or carried away, loses its audience at once. That can't be left to the
+fn Habitat.leave_queue(edit self, id: ClientId) {
+  if @ledger.clients[id].host() is not none { @ledger.leave(id) }
+}
+
+// A station that's closed, or carried away, loses its queue at once. That can't be left to the
 // next step, since the reef may be paused.
 pub fn Habitat.dismiss_out_of_sight(edit self) {
   require @fish.size == @ledger.clients.size
   claim @has_queues_in_sight() and @ledger.has_same_accounts(old @ledger)
 
   for id in 0..@fish.size {
-    invariant every done in 0..id { @is_in_sight_or_away(done) }
+    invariant every done in 0..id { @is_in_sight_if_queuing(done) }
 
-    keeper = @ledger.clients[id].cleaner_in_view() else continue
+    keeper = @ledger.clients[id].host() else continue
     if not @is_near(id, keeper, queue.sight) { @ledger.leave(id) }
   }
 }

@@ -12,7 +12,7 @@ fn pair(patch: Home) -> (Habitat, List<Resident>) {
   (habitat, List.filled_by(2, id => Resident { id, home: patch }))
 }
 
-// The first fish is bitten while the second watches.
+// The first fish is bitten while the second queues.
 fn bite(edit habitat: Habitat, residents: [Resident], biter: Cleaner) {
   for resident in residents {
     habitat.fish[resident.id].errand = biter

@@ -209,11 +209,6 @@ pub fn Shoal.reluctance(self, habitat: Habitat, at: Vec2) -> F32 {
 pub fn Shoal.follow(edit self, edit habitat: Habitat, bait: Vec2) {
   for id in @members { habitat.fish[id].errand = none }
   @plan = :herded(bait)
-
-  // To watch is to give up queuing, even on a paused reef.
-  if @held_at(habitat) is not none {
-    for id in @members { habitat.ledger.leave(id) }
-  }
 }
 
 // If it's let go at a station, it queues there, whatever it thinks of the cleaner.

@@ -5,7 +5,7 @@ import ../rules/ledger { ClientId }
 import ../rules/temptation { Temptation }
 import ./habitat { Habitat }
 
-// The first fish of the party goes on a cleaner's stage, and the rest watch.
+// The first fish of the party goes on a cleaner's stage, and the rest join its queue.
 pub fn gather(edit habitat: Habitat, keeper: Cleaner, party: [ClientId]) {
   for id in party {
     habitat.fish[id].errand = keeper

@@ -42,7 +42,7 @@ pub type World {
 }
   claim every keeper: Cleaner { @wrasses.get(keeper.index())?.keeper == keeper }
   claim @habitat.has_queues_in_sight()
-  claim watchers.are_in_order(@habitat, @shoals)
+  claim watchers.are_up_to_date(@habitat, @shoals)
   // Nothing that the viewer does changes a parasite, a meal or an opinion. Only time does.
   claim every pub method except [run, step] {
     @habitat.ledger.has_same_accounts(old @habitat.ledger)

@@ -131,7 +131,7 @@ test "every fish's grudge against every cleaner softens by a point in two second
     world.close_station(keeper)
   }
 
-  // Fish 0 was bitten, and starts from 10. The others watched, and start from 32.
+  // Fish 0 was bitten, and starts from 10. The others saw it, and start from 32.
   for (victim, witness) in [(20, 42), (30, 50), (40, 50), (50, 50), (50, 50)] {
     world.run(20)
     for id, client in world.habitat.ledger.clients {

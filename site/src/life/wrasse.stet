@@ -128,7 +128,7 @@ pub fn Wrasse.work(edit self, edit habitat: Habitat, id: ClientId, freedom: Free
   spec audience = old habitat.ledger.spectators(@keeper)
   spec urge = Temptation { greed: old @keeper.greed, wariness: old @wariness, freedom }
 
-  // It works at one pace, and in one mood, whoever is watching.
+  // It works at one pace, and in one mood, whatever its audience.
   claim @keeper == old @keeper and @wariness == old @wariness
   claim @effort == (old @effort + 1) % steps_a_mouthful
   claim (result is not none)
@@ -161,9 +161,9 @@ pub fn Wrasse.work(edit self, edit habitat: Habitat, id: ClientId, freedom: Free
 
   // A cheated client jolts, and every spectator is alarmed. No other fish notices anything.
   claim every other, one in old habitat.fish {
-    is_watching =
+    is_in_audience =
       habitat.ledger.clients.get(other) is some(client) and ledger.looks_on(client, @keeper)
-    if result?.mouthful == :slime and (other == id or is_watching) {
+    if result?.mouthful == :slime and (other == id or is_in_audience) {
       if other == id { habitat.fish[other].jolt == 1 } else { habitat.fish[other].alarm == 1 }
     } else {
       identical(habitat.fish[other], one)

@@ -1,6 +1,6 @@
 import ./fish { Fish }
 
-// Fish 0 is on a cleaner's stage, the last fish is away, and those in between are watching.
+// Fish 0 is on a cleaner's stage, the last fish is away, and those in between are queuing.
 fn station_with(keeper: Cleaner, spectators: Size) -> Habitat {
   var habitat = Habitat(List.filled(spectators + 2, Fish(:anthias, Vec2.zero())), 1)
   for id in 0..=spectators { habitat.ledger.join(id, keeper) }

@@ -25,6 +25,7 @@ pub view Labels() {
   }
 }
 
+// The viewer is told that the whole audience is "watching", and not just the held fish.
 fn audience(report: Report) -> Text {
   if report.has_client {
     "{report.spectators} watching · {report.risk()}% bite risk"

@@ -8,8 +8,8 @@ pub const max_parasites = 8
 pub type Parasites = Int where 0 <= it <= max_parasites
 pub type Mouthful = parasite | slime
 
-// A fish that's `watching` sees what the queue sees, but isn't in it. It has only one place, so it
-// can't count twice.
+// A fish that's `watching` is held there by the viewer. It sees what the queue sees, but isn't in
+// it. Both are spectators, and a fish has only one place, so it can't count twice.
 pub type Place = away | watching(Cleaner) | waiting(Cleaner) | served(Cleaner)
 
 // Of the clients that wait for one cleaner, the one with the lowest `ticket` came first.

@@ -10,11 +10,11 @@ pub table Freedom | license: Percent {
   traveling       | 35
 }
 
-// All that weighs with a cleaner, apart from who is watching. `wariness` comes from having lately
+// All that weighs with a cleaner, apart from its audience. `wariness` comes from having lately
 // lost customers.
 pub data Temptation { greed: Percent, wariness: Percent, freedom: Freedom }
 
-// The chance of a bite when nobody is watching. The wariest cleaner is half as bold as usual.
+// The chance of a bite with no audience. The wariest cleaner is half as bold as usual.
 fn Temptation.in_private(self) -> Percent {
   dared: Percent = @greed * @freedom.license / 100
   dared * (200 - @wariness) / 200

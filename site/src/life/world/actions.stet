@@ -1,4 +1,5 @@
-// What the viewer can do to the reef. Each action takes effect at once, even on a paused reef.
+// What the viewer can do to the reef. Each action can change who is watching, and so ends in a
+// recount. watchers.stet has those rules.
 part of world
 
 // Whatever is at a station keeps its place there, and the rest keeps its place in the window.
@@ -74,9 +75,7 @@ pub fn World.close_station(edit self, keeper: Cleaner) {
 
   @habitat.stations.close(keeper)
   @habitat.dismiss_out_of_sight()
-
-  // Plankton that was held there may be at a neighbor's station too.
-  watchers.admit(edit @habitat, @shoals)
+  watchers.recount_after_closing(edit @habitat, @shoals, keeper)
 }
 
 // The shoals' indexes, starting with the one that would most readily answer a call from here.
@@ -89,7 +88,7 @@ pub fn World.nearest_shoal(self, at: Vec2) -> Size { @shoals_by_readiness(at)[0]
 
 pub fn World.lure_shoal(edit self, index: Size, at: Vec2) {
   @shoals[index].follow(edit @habitat, at)
-  watchers.recount(edit @habitat, @shoals)
+  watchers.recount_after_luring(edit @habitat, @shoals, @shoals[index])
 }
 
 pub fn World.release_shoal(edit self, index: Size) {

@@ -54,7 +54,7 @@ fn World.move_fish(edit self) {
   for edit echo in @echoes { echo.age += step_seconds }
   @echoes.retain(echo => echo.age < 1)
   @habitat.step()
-  watchers.admit(edit @habitat, @shoals)
+  watchers.recount(edit @habitat, @shoals)
 }
 
 fn World.think(edit self) {
@@ -69,7 +69,7 @@ fn World.think(edit self) {
     shoal.think(edit @habitat)
   }
 
-  proof watchers.stay_in_order(old @habitat, old @shoals, @habitat, @shoals)
+  proof watchers.need_no_recount(old @habitat, old @shoals, @habitat, @shoals)
 }
 
 fn World.forgive(edit self) {

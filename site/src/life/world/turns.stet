@@ -37,13 +37,13 @@ fn World.tend_station(edit self, keeper: Cleaner) {
 
   @habitat.ledger.call_next(keeper)
   worker.swim(@habitat, foot)
-  proof watchers.stay_in_order(old @habitat, old @shoals, @habitat, @shoals)
+  proof watchers.need_no_recount(old @habitat, old @shoals, @habitat, @shoals)
   prove @habitat.has_queues_in_sight()
 
   id = worker.client_on_stage(@habitat) else return
   freedom = @freedom(id)
   outcome = @wrasses[keeper.index()].work(edit @habitat, id, freedom)
-  proof watchers.stay_in_order(old @habitat, old @shoals, @habitat, @shoals)
+  proof watchers.need_no_recount(old @habitat, old @shoals, @habitat, @shoals)
   service = outcome else return
   @echoes.push(Echo { service })
   @notes.record(service)
@@ -69,7 +69,7 @@ fn World.react_to_bite(edit self, biter: Cleaner) {
   }
 
   @wrasses[biter.index()].lose_customers(customers - @habitat.customers(biter))
-  proof watchers.stay_in_order(old @habitat, old @shoals, @habitat, @shoals)
+  proof watchers.need_no_recount(old @habitat, old @shoals, @habitat, @shoals)
 }
 
 // ## For the claims
