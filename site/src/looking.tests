@@ -1,7 +1,7 @@
 // Helpers for the tests that open the page and look at its picture.
 import shading { Vec2 }
 import test_tabs { BrowserTab, TestColor, css, open_blank_tab, wait }
-import ./life/hand { Hand }
+import ./input/hand { Hand }
 import ./life/world { World }
 
 // The window's pixels for each of the lagoon's units.

@@ -5,7 +5,7 @@ import graphics
 import shading { Vec2 }
 import widgets/toasts
 import ./draw/scene
-import ./life/hand { Hand }
+import ./input/hand { Hand }
 import ./life/lagoon { steps_a_second }
 import ./life/reports
 import ./life/world { World }
@@ -137,6 +137,6 @@ task play {
       toasts.show("{keeper.title} went hungry, and gave up its station.", kind: :warning)
     }
 
-    scene.draw(@world, @hand, canvas)
+    scene.draw(@world, @hand.handiwork(@world.habitat), canvas)
   }
 }

@@ -1,11 +1,11 @@
 // Shows what the viewer's hand is doing, and what would happen if it let go.
 import shading { Rgb, Vec2, direction, random, rgb, sin, vec2, white }
 import ../life/habitat { Habitat }
-import ../life/hand { Hand }
 import ../life/home
 import ../life/queue
 import ../life/stations { Station }
 import ../life/world { World }
+import ../rules/ledger { ClientId }
 import ./coral { Coral }
 import ./garden
 import ./mark { Mark }
@@ -13,18 +13,16 @@ import ./mark { Mark }
 const plankton_gold = rgb(1.3, 1.2, 0.45)
 const refusal_red = rgb(1, 0.1, 0.1)
 
-// The station in the hand, which stays under the pointer if there's no room for it nearby.
-fn seedling(habitat: Habitat, hand: Hand) -> Station? {
-  hand.planting_site(habitat) else Station { keeper: try hand.seedling(), spot: try hand.spot }
-}
+// The new station that's in the hand, and the fish whose card is open.
+pub data Handiwork { seedling: Station?, picked_fish: ClientId? }
 
 fn fits(habitat: Habitat, station: Station) -> Bool {
   habitat.stations.has_room(station.keeper, station.spot, habitat.lagoon)
 }
 
 // A seedling's coral is gray where there's no room for it.
-pub fn corals(habitat: Habitat, hand: Hand) -> List<Coral> {
-  station = seedling(habitat, hand) else return []
+pub fn corals(habitat: Habitat, work: Handiwork) -> List<Coral> {
+  station = work.seedling else return []
   pieces = garden.pedestal(station.keeper, habitat.lagoon.place(station.spot))
   if fits(habitat, station) { return pieces }
 
@@ -32,9 +30,9 @@ pub fn corals(habitat: Habitat, hand: Hand) -> List<Coral> {
   pieces.map(piece => Coral { ..piece, color: white * 0.3, ground: habitat.lagoon.size })
 }
 
-pub fn marks(world: World, hand: Hand) -> List<Mark> {
+pub fn marks(world: World, work: Handiwork) -> List<Mark> {
   habitat = world.habitat
-  var all = seedling_marks(habitat, hand)
+  var all = seedling_marks(habitat, work)
   for shoal in world.shoals {
     if shoal.bait() is some(at) { all += plankton(at, habitat.time()) }
     if shoal.held_at(habitat) is some(keeper) and habitat.foot(keeper) is some(foot) {
@@ -42,7 +40,7 @@ pub fn marks(world: World, hand: Hand) -> List<Mark> {
     }
   }
 
-  if hand.subject is some(:fish(id)) {
+  if work.picked_fish is some(id) {
     all.push(
       Mark(:ring, habitat.fish[id].body.at, habitat.fish[id].species.length * 0.7, white, 0.9)
     )
@@ -56,8 +54,8 @@ fn around_station(foot: Vec2, color: Rgb) -> Mark {
 }
 
 // Trails show which homes the new station would serve.
-fn seedling_marks(habitat: Habitat, hand: Hand) -> List<Mark> {
-  station = seedling(habitat, hand) else return []
+fn seedling_marks(habitat: Habitat, work: Handiwork) -> List<Mark> {
+  station = work.seedling else return []
   foot = habitat.lagoon.place(station.spot)
   if not fits(habitat, station) { return [around_station(foot, refusal_red)] }
 

@@ -3,19 +3,18 @@ import browser
 import gpu
 import graphics { Frame, RenderPass }
 import shading { Camera2d, Vec2, black, gray, vec2 }
-import ../life/hand { Hand }
 import ../life/world { World }
 import ./coral { Coral }
 import ./drifters
 import ./figure { Figure }
 import ./garden
-import ./handiwork
+import ./handiwork { Handiwork }
 import ./light { Light }
 import ./mark { Mark }
 import ./seabed
 import ./signs
 
-pub fn draw(world: World, hand: Hand, canvas: HTMLCanvasElement) {
+pub fn draw(world: World, work: Handiwork, canvas: HTMLCanvasElement) {
   frame = Frame(canvas)
   size = world.habitat.lagoon.size
   light = Light(world.habitat.time(), size, size.y / F32(frame.height) * 1.3)
@@ -25,14 +24,14 @@ pub fn draw(world: World, hand: Hand, canvas: HTMLCanvasElement) {
     draw_marks(edit pass, drifters.fry(light) + signs.on_sand(world.habitat), light)
     draw_corals(
       edit pass,
-      garden.corals(world.habitat) + handiwork.corals(world.habitat, hand),
+      garden.corals(world.habitat) + handiwork.corals(world.habitat, work),
       light,
     )
     draw_marks(edit pass, drifters.motes(light) + drifters.bubbles(light), light)
     draw_marks(edit pass, signs.behind_fish(world.habitat), light)
     draw_figures(edit pass, figure.all(world), light)
     draw_sunbeams(edit pass, light)
-    draw_marks(edit pass, signs.over_fish(world) + handiwork.marks(world, hand), light)
+    draw_marks(edit pass, signs.over_fish(world) + handiwork.marks(world, work), light)
   })
 }
 

@@ -1,7 +1,7 @@
 // The card about the cleaner or the fish that the viewer has picked out.
 import icons { Icon }
 import ../draw/tints
-import ../life/hand { Subject }
+import ../input/picking { Subject }
 import ../life/reports { Report }
 import ../life/world { World }
 import ../reef

@@ -1,6 +1,6 @@
 import shading { vec2 }
 import test_tabs { BoundingBox, BrowserTab, css, wait }
-import ../life/hand { Hand }
+import ../input/hand { Hand }
 import ../life/lagoon { Lagoon }
 import ../looking { Dive }
 

@@ -1,6 +1,6 @@
 import shading { Vec2, direction, vec2 }
 import test_tabs { css }
-import ../life/hand { Hand }
+import ../input/hand { Hand }
 import ../life/home
 import ../life/world { World }
 import ../looking { Dive }

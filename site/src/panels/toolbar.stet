@@ -1,7 +1,7 @@
 // The buttons along the bottom, their shortcuts, and a hint about what to do next.
 import icons { Icon }
 import widgets/shortcuts { Command }
-import ../life/hand { Hand }
+import ../input/hand { Hand }
 import ../life/world { World }
 import ../reef
 import ../rules/hunger

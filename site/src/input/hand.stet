@@ -1,21 +1,18 @@
 // Turns the viewer's presses and drags into changes to the world.
 import shading { Vec2, vec2 }
-import ../draw/figure
+import ../draw/handiwork { Handiwork }
+import ../life/habitat { Habitat }
+import ../life/stations { Station }
+import ../life/world { World }
 import ../rules/cleaner { Cleaner }
-import ../rules/ledger { ClientId }
-import ./habitat { Habitat }
-import ./stations { Station }
-import ./world { World }
+import ./picking { Subject }
 
 // A press that stays this near to where it began is a tap.
 const slack: F32 = 2
 
 // An arrow key moves the hand this far, which is too short to step over the smallest fish.
-const stride: F32 = 3
+const stride = picking.least_thickness
 const middle = vec2(0.5, 0.5)
-
-// What the viewer has picked out to read about.
-pub type Subject = cleaner(Cleaner) | fish(ClientId)
 
 // A press is `undecided` while it may still be either a tap, or the start of herding that shoal.
 // `offset` is measured as spots are, so it survives a change of the window's shape.
@@ -92,7 +89,7 @@ pub fn Hand.press(edit self, edit world: World, spot: Vec2) {
     return
   }
 
-  @subject = subject_at(world.habitat, at)
+  @subject = picking.subject_at(world.habitat, at)
   @grip = match @subject {
     some(:cleaner(keeper)) => {
       station = world.habitat.stations.of(keeper) else panic("it was picked by its station")
@@ -185,35 +182,17 @@ pub fn Hand.take_or_let_go(edit self, edit world: World) {
 // Whether a press would pick something out.
 pub fn Hand.is_over_subject(self, habitat: Habitat) -> Bool {
   at = habitat.lagoon.place(@spot else return false)
-  subject_at(habitat, at) is not none
+  picking.subject_at(habitat, at) is not none
 }
 
-fn subject_at(habitat: Habitat, at: Vec2) -> Subject? {
-  if (figure.client_at(habitat, at) else fish_within_stride(habitat, at)) is some(id) {
-    return :fish(id)
+// A seedling stays under the pointer if there's no room for it nearby.
+fn Hand.seedling_shown(self, habitat: Habitat) -> Station? {
+  @planting_site(habitat) else Station { keeper: try @seedling(), spot: try @spot }
+}
+
+pub fn Hand.handiwork(self, habitat: Habitat) -> Handiwork {
+  Handiwork {
+    seedling: @seedling_shown(habitat),
+    picked_fish: if @subject is some(:fish(id)) { id } else { none },
   }
-
-  if station_at(habitat, at) is some(station) { return :cleaner(station.keeper) }
-  :fish(try fish_near(habitat, at))
-}
-
-// A fish that's thinner than a stride counts as that thick at its middle, or the keys could step
-// over it.
-fn fish_within_stride(habitat: Habitat, at: Vec2) -> ClientId? {
-  habitat.fish.find_where(one => {
-    offset = one.body.at - at
-    max(offset.x.abs(), offset.y.abs()) <= stride / 2
-  })
-}
-
-fn fish_near(habitat: Habitat, at: Vec2) -> ClientId? {
-  distances = habitat.fish.map(one => (one.body.at - at).length() / one.species.length)
-  nearest = try distances.min()
-  if nearest < 0.42 { distances.find(nearest) } else { none }
-}
-
-fn station_at(habitat: Habitat, at: Vec2) -> Station? {
-  habitat.stations.open.first_where(station => {
-    (at - habitat.lagoon.place(station.spot) + vec2(0, 7)).length() < 12
-  })
 }
