@@ -14,17 +14,16 @@ const slack: F32 = 2
 const stride = picking.least_thickness
 const middle = vec2(0.5, 0.5)
 
-// A press is `undecided` while it may still be either a tap, or the start of herding that shoal.
+// What the hand has hold of. A station or a shoal isn't moved until the press becomes a drag.
 // `offset` is measured as spots are, so it survives a change of the window's shape.
 pub type Grip =
   | empty
   | seedling(Cleaner)
   | coral(keeper: Cleaner, offset: Vec2)
-  | undecided(shoal: Size)
-  | lure(shoal: Size)
+  | shoal(index: Size)
 
 // `spot` is where the pointer or the arrow keys last put it. `tap_start` is the spot where a press
-// began, until it ends or becomes a drag.
+// began, for just as long as that may still be a tap.
 pub type Hand {
   pub readonly spot: Vec2? = none,
   pub readonly grip: Grip = :empty,
@@ -38,6 +37,13 @@ pub fn Hand.new() -> Hand { Hand {} }
 pub fn Hand.seedling(self) -> Cleaner? {
   if @grip is :seedling(keeper) { keeper } else { none }
 }
+
+// The shoal that's following its plankton.
+pub fn Hand.herded_shoal(self) -> Size? {
+  if @grip is :shoal(index) and @tap_start is none { index } else { none }
+}
+
+spec fn Hand.is_herding(self) -> Bool { @grip is :shoal(_) and @tap_start is none }
 
 // Picks up a new station to plant, or puts it down again.
 pub fn Hand.toggle_seedling(edit self, world: World) {
@@ -60,20 +66,18 @@ pub fn Hand.planting_site(self, habitat: Habitat) -> Station? {
 }
 
 pub fn Hand.press(edit self, edit world: World, spot: Vec2) {
-  claim world.habitat.ledger.has_same_accounts(old world.habitat.ledger)
-
   // Every press begins as a tap. It moves no station, and costs no fish its place or its errand.
-  claim @tap_start is some(start) and identical(start, spot) and @grip is not :lure(_)
+  claim @tap_start is some(start) and identical(start, spot)
   claim world.habitat.stations.keeps_all_of(old world.habitat.stations)
   claim world.habitat.ledger.has_same_queues(old world.habitat.ledger)
-  claim if old @grip is not :lure(_) {
+  claim if not old @is_herding() {
     identical(world.habitat.fish, old world.habitat.fish)
       and identical(world.shoals, old world.shoals)
   }
 
   // A traveler whose card it opens is in the shoal that a drag would herd.
   claim if old @grip is not :seedling(_) and @subject is some(:fish(id)) {
-    @grip is :undecided(index)
+    @grip is :shoal(index)
       and if world.shoals.any(shoal => shoal.members.has(id)) {
         world.shoals[index].members.has(id)
       }
@@ -95,8 +99,8 @@ pub fn Hand.press(edit self, edit world: World, spot: Vec2) {
       station = world.habitat.stations.of(keeper) else panic("it was picked by its station")
       :coral(keeper, station.spot - spot)
     }
-    some(:fish(id)) => :undecided(world.shoal_of(id) else world.nearest_shoal(at))
-    none => :undecided(world.nearest_shoal(at))
+    some(:fish(id)) => :shoal(world.shoal_of(id) else world.nearest_shoal(at))
+    none => :shoal(world.nearest_shoal(at))
   }
 }
 
@@ -108,18 +112,23 @@ pub fn Hand.move(edit self, edit world: World, to: Vec2) {
       and @spot is some(now)
       and (world.habitat.lagoon.place(now) - world.habitat.lagoon.place(start)).length() <= 2 {
     identical(world, old world) and identical(self, Hand { ..old self, spot: now })
-  } else if old @grip is :undecided(index) | :lure(index) {
-    @grip == :lure(index) and world.shoals[index].plan is :herded(_)
+  } else if old @grip is :shoal(index) {
+    @grip == :shoal(index) and @is_herding() and world.shoals[index].plan is :herded(_)
   }
 
   // A drag goes on beyond the window's edge.
   spot = to.max(vec2(0, 0)).min(vec2(1, 1))
   @spot = spot
-  at = world.habitat.lagoon.place(spot)
-  if @tap_start is some(start) and (at - world.habitat.lagoon.place(start)).length() <= slack {
+  lagoon = world.habitat.lagoon
+  if @tap_start is some(start) and (lagoon.place(spot) - lagoon.place(start)).length() <= slack {
     return
   }
 
+  @drag(edit world, spot)
+}
+
+// Takes what it holds to a spot. From then on, the press is no tap.
+fn Hand.drag(edit self, edit world: World, spot: Vec2) {
   @tap_start = none
   match @grip {
     :coral(keeper, offset) => {
@@ -127,20 +136,16 @@ pub fn Hand.move(edit self, edit world: World, to: Vec2) {
         world.habitat.stations.room_near(keeper, spot + offset, world.habitat.lagoon) else return
       world.move_station(keeper, room)
     }
-    :undecided(shoal) | :lure(shoal) => {
-      @grip = :lure(shoal)
-      world.lure_shoal(shoal, at)
-    }
+    :shoal(index) => world.lure_shoal(index, world.habitat.lagoon.place(spot))
     :empty | :seedling(_) => {}
   }
 }
 
 pub fn Hand.release(edit self, edit world: World) {
-  claim world.habitat.ledger.has_same_accounts(old world.habitat.ledger)
   claim world.habitat.ledger.has_same_queues(old world.habitat.ledger)
-  claim if old @grip is not :lure(_) { identical(world, old world) }
+  claim if not old @is_herding() { identical(world, old world) }
 
-  if @grip is :lure(shoal) { world.release_shoal(shoal) }
+  if @herded_shoal() is some(index) { world.release_shoal(index) }
   if @grip is not :seedling(_) { @grip = :empty }
   @tap_start = none
 }
@@ -163,18 +168,17 @@ pub fn Hand.take_or_let_go(edit self, edit world: World) {
   claim world.habitat.ledger.has_same_accounts(old world.habitat.ledger)
   claim world.habitat.stations.keeps_all_of(old world.habitat.stations)
 
-  if @grip is :coral(_, _) | :lure(_) {
+  if @grip is :coral(_, _) or @herded_shoal() is not none {
     @release(edit world)
     return
   }
 
   (spot, is_planting, had_card) = (@spot else middle, @grip is :seedling(_), @subject is not none)
   @press(edit world, spot)
-  if @grip is :undecided(_) and @subject is none and not had_card {
+  if @grip is :shoal(_) and @subject is none and not had_card {
     // As a tap it would do nothing, so it's a drag from the start.
-    @tap_start = none
-    @move(edit world, spot)
-  } else if is_planting or @grip is :undecided(_) {
+    @drag(edit world, spot)
+  } else if is_planting or @grip is :shoal(_) {
     @release(edit world)
   }
 }

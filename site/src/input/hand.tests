@@ -13,7 +13,7 @@ test "a shoal follows a drag, and queues at the station where it's let go" {
   var world = World(1), hand = Hand()
   hand.press(edit world, open_water)
   hand.move(edit world, on_nip)
-  :lure(index) = hand.grip else panic("the drag lured nothing")
+  index = hand.herded_shoal() else panic("the drag lured nothing")
   members = copy world.shoals[index].members
   world.run(8)
   expect members.all(id => (world.habitat.fish[id].body.at - vec2(42, 66)).length() < 22)
@@ -55,7 +55,7 @@ test "a press that stays put is still a tap, though the window is reshaped under
   hand.press(edit world, spot)
   world.resize(0.3 + F32(width) / 80)
   hand.move(edit world, spot)
-  expect hand.grip is :undecided(_)
+  expect hand.grip is :shoal(_) and hand.tap_start is not none
 }
 
 test "a station is dragged by the place where it's held, and its cleaner goes with it" {

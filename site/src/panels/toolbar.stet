@@ -30,22 +30,25 @@ pub fn obey(order: Order) {
 }
 
 fn hint(world: World, hand: Hand, is_paused: Bool) -> Text {
+  if hand.herded_shoal() is some(index) { return herding_hint(world, index) }
+
   match hand.grip {
     :seedling(keeper) => "Press on open sand to plant {keeper.title}. Residents can only reach a station near their home."
     :coral(_, _) => "An amber trail leads from a home that has no other cleaner in reach."
-    :lure(shoal) => {
-      party = world.shoals[shoal].species.party
-      keeper = world.shoals[shoal].held_at(world.habitat)
-        else return "Let go at a station, and the {party} will queue there."
-      "Keep holding to let the {party} watch {keeper.title}. Let go, and the {party} will queue there."
-    }
-    :empty | :undecided(_) if is_paused => "The reef is paused."
-    :empty | :undecided(_) if world.habitat.stations.open.is_empty() => {
+    :empty | :shoal(_) if is_paused => "The reef is paused."
+    :empty | :shoal(_) if world.habitat.stations.open.is_empty() => {
       advice = if world.first_to_plant() is none { "" } else { " Plant a station." }
       "There's nowhere to be cleaned.{advice}"
     }
-    :empty | :undecided(_) => "Drag through the water to herd a shoal. Drag a station to move it. Tap a fish or a station to meet it."
+    :empty | :shoal(_) => "Drag through the water to herd a shoal. Drag a station to move it. Tap a fish or a station to meet it."
   }
+}
+
+fn herding_hint(world: World, index: Size) -> Text {
+  party = world.shoals[index].species.party
+  keeper = world.shoals[index].held_at(world.habitat)
+    else return "Let go at a station, and the {party} will queue there."
+  "Keep holding to let the {party} watch {keeper.title}. Let go, and the {party} will queue there."
 }
 
 // Why nobody can be planted, if that's so.
