@@ -443,7 +443,7 @@ test "a shoal that's held by the mouse, a finger or the keys counts alike on the
     Dive(is_still: true)
   }
 
-  // The keys can reach both of these exactly. The fusiliers are the nearest shoal to the first.
+  // The keys can reach both of these exactly. A drag from the first herds the fusiliers.
   (water, stage) = (vec2(40, 22), vec2(43, 55))
   match means {
     :mouse => {

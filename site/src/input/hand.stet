@@ -99,8 +99,8 @@ pub fn Hand.press(edit self, edit world: World, spot: Vec2) {
       station = world.habitat.stations.of(keeper) else panic("it was picked by its station")
       :coral(keeper, station.spot - spot)
     }
-    some(:fish(id)) => :shoal(world.shoal_of(id) else world.nearest_shoal(at))
-    none => :shoal(world.nearest_shoal(at))
+    some(:fish(id)) => :shoal(world.shoal_of(id) else world.readiest_shoal(at))
+    none => :shoal(world.readiest_shoal(at))
   }
 }
 

@@ -16,6 +16,10 @@ const offing: F32 = 26
 // A shoal gives up on a queue after this many seconds.
 const longest_wait = 75
 
+// A shoal that's visiting a station counts as this much further from a call, unless it's close by.
+const loyalty: F32 = 60
+const close_by: F32 = 14
+
 // A shoal is `herded` while the viewer holds out plankton, and `feeding` on any that's left behind.
 pub type Plan = offshore | cruising | herded(Vec2) | feeding(Vec2) | visiting(Cleaner) | leaving
 
@@ -199,11 +203,11 @@ pub spec fn Shoal.is_held_as(self, earlier: Shoal) -> Bool {
     and if @plan is :herded(_) or earlier.plan is :herded(_) { identical(@plan, earlier.plan) }
 }
 
-// How hard it is to draw it to a place. A shoal that's in a queue only answers from close by.
+// How hard it is to draw it to a place, as a distance from its nearest fish.
 pub fn Shoal.reluctance(self, habitat: Habitat, at: Vec2) -> F32 {
   distance = @members.map(id => (habitat.fish[id].body.at - at).length()).min()
     else panic("a shoal has members")
-  if @plan is :visiting(_) and distance > 14 { distance + 60 } else { distance }
+  if @plan is :visiting(_) and distance > close_by { distance + loyalty } else { distance }
 }
 
 pub fn Shoal.follow(edit self, edit habitat: Habitat, bait: Vec2) {

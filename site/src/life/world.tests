@@ -248,10 +248,10 @@ test "a free shoal answers from 66 units off before visiting ones from 52, but n
 
   expect distance_of(world, :fusilier, grouper) == 66
   expect distance_of(world, :manta, grouper) == 52 and distance_of(world, :blue_tang, grouper) == 53
-  expect world.shoals[world.nearest_shoal(grouper)].species == :fusilier
+  expect world.shoals[world.readiest_shoal(grouper)].species == :fusilier
 
   expect distance_of(world, :blue_tang, butterflyfish) == 17
-  expect world.shoals[world.nearest_shoal(butterflyfish)].species == :blue_tang
+  expect world.shoals[world.readiest_shoal(butterflyfish)].species == :blue_tang
 }
 
 const upright: F32 = 390.0 / 844.0

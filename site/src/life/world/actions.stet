@@ -84,7 +84,8 @@ fn World.shoals_by_readiness(self, at: Vec2) -> List<Size> {
   indexes.sorted_by(index => @shoals[index].reluctance(@habitat, at))
 }
 
-pub fn World.nearest_shoal(self, at: Vec2) -> Size { @shoals_by_readiness(at)[0] }
+// It's the nearest, but for those that are visiting a station, which are harder to draw away.
+pub fn World.readiest_shoal(self, at: Vec2) -> Size { @shoals_by_readiness(at)[0] }
 
 pub fn World.lure_shoal(edit self, index: Size, at: Vec2) {
   @shoals[index].follow(edit @habitat, at)
@@ -96,7 +97,7 @@ pub fn World.release_shoal(edit self, index: Size) {
   watchers.recount(edit @habitat, @shoals)
 }
 
-// Sends a station the nearest shoal that isn't visiting it already.
+// Sends a station the readiest shoal that isn't visiting it already.
 pub fn World.call_shoal(edit self, keeper: Cleaner) {
   foot = @habitat.foot(keeper) else return
   chosen = @shoals_by_readiness(foot).first_where(index => @shoals[index].plan != :visiting(keeper))
