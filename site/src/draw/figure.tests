@@ -1,4 +1,5 @@
 import shading { vec2 }
+import ../life/world { with_belly }
 import ../rules/hunger { Belly }
 
 // How many of 100 evenly spaced points down the middle of a cleaner's figure are painted.
@@ -15,11 +16,11 @@ test "a cleaner is painted plumper the fuller it is" {
 }
 
 test "a cleaner that gives up is drawn as it swims off, and one that the viewer closes isn't" {
-  var reef = world.with_belly(World(1), :nip, 0)
-  reef.close_station(:pearl)
-  reef.run(1)
-  expect reef.quitters == [:nip]
-  cleaners = all(reef).filter(figure => figure.species is none)
+  var world = with_belly(World(1), :nip, 0)
+  world.close_station(:pearl)
+  world.run(1)
+  expect world.quitters == [:nip]
+  cleaners = all(world).filter(figure => figure.species is none)
   expect cleaners.map(figure => figure.tint) == [tints.of_cleaner(:ziggy), tints.of_cleaner(:nip)]
-  expect cleaners[1].body == reef.wrasse(:nip).body
+  expect cleaners[1].body == world.wrasse(:nip).body
 }

@@ -1,4 +1,6 @@
-import ../life/watchers
+import ../life/audience_model { expect_right_audiences }
+import ../life/staging { aspect_of }
+import ../life/world { alone_with, with_belly }
 
 const on_nip = vec2(0.24, 0.6)
 const open_water = vec2(0.3, 0.05)
@@ -53,7 +55,7 @@ test "a press that stays put is still a tap, though the window is reshaped under
   var world = World(1), hand = Hand()
   spot = world.habitat.fish[0].body.at / world.habitat.lagoon.size
   hand.press(edit world, spot)
-  world.resize(0.3 + F32(width) / 80)
+  world.resize(aspect_of(width))
   hand.move(edit world, spot)
   expect hand.grip is :shoal(_) and hand.tap_start is not none
 }
@@ -81,17 +83,17 @@ test "a seedling stays in the hand until there's room for it" {
 }
 
 test "any cleaner can be picked for a seedling, unless it has a station or is hungry" {
-  var reef = world.with_belly(World(1), :moss, 24), hand = Hand()
-  hand.toggle_seedling(reef)
+  var world = with_belly(World(1), :moss, 24), hand = Hand()
+  hand.toggle_seedling(world)
   for refused in [Cleaner.moss, :pearl] {
-    hand.pick(reef, refused)
+    hand.pick(world, refused)
     expect hand.seedling() == :juno
   }
 
-  hand.pick(reef, :fang)
-  tap(edit hand, edit reef, open_sand)
-  expect reef.habitat.stations.of(:fang)?.spot == open_sand
-  expect reef.habitat.stations.idle_cleaners() == [:moss, :juno]
+  hand.pick(world, :fang)
+  tap(edit hand, edit world, open_sand)
+  expect world.habitat.stations.of(:fang)?.spot == open_sand
+  expect world.habitat.stations.idle_cleaners() == [:moss, :juno]
 }
 
 test "a hand loses the station that it holds, and no other" {
@@ -135,7 +137,7 @@ fn perform(edit hand: Hand, edit world: World, gesture: Gesture) {
     :pick(keeper) => hand.pick(world, keeper)
     :close(keeper) => world.close_station(keeper)
     :call(keeper) => world.call_shoal(keeper)
-    :resize(width) => world.resize(0.3 + F32(width) / 80)
+    :resize(width) => world.resize(aspect_of(width))
   }
 }
 
@@ -157,10 +159,10 @@ test "whatever the viewer does, only fish near an open station queue, and no sho
 
     // The reef may be paused, so this can't wait for the next step.
     expect_queues_near_stations(world.habitat)
-    watchers.expect_right_audiences(world)
+    expect_right_audiences(world)
     for _ in 0..10 { world.step() }
     expect_queues_near_stations(world.habitat)
-    watchers.expect_right_audiences(world)
+    expect_right_audiences(world)
   }
 
   hand.release(edit world)
@@ -178,7 +180,7 @@ fn after(gestures: [Gesture], width: u8) -> (Hand, World) {
   world.run(15)
   for gesture in gestures { perform(edit hand, edit world, gesture) }
   hand.release(edit world)
-  world.resize(0.3 + F32(width) / 80)
+  world.resize(aspect_of(width))
   (hand, world)
 }
 
@@ -252,14 +254,14 @@ test "a press is a drag once it strays beyond 2 units, even if it comes back" {
 // ## The keys
 
 test "wherever the keys' strides fall, one of them meets a fusilier that's over a station's coral" {
-  var reef = world.alone_with(:fusilier)
-  reef.call_shoal(:nip)
-  while reef.echoes.is_empty() { reef.step() }
-  id = reef.habitat.ledger.served_by(:nip) else panic("Nip has a client")
+  var world = alone_with(:fusilier)
+  world.call_shoal(:nip)
+  while world.echoes.is_empty() { world.step() }
+  id = world.habitat.ledger.served_by(:nip) else panic("Nip has a client")
   for shift in 0..100 {
-    corner = reef.habitat.fish[id].body.at - 6 + vec2(F32(shift % 10), F32(shift / 10)) * 0.29
+    corner = world.habitat.fish[id].body.at - 6 + vec2(F32(shift % 10), F32(shift / 10)) * 0.29
     stops = List.filled_by(16, k => corner + vec2(F32(k % 4), F32(k / 4)) * stride)
-    expect stops.any(at => picking.subject_at(reef.habitat, at) == :fish(id))
+    expect stops.any(at => picking.subject_at(world.habitat, at) == :fish(id))
   }
 }
 

@@ -2,13 +2,14 @@ import shading { direction }
 import ../draw/figure { Figure }
 import ../draw/light { Light }
 import ../life/fish { Fish }
+import ../life/staging { aspect_of }
 import ../life/world { World }
 import ./hand { Hand }
 
 // A reef where shoals have been called together, and so overlap each other and the coral.
 fn crowded(seed: u8, calls: [Cleaner], width: u8) -> World {
   var world = World(seed)
-  world.resize(0.3 + F32(width) / 80)
+  world.resize(aspect_of(width))
   for _ in 0..3 { world.call_shoal(:ziggy) }
   for keeper in calls { world.call_shoal(keeper) }
   world.run(8 + Int(seed) % 16)

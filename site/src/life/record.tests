@@ -1,6 +1,7 @@
 import shading { vec2 }
 import ../rules/cleaner { Cleaner }
 import ./reports
+import ./staging { just_served }
 import ./world { World }
 
 fn markets(world: World, keeper: Cleaner) -> List<Market?> {
@@ -61,9 +62,9 @@ test "the columns agree with a diary of what was seen, through closing, moving a
       if (half_minute, step) == (9, 5) { expect world.plant_station(:nip, vec2(0.24, 0.64)) }
       if (half_minute, step) == (15, 1799) { world.move_station(:nip, vec2(0.43, 0.77)) }
       world.step()
-      for echo in world.echoes {
-        if echo.age > 0 or echo.service.keeper != :nip { continue }
-        if echo.service.mouthful == :slime { bites += 1 } else { meals += 1 }
+      for service in just_served(world) {
+        if service.keeper != :nip { continue }
+        if service.mouthful == :slime { bites += 1 } else { meals += 1 }
       }
     }
 

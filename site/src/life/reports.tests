@@ -1,4 +1,5 @@
 import ./lagoon { steps_a_second }
+import ./staging { just_served }
 
 // The bites that came, beside the mean and the variance of those that the labels foretold.
 data Tally { bites: F64 = 0.0, foretold: F64 = 0.0, variance: F64 = 0.0 }
@@ -22,13 +23,12 @@ test "on a running reef, bites come as often as the labels say, in private and i
       // Only the labels that are up just before a mouthful matter.
       labels = if world.wrasses.any(worker => worker.effort == 35) { all(world) } else { [] }
       world.step()
-      for echo in world.echoes {
-        if echo.age > 0 { continue }
-        label = labels.first_where(report => report.keeper == echo.service.keeper)
+      for service in just_served(world) {
+        label = labels.first_where(report => report.keeper == service.keeper)
           else panic("a mouthful came out of turn")
         chance = F64(label.risk()) / 100.0
         edit tally = tallies[band(label.spectators)]
-        if echo.service.mouthful == :slime { tally.bites += 1.0 }
+        if service.mouthful == :slime { tally.bites += 1.0 }
         tally.foretold += chance
         tally.variance += chance * (1.0 - chance)
       }

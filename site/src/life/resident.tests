@@ -14,17 +14,8 @@ fn pair(patch: Home) -> (Habitat, List<Resident>) {
 
 // The first fish is bitten while the second queues.
 fn bite(edit habitat: Habitat, residents: [Resident], biter: Cleaner) {
-  for resident in residents {
-    habitat.fish[resident.id].errand = biter
-    habitat.ledger.join(resident.id, biter)
-  }
-
-  habitat.ledger.call_next(biter)
-  _ = habitat.ledger.nibble(
-    biter,
-    temptation.Temptation { greed: 100, wariness: 0, freedom: :captive },
-    0,
-  )
+  gather(edit habitat, biter, residents.map(resident => resident.id))
+  serve(edit habitat, biter, :slime)
   for resident in residents { resident.react_to_bite(edit habitat, biter) }
 }
 
@@ -59,14 +50,9 @@ test "a resident doesn't follow a station out of its reach" {
 test "a resident goes to the cleaner that it has watched treating another fish well" {
   var (habitat, residents) = pair(choosy_home)
   honest = each(Cleaner.pearl, Cleaner.ziggy)
-  for id in 0..2 { habitat.ledger.join(id, honest) }
-  habitat.ledger.call_next(honest)
-  _ = habitat.ledger.nibble(
-    honest,
-    temptation.Temptation { greed: 0, wariness: 0, freedom: :choosy },
-    0,
-  )
-  habitat.ledger.leave(1)
+  gather(edit habitat, honest, [0, 1])
+  serve(edit habitat, honest, :parasite)
+  disperse(edit habitat)
 
   residents[1].think(edit habitat)
   expect habitat.fish[1].errand == honest

@@ -1,4 +1,3 @@
-import ../rules/temptation { Temptation }
 import ./staging { disperse, gather, serve }
 
 fn three_tangs() -> (Shoal, Habitat) {
@@ -21,8 +20,8 @@ fn run(edit shoal: Shoal, edit habitat: Habitat, seconds: Int) {
 fn bite(edit shoal: Shoal, edit habitat: Habitat) -> Cleaner {
   :visiting(biter) = shoal.plan else panic("the shoal has chosen no cleaner")
   expect habitat.ledger.spectators(biter) == 3
-  habitat.ledger.call_next(biter)
-  _ = habitat.ledger.nibble(biter, Temptation { greed: 100, wariness: 0, freedom: :traveling }, 0)
+  gather(edit habitat, biter, shoal.members)
+  serve(edit habitat, biter, :slime)
   sequel = if habitat.stations.open.count(station => shoal.trust(habitat, station.keeper) == 50)
       == 0 {
     "left the lagoon."
@@ -67,9 +66,9 @@ test "a shoal gives up on a queue that never moves, and swims out of sight" {
 test "a shoal goes to the cleaner that it has seen doing honest work" {
   var (shoal, habitat) = three_tangs()
   honest = each(Cleaner.nip, Cleaner.pearl, Cleaner.ziggy)
-  for id in shoal.members { habitat.ledger.join(id, honest) }
-  habitat.ledger.call_next(honest)
-  _ = habitat.ledger.nibble(honest, Temptation { greed: 0, wariness: 0, freedom: :traveling }, 0)
+  gather(edit habitat, honest, shoal.members)
+  serve(edit habitat, honest, :parasite)
+  disperse(edit habitat)
 
   run(edit shoal, edit habitat, 7)
   expect shoal.plan == :visiting(honest)

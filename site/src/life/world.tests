@@ -1,9 +1,10 @@
 import shading { vec2 }
+import ./audience_model { expect_right_audiences }
 import ./notes { Audience }
 import ./queue
 import ./reports
 import ./species { Species }
-import ./staging
+import ./staging { aspect_of, just_served }
 
 // This goes by what a viewer could see, and not by the ledger's own idea of who was there.
 fn expect_only_witnesses_object(before: Habitat, after: Habitat) {
@@ -144,9 +145,9 @@ test "on a running reef, a bitten client goes elsewhere unless it has no choice"
   var world = World(1), victims = Set<Freedom>()
   for _ in 0..300 * steps_a_second {
     world.step()
-    for echo in world.echoes {
-      if echo.age > 0 or echo.service.mouthful != :slime { continue }
-      biter = echo.service.keeper
+    for service in just_served(world) {
+      if service.mouthful != :slime { continue }
+      biter = service.keeper
       id = world.habitat.ledger.served_by(biter) else panic("the victim is still on the stage")
       expect (world.habitat.fish[id].errand == biter) == (world.freedom(id) == :captive)
       victims.add(world.freedom(id))
@@ -164,10 +165,8 @@ test "with six stations, all six cleaners earn meals, and each twinkle is one of
 
   for _ in 0..60 * steps_a_second {
     world.step()
-    for echo in world.echoes {
-      if echo.age == 0 and echo.service.mouthful == :parasite {
-        twinkles[echo.service.keeper.index()] += 1
-      }
+    for service in just_served(world) {
+      if service.mouthful == :parasite { twinkles[service.keeper.index()] += 1 }
     }
   }
 
@@ -323,18 +322,18 @@ test "in a window of any new shape, each station's scene is whole, and the rest 
   is_held: Bool,
 ) {
   var world = World(seed)
-  world.resize(0.3 + F32(widths.0) / 80)
+  world.resize(aspect_of(widths.0))
   for keeper in calls { world.call_shoal(keeper) }
   world.run(10 + Int(seed) % 10)
   world.lure_shoal(0, world.habitat.lagoon.place(vec2(F32(bait.0), F32(bait.1)) / 255))
   if not is_held { world.release_shoal(0) }
 
   before = copy world
-  world.resize(0.3 + F32(widths.1) / 80)
+  world.resize(aspect_of(widths.1))
 
   // Held plankton keeps its spot in the window, which may take it to a station or away from one.
   expect without_watchers(world.habitat.ledger) == without_watchers(before.habitat.ledger)
-  watchers.expect_right_audiences(world)
+  expect_right_audiences(world)
   (was, now) = (scenery(before), scenery(world))
   expect now.size == was.size
   for index, place in was { expect is_close(now[index], place) }
@@ -353,10 +352,9 @@ test "on a running reef, each belly follows a plain tally of mouthfuls and ticks
     for index, keeper in Cleaner.all {
       if step % 120 == 0 and working.has(keeper) and tally[index] > 0 { tally[index] -= 1 }
       if step % 120 == 0 and not working.has(keeper) and tally[index] < 50 { tally[index] += 1 }
-      for echo in world.echoes {
-        if echo.age > 0 or echo.service.keeper != keeper { continue }
-        tally[index] =
-          min(tally[index] + (if echo.service.mouthful == :slime { 2 } else { 1 }), 100)
+      for service in just_served(world) {
+        if service.keeper != keeper { continue }
+        tally[index] = min(tally[index] + (if service.mouthful == :slime { 2 } else { 1 }), 100)
       }
 
       expect world.belly(keeper) == tally[index]

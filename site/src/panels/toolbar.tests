@@ -1,5 +1,6 @@
 import shading { vec2 }
 import test_tabs { BrowserTab, css, role, wait }
+import ../life/world { with_belly }
 import ../looking { Dive }
 import ../rules/cleaner { Cleaner }
 
@@ -130,29 +131,29 @@ test "the field guide opens at its beginning, in a window that's too short for i
 }
 
 test "when every idle cleaner is hungry, the toolbar names the one that will be ready first" {
-  var lagoon = World(1)
+  var world = World(1)
   for keeper in Cleaner.all {
-    lagoon.close_station(keeper)
-    lagoon = world.with_belly(lagoon, keeper, if keeper == :juno { 24 } else { 3 })
+    world.close_station(keeper)
+    world = with_belly(world, keeper, if keeper == :juno { 24 } else { 3 })
   }
 
-  expect obstacle(lagoon)
+  expect obstacle(world)
     == "Nobody can be planted until Juno, who is hungry, has foraged from 24 back to 25."
-  expect hint(lagoon, Hand(), false) == "There's nowhere to be cleaned."
-  lagoon.run(2)
-  expect obstacle(lagoon) is none
+  expect hint(world, Hand(), false) == "There's nowhere to be cleaned."
+  world.run(2)
+  expect obstacle(world) is none
 }
 
 test "while a shoal is held at a station, the hint names that cleaner" {
-  var lagoon = World(1), hand = Hand()
-  hand.press(edit lagoon, vec2(0.3, 0.05))
-  hand.move(edit lagoon, vec2(0.35, 0.05))
+  var world = World(1), hand = Hand()
+  hand.press(edit world, vec2(0.3, 0.05))
+  hand.move(edit world, vec2(0.35, 0.05))
   in_open_water = "Let go at a station, and the fusiliers will queue there."
-  expect hint(lagoon, hand, false) == in_open_water
+  expect hint(world, hand, false) == in_open_water
 
-  hand.move(edit lagoon, vec2(0.79, 0.6))
-  expect hint(lagoon, hand, false)
+  hand.move(edit world, vec2(0.79, 0.6))
+  expect hint(world, hand, false)
     == "Keep holding to let the fusiliers watch Ziggy. Let go, and the fusiliers will queue there."
-  lagoon.close_station(:ziggy)
-  expect hint(lagoon, hand, false) == in_open_water
+  world.close_station(:ziggy)
+  expect hint(world, hand, false) == in_open_water
 }
