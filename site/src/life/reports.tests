@@ -1,5 +1,6 @@
 import ./lagoon { steps_a_second }
 import ./staging { just_served }
+import ./world { with_belly }
 
 // The bites that came, beside the mean and the variance of those that the labels foretold.
 data Tally { bites: F64 = 0.0, foretold: F64 = 0.0, variance: F64 = 0.0 }
@@ -39,4 +40,9 @@ test "on a running reef, bites come as often as the labels say, in private and i
     expect tally.foretold > 30.0
     expect (tally.bites - tally.foretold).abs() < 3.5 * tally.variance.sqrt()
   }
+}
+
+test "a starving cleaner and a full one show the same bite risk" {
+  world = with_belly(World.opening(), :nip, each(1, 100))
+  expect all(world)[0].risk() == 18
 }
