@@ -1,5 +1,5 @@
 import shading { vec2 }
-import test_tabs { TestColor, css, open_blank_tab, open_tab, wait }
+import test_tabs { TestColor, css, open_tab, wait }
 import ./draw/signs
 import ./life/home
 import ./life/lagoon { Lagoon }
@@ -7,7 +7,7 @@ import ./life/queue
 import ./life/reports
 import ./life/species { Species }
 import ./life/world { Echo, World }
-import ./looking { Dive }
+import ./looking { Dive, open_phone }
 import ./rules/cleaner { Cleaner }
 import ./rules/client { Mouthful }
 
@@ -326,13 +326,7 @@ test "a seedling is gray where it can't grow, and green for Moss where it's plan
 
 test "on a phone the panels fit, and a second finger doesn't drop the shoal" {
   set_time_limit(15m)
-  tab = open_blank_tab()
-  tab.add_gpu()
-  tab.add_touch_screen()
-  tab.resize(390, 800)
-  tab.visit("/")
-  tab.set_gpu_drawing(false)
-  wait(100ms)
+  tab = open_phone(390, 800, is_still: false)
   boxes = tab.bounding_boxes(css(".glass"))
   expect boxes.size == 5
   for index, box in boxes {
@@ -438,7 +432,7 @@ test "a shoal that's held by the mouse, a finger or the keys counts alike on the
   set_time_limit(15m)
   means = each(Means.all)
   var dive = if means == :finger {
-    Dive { tab: looking.still_phone(880, 550), twin: World.opening() }
+    Dive { tab: open_phone(880, 550), twin: World.opening() }
   } else {
     Dive(is_still: true)
   }

@@ -1,8 +1,61 @@
-// Helpers for the tests that open the page and look at its picture.
+// Helpers for the tests that open the page, press on it and look at it.
 import shading { Vec2 }
-import test_tabs { BrowserTab, TestColor, css, open_blank_tab, wait }
+import test_tabs { BoundingBox, BrowserTab, TestColor, css, open_blank_tab, wait }
 import ./input/hand { Hand }
 import ./life/world { World }
+
+// ## A tab, where places are in pixels
+
+// Drawing is slow in a test, so it's off until it's asked for. A still tab asks for reduced motion,
+// so its reef begins paused, and is exactly `World.opening()`.
+fn open_reef(width: Int, height: Int, is_still: Bool, has_touch: Bool) -> BrowserTab {
+  tab = open_blank_tab()
+  tab.set_reduced_motion(is_still)
+  tab.add_gpu()
+  if has_touch { tab.add_touch_screen() }
+  tab.resize(width, height)
+  tab.visit("/")
+  tab.set_gpu_drawing(false)
+  wait(20ms)
+  tab
+}
+
+pub fn open_desk(is_still: Bool = true) -> BrowserTab {
+  open_reef(880, 550, is_still, has_touch: false)
+}
+
+// A desk has the lagoon's first shape, but a phone has to wait for a frame to reshape it.
+pub fn open_phone(width: Int, height: Int, is_still: Bool = true) -> BrowserTab {
+  tab = open_reef(width, height, is_still, has_touch: true)
+  wait(30ms)
+  tab
+}
+
+// Runs a paused reef on by whole seconds, at one to a frame. It uses the keys, so the pointer can
+// hold something meanwhile.
+pub fn hurry(tab: BrowserTab, seconds: Int) {
+  tab.set_frame_rate(4)
+  wait(250ms)
+  tab.press("f")
+  wait(250ms * seconds)
+  tab.press("p")
+}
+
+pub fn tap_water(tab: BrowserTab, x: F64, y: F64) {
+  tab.finger_down(css("canvas"), x, y)
+  tab.finger_up()
+}
+
+// Chromium's touch emulation often drops a tap on a button that comes straight after a finger has
+// been on the water. So a test that isn't about that button clicks it instead.
+pub fn click_after_touch(tab: BrowserTab, button: Str) { tab.click(button) }
+
+pub fn label_of(tab: BrowserTab, name: Str) -> BoundingBox {
+  index = tab.texts(css(".label b")).find_where(one => one == name) else panic("it has a label")
+  tab.bounding_boxes(css(".label"))[index]
+}
+
+// ## A dive, where places are in the lagoon's units
 
 // The window's pixels for each of the lagoon's units.
 const scale = 5.0
@@ -10,17 +63,8 @@ const scale = 5.0
 // A tab, and a twin of its world that's stepped alongside it. The twin says where to look.
 pub data Dive { tab: BrowserTab, twin: World, hand: Hand = Hand() }
 
-// Drawing is slow in a test, so it's off until it's asked for. A still dive asks for reduced
-// motion, so its reef begins paused, and is exactly like the twin.
 pub fn Dive.new(is_still: Bool = false) -> Dive {
-  tab = open_blank_tab()
-  tab.set_reduced_motion(is_still)
-  tab.add_gpu()
-  tab.resize(880, 550)
-  tab.visit("/")
-  tab.set_gpu_drawing(false)
-  wait(20ms)
-  Dive { tab, twin: World.opening() }
+  Dive { tab: open_desk(is_still), twin: World.opening() }
 }
 
 // Lets time pass, in twentieths of a second, until the twin is as it's wanted.
@@ -43,8 +87,7 @@ pub fn Dive.wait_until(edit self, is_ready: fn(World) -> Bool, draws: Bool = fal
   @tab.set_gpu_drawing(false)
 }
 
-// Runs a paused reef on by whole seconds, at one to a frame, until the twin is as it's wanted. It
-// uses the keys, so the pointer can hold something meanwhile.
+// Hurries a paused reef until the twin is as it's wanted.
 pub fn Dive.hurry_until(edit self, is_ready: fn(World) -> Bool) {
   var seconds = 0
   while not is_ready(@twin) {
@@ -53,11 +96,7 @@ pub fn Dive.hurry_until(edit self, is_ready: fn(World) -> Bool) {
     expect seconds < 1000
   }
 
-  @tab.set_frame_rate(4)
-  wait(250ms)
-  @tab.press("f")
-  wait(250ms * seconds)
-  @tab.press("p")
+  hurry(@tab, seconds)
 }
 
 // Draws the reef at the first moment when the twin is as it's wanted.
@@ -88,17 +127,4 @@ pub fn Dive.press(edit self, at: Vec2) {
 pub fn Dive.release(edit self) {
   @tab.pointer_up()
   @hand.release(edit @twin)
-}
-
-// A touch screen of this size, whose reef is paused.
-pub fn still_phone(width: Int, height: Int) -> BrowserTab {
-  tab = open_blank_tab()
-  tab.set_reduced_motion(true)
-  tab.add_gpu()
-  tab.add_touch_screen()
-  tab.resize(width, height)
-  tab.visit("/")
-  tab.set_gpu_drawing(false)
-  wait(50ms)
-  tab
 }

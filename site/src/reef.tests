@@ -1,13 +1,8 @@
 // What a press does on the page. Places are in pixels, and each reef begins paused.
 import test_tabs { BoundingBox, BrowserTab, css, wait }
-import ./looking { Dive }
+import ./looking { click_after_touch, hurry, label_of, open_desk, open_phone, tap_water }
 
 with test_tabs
-
-fn label_of(tab: BrowserTab, name: Str) -> BoundingBox {
-  index = tab.texts(css(".label b")).find_where(one => one == name) else panic("it has a label")
-  tab.bounding_boxes(css(".label"))[index]
-}
 
 fn press_at(tab: BrowserTab, x: F64, y: F64) {
   tab.point_at(css("canvas"), x, y)
@@ -18,11 +13,10 @@ fn press_at(tab: BrowserTab, x: F64, y: F64) {
 
 // Moss is planted beside Nip in one window, and the two stations overlap in the next.
 fn crowded(from: (Int, Int), moss: (F64, F64), to: (Int, Int)) -> BrowserTab {
-  tab = looking.still_phone(from.0, from.1)
+  tab = open_phone(from.0, from.1)
   tab.tap("Plant a station")
-  tab.finger_down(css("canvas"), moss.0, moss.1)
-  tab.finger_up()
-  tab.click("Put away")
+  tap_water(tab, moss.0, moss.1)
+  click_after_touch(tab, "Put away")
   tab.resize(to.0, to.1)
   wait(50ms)
   expect tab.texts(css(".label small"))[3] == "Competition"
@@ -57,7 +51,7 @@ test "Enter takes hold of a crowded station and lets it go, without moving it" {
 
 test "a tap on the sand leaves a queue alone, and a drag from there herds it" {
   set_time_limit(8m)
-  tab = Dive(is_still: true).tab
+  tab = open_desk()
   for slip in [0.0, 5.0] {
     press_at(tab, 560.0, 310.0)
     tab.point_at(css("canvas"), 560.0 + slip, 310.0)
@@ -74,9 +68,9 @@ test "a tap on the sand leaves a queue alone, and a drag from there herds it" {
 
 // The manta and the fusiliers are in Ziggy's queue.
 fn crowd_at_ziggy() -> BrowserTab {
-  var dive = Dive(is_still: true)
-  dive.hurry_until(world => world.habitat.steps == (121 + 178) * 60)
-  dive.tab
+  tab = open_desk()
+  hurry(tab, 178)
+  tab
 }
 
 test "a press on coral beside the manta takes the station" {
@@ -113,7 +107,7 @@ test "a drag from a resident herds a free shoal before a visiting one, unless th
     (265.0, 436.0, "Coral grouper", "fusiliers"),
     (482.0, 400.0, "Butterflyfish", "blue tangs"),
   )
-  tab = Dive(is_still: true).tab
+  tab = open_desk()
   press_at(tab, x, y)
   tab.point_at(css("canvas"), 400.0, 60.0)
   expect tab.texts(css(".subject h2")) == [title]
@@ -131,7 +125,7 @@ fn point_and_enter(tab: BrowserTab, x: F64, y: F64) {
 
 test "Enter on bare sand takes a shoal out of its queue, and an idle label counts no watchers" {
   set_time_limit(8m)
-  tab = Dive(is_still: true).tab
+  tab = open_desk()
   point_and_enter(tab, 560.0, 310.0)
   expect tab.is_visible(
     "Keep holding to let the blue tangs watch Pearl. Let go, and the blue tangs will queue there."
@@ -141,7 +135,7 @@ test "Enter on bare sand takes a shoal out of its queue, and an idle label count
 
 test "with a card open, Enter on bare sand only puts it away" {
   set_time_limit(8m)
-  tab = Dive(is_still: true).tab
+  tab = open_desk()
   tab.click(css(".label b", text: "Nip"))
   expect tab.count(css(".subject")) == 1
   point_and_enter(tab, 560.0, 310.0)
@@ -151,7 +145,7 @@ test "with a card open, Enter on bare sand only puts it away" {
 
 test "the mouse takes over a station that the keys hold, with no button down" {
   set_time_limit(8m)
-  tab = Dive(is_still: true).tab
+  tab = open_desk()
   point_and_enter(tab, 466.0, 280.0)
   tab.point_at(css("canvas"), 800.0, 250.0)
   pearl = label_of(tab, "Pearl")

@@ -2,7 +2,7 @@ import shading { vec2 }
 import test_tabs { BoundingBox, BrowserTab, css, wait }
 import ../input/hand { Hand }
 import ../life/lagoon { Lagoon }
-import ../looking { Dive }
+import ../looking { Dive, open_desk, open_phone, tap_water }
 
 with test_tabs
 
@@ -114,9 +114,8 @@ test "a fish's situation depends on the stations in its reach" {
 
 test "on a phone, a tap on a station doesn't press the button that opens under the finger" {
   set_time_limit(8m)
-  tab = looking.still_phone(844, 390)
-  tab.finger_down(css("canvas"), 665.0, 255.0)
-  tab.finger_up()
+  tab = open_phone(844, 390)
+  tap_water(tab, 665.0, 255.0)
   wait(50ms)
   expect tab.texts(css(".label b")) == ["Nip", "Pearl", "Ziggy"]
   expect tab.texts(css(".subject h2")) == ["Ziggy"]
@@ -151,7 +150,7 @@ test "on a phone, a tap that meets or plants something does that, and presses no
   set_time_limit(8m)
   (width, height) = each((844, 390), (375, 600))
   plants = each(false, true)
-  tab = looking.still_phone(width, height)
+  tab = open_phone(width, height)
   var twin = World.opening(), taps = 0
   twin.resize(F32(width) / F32(height))
   for (x, y) in places_to_tap(tab, width, height) {
@@ -164,8 +163,7 @@ test "on a phone, a tap that meets or plants something does that, and presses no
     }
 
     if plants { tab.click("Plant a station") }
-    tab.finger_down(css("canvas"), x, y)
-    tab.finger_up()
+    tap_water(tab, x, y)
     wait(20ms)
     expect tab.count(css(".label:focus, .panel :focus")) == 0
     expect tab.texts(css(".subject h2")) == [title]
@@ -262,7 +260,7 @@ fn is_inside(inner: BoundingBox, outer: BoundingBox) -> Bool {
 test "on a phone held either way, a card shows its record and its buttons, and scrolls to the rest" {
   set_time_limit(8m)
   (width, height) = each((844, 390), (667, 375), (360, 640))
-  tab = looking.still_phone(width, height)
+  tab = open_phone(width, height)
   tab.tap(css(".label b", text: "Nip"))
   card = tab.bounding_box(css(".subject"))
   expect is_inside(card, BoundingBox { x: 0.0, y: 0.0, width: F64(width), height: F64(height) })
@@ -284,7 +282,7 @@ fn is_title_hidden(tab: BrowserTab) -> Bool { tab.count(css("main:has(.on-left) 
 
 test "a card opens on the far side from its station, and hides the title if that's the left" {
   set_time_limit(8m)
-  tab = Dive(is_still: true).tab
+  tab = open_desk()
   tab.click(css(".label b", text: "Nip"))
   expect tab.bounding_box(css(".subject")).x > 440.0 and not is_title_hidden(tab)
   tab.click(css(".label b", text: "Pearl"))

@@ -3,12 +3,12 @@ import test_tabs { css }
 import ../input/hand { Hand }
 import ../life/home
 import ../life/world { World }
-import ../looking { Dive }
+import ../looking { open_desk }
 import ../rules/cleaner { Cleaner }
 
 test "the experiment names the sand where Fang usually fails, and promises nothing" with test_tabs {
   set_time_limit(8m)
-  tab = Dive(is_still: true).tab
+  tab = open_desk()
   tab.press("?")
   experiment = tab.texts(css(".guide p"))
       .first_where(text => text.starts_with("Does cheating pay?"))

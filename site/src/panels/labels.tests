@@ -1,7 +1,7 @@
 import shading { vec2 }
 import test_tabs { BrowserTab, css, wait }
 import ../life/lagoon { Lagoon }
-import ../looking { Dive }
+import ../looking { Dive, click_after_touch, hurry, open_phone }
 
 with test_tabs
 
@@ -29,7 +29,7 @@ fn drag(tab: BrowserTab, from: (F64, F64), to: (F64, F64)) {
 
 test "a label near the left edge is whole once the phone is turned upright" {
   set_time_limit(8m)
-  tab = looking.still_phone(844, 390)
+  tab = open_phone(844, 390)
   drag(tab, (190.0, 240.0), (60.0, 240.0))
   sideways = tab.bounding_boxes(css(".label"))[0]
   tab.resize(390, 844)
@@ -45,15 +45,11 @@ test "a label near the left edge is whole once the phone is turned upright" {
 
 test "a label near the left edge is whole when its audience grows to 16" {
   set_time_limit(8m)
-  tab = looking.still_phone(375, 553)
+  tab = open_phone(375, 553)
   drag(tab, (78.0, 345.0), (20.0, 345.0))
-  for _ in 0..3 { tab.click("Call a shoal") }
-  tab.click("Put away")
-  tab.set_frame_rate(4)
-  wait(250ms)
-  tab.press("f")
-  wait(250ms * 9)
-  tab.press("p")
+  for _ in 0..3 { click_after_touch(tab, "Call a shoal") }
+  click_after_touch(tab, "Put away")
+  hurry(tab, 9)
   expect tab.texts(css(".audience"))[0] == "16 watching · 4% bite risk"
   expect tab.bounding_boxes(css(".label"))[0].x == 0.0
 }

@@ -1,6 +1,6 @@
 import shading { vec2 }
 import test_tabs { BrowserTab, css, wait }
-import ../looking { Dive }
+import ../looking { Dive, open_desk, open_phone, tap_water }
 
 with test_tabs
 
@@ -8,7 +8,7 @@ fn picked(tab: BrowserTab) -> List<Text> { tab.texts(css(".offer [aria-pressed=t
 
 test "the opening offers Moss, Juno and Fang, and the keys alone can pick Fang and plant it" {
   set_time_limit(8m)
-  tab = Dive(is_still: true).tab
+  tab = open_desk()
   tab.press("n")
   expect tab.texts(css(".offer b, .offer small, .offer .fullness")).join(", ")
     == "Moss, Steady, Belly 50, Juno, Easily tempted, Belly 50, Fang, Ravenous, Belly 50"
@@ -30,7 +30,7 @@ test "the opening offers Moss, Juno and Fang, and the keys alone can pick Fang a
 test "on a phone, a finger can pick Fang, and an offer of all six keeps off the sand" {
   set_time_limit(8m)
   (width, height) = each((667, 375), (375, 600))
-  tab = looking.still_phone(width, height)
+  tab = open_phone(width, height)
   for _ in 0..3 {
     tab.press_in(css(".label:first-of-type"), "enter")
     tab.tap("Close station")
@@ -43,8 +43,7 @@ test "on a phone, a finger can pick Fang, and an offer of all six keeps off the 
   expect not tab.overflows_horizontally(css(".offer"))
 
   tab.tap(css(".offer b", text: "Fang"))
-  tab.finger_down(css("canvas"), F64(width) * 0.5, F64(height) * 0.6)
-  tab.finger_up()
+  tap_water(tab, F64(width) * 0.5, F64(height) * 0.6)
   wait(20ms)
   expect tab.texts(css(".label b")) == ["Fang"]
 }

@@ -1,7 +1,7 @@
 import shading { vec2 }
 import test_tabs { BrowserTab, css, role, wait }
 import ../life/world { with_belly }
-import ../looking { Dive }
+import ../looking { Dive, open_desk, open_phone }
 import ../rules/cleaner { Cleaner }
 
 with test_tabs
@@ -34,7 +34,7 @@ test "fast forward is four times as fast, and neither a pause nor a lost GPU cha
 
 test "keys pick up a seedling, put it down, and open the field guide" {
   set_time_limit(8m)
-  tab = Dive().tab
+  tab = open_desk(is_still: false)
   tab.press("n")
   expect tab.attribute("Plant a station", "aria-pressed") == "true"
   tab.press("escape")
@@ -66,7 +66,7 @@ test "a reef whose stations are all closed is still drawn, and asks for one" {
 
 test "a shortcut that's held down acts once" {
   set_time_limit(8m)
-  tab = Dive(is_still: true).tab
+  tab = open_desk()
   for command in commands {
     // This gives Escape two things to put away.
     tab.click(css(".label b", text: "Nip"))
@@ -93,7 +93,7 @@ fn controls(tab: BrowserTab) -> (List<Text>, Int) {
 
 test "a station can be planted with the keyboard alone" {
   set_time_limit(8m)
-  tab = Dive(is_still: true).tab
+  tab = open_desk()
   tab.press_in("Plant a station", "enter")
   for _ in 0..11 { tab.press("left") }
   for _ in 0..4 { tab.press("up") }
@@ -103,7 +103,7 @@ test "a station can be planted with the keyboard alone" {
 
 test "the keys have a ring until a pointer takes over, and drop a shoal on Escape or Tab" {
   set_time_limit(8m)
-  tab = Dive(is_still: true).tab
+  tab = open_desk()
   expect tab.count(css(".ring")) == 0
   tab.press("tab")
   ring = tab.bounding_box(css(".ring"))
@@ -125,7 +125,7 @@ test "the keys have a ring until a pointer takes over, and drop a shoal on Escap
 
 test "the field guide opens at its beginning, in a window that's too short for it" {
   set_time_limit(8m)
-  tab = looking.still_phone(375, 600)
+  tab = open_phone(375, 600)
   tab.click("Field guide")
   expect tab.bounding_box(css(".guide h2")).y > tab.bounding_box(role(:dialog)).y
 }
