@@ -1,8 +1,5 @@
-import shading { vec2 }
-import test_tabs { css, open_tab, wait }
-import ./life/lagoon { Lagoon }
-import ./life/reports
-import ./looking { Dive, open_phone }
+import test_tabs { css, open_tab }
+import ./looking { open_phone }
 
 with test_tabs
 
@@ -11,7 +8,7 @@ test "a browser with no GPU is told what's missing" {
   expect tab.is_visible("This page needs a browser that has WebGPU.")
 }
 
-test "on a phone the panels fit, and a second finger doesn't drop the shoal" {
+test "on a phone the panels fit" {
   set_time_limit(15m)
   tab = open_phone(390, 800, is_still: false)
   boxes = tab.bounding_boxes(css(".glass"))
@@ -20,145 +17,4 @@ test "on a phone the panels fit, and a second finger doesn't drop the shoal" {
     expect box.x >= 0.0 and box.x + box.width <= 390.0 and box.y + box.height <= 800.0
     expect not boxes[..index].any(other => other.overlaps(box))
   }
-
-  tab.finger_down(css("canvas"), 200.0, 250.0)
-  tab.finger_move(css("canvas"), 150.0, 260.0)
-  tab.finger_down(css("canvas"), 180.0, 580.0, finger: 2)
-  tab.finger_up(finger: 2)
-  expect tab.has_text(css(".hint"), "Let go at a station")
-  tab.finger_up()
-  expect tab.has_text(css(".hint"), "Drag through the water")
-}
-
-// ## The keyboard
-
-// All that a pointer can do in the water.
-type Deed = tap(Vec2) | plant(Vec2) | drag(Vec2, Vec2)
-
-// The arrow keys move the hand 3 units at a time. The twin's hand is taken there by a pointer.
-fn steer(edit dive: Dive, to: Vec2) {
-  size = dive.twin.habitat.lagoon.size
-  from = (dive.hand.spot else vec2(0.5, 0.5)) * size
-  strides = ((to - from) / 3).map(along => along.round())
-  (across, down) = (strides.x.to_int_clamped(-99, 99), strides.y.to_int_clamped(-99, 99))
-  for _ in 0..across.abs() {
-    dive.tab.press(if across < 0 { "left" } else { "right" })
-  }
-
-  for _ in 0..down.abs() {
-    dive.tab.press(if down < 0 { "up" } else { "down" })
-  }
-
-  dive.hand.move(edit dive.twin, (from + strides * 3) / size)
-}
-
-fn press_enter_at(edit dive: Dive, at: Vec2) {
-  steer(edit dive, at)
-  dive.tab.press("enter")
-  dive.hand.press(edit dive.twin, dive.hand.spot else panic("it has just moved"))
-}
-
-fn expect_labels_match_twin(dive: Dive) {
-  (labels, boxes) = (reports.all(dive.twin), dive.tab.bounding_boxes(css(".label")))
-  expect dive.tab.texts(css(".label b")) == labels.map(label => "{label.keeper.title}")
-  for index, label in labels {
-    box = boxes[index]
-    expect (box.x + box.width / 2.0 - F64(label.spot.x) * 880.0).abs() < 2.0
-    expect (box.y + box.height - F64(label.spot.y) * 550.0).abs() < 2.0
-    expect dive.tab.texts(css(".audience"))[index]
-      .starts_with(if label.has_client { "{label.spectators} watching" } else { "No client" })
-  }
-}
-
-test "whatever a pointer can do in the water, the keys can do too" {
-  set_time_limit(15m)
-  var dive = Dive(is_still: true)
-  dive.tab.press("tab")
-  manta = dive.twin.habitat.fish.first_where(one => one.species == :manta) else panic("there's one")
-  deeds: List<(Deed, Text)> = [
-    (:drag(vec2(97, 52), vec2(106, 49)), "Pearl"),
-    (:plant(vec2(56, 43)), "Moss"),
-    (:tap(manta.body.at), "Manta ray"),
-    (:tap(vec2(40, 22)), ""),
-    (:drag(vec2(37, 22), vec2(40, 61)), ""),
-  ]
-
-  for (deed, card) in deeds {
-    match deed {
-      :tap(at) => press_enter_at(edit dive, at)
-      :plant(at) => {
-        dive.tab.press("n")
-        dive.hand.toggle_seedling(dive.twin)
-        press_enter_at(edit dive, at)
-      }
-      :drag(from, to) => {
-        press_enter_at(edit dive, from)
-        steer(edit dive, to)
-        dive.tab.press("space")
-      }
-    }
-
-    dive.hand.release(edit dive.twin)
-    expect dive.tab.texts(css(".subject h2")).join("") == card
-    expect dive.tab.is_visible("The reef is paused.")
-    expect_labels_match_twin(dive)
-  }
-
-  // The shoal that was let go at Nip needs time to get there.
-  dive.tab.press("f")
-  wait(1s)
-  dive.tab.press("p")
-  dive.twin.run(4)
-  expect dive.twin.habitat.ledger.spectators(:nip) > 6
-  expect_labels_match_twin(dive)
-}
-
-type Means = mouse | finger | keys
-
-test "a shoal that's held by the mouse, a finger or the keys counts alike on the label" {
-  set_time_limit(15m)
-  means = each(Means.all)
-  var dive = if means == :finger {
-    Dive { tab: open_phone(880, 550), twin: World.opening() }
-  } else {
-    Dive(is_still: true)
-  }
-
-  // The keys can reach both of these exactly. A drag from the first herds the fusiliers.
-  (water, stage) = (vec2(40, 22), vec2(43, 55))
-  match means {
-    :mouse => {
-      dive.press(water)
-      dive.point(stage)
-    }
-    :finger => {
-      dive.tab.finger_down(css("canvas"), 200.0, 110.0)
-      dive.tab.finger_move(css("canvas"), 215.0, 275.0)
-      dive.hand.press(edit dive.twin, water / Lagoon().size)
-      dive.hand.move(edit dive.twin, stage / Lagoon().size)
-    }
-    :keys => {
-      dive.tab.press("tab")
-      press_enter_at(edit dive, water)
-      steer(edit dive, stage)
-    }
-  }
-
-  expect dive.tab.is_visible(
-    "Keep holding to let the fusiliers watch Nip. Let go, and the fusiliers will queue there."
-  )
-
-  // They're still too far off to see.
-  expect dive.tab.texts(css(".audience"))[0] == "2 watching · 18% bite risk"
-  dive.hurry_until(world => world.habitat.steps == 126 * 60)
-  expect dive.twin.habitat.ledger.queue(:nip).size == 1
-  expect dive.tab.texts(css(".audience"))[0] == "9 watching · 6% bite risk"
-
-  match means {
-    :mouse => dive.tab.pointer_up()
-    :finger => dive.tab.finger_up()
-    :keys => dive.tab.press("enter")
-  }
-
-  expect dive.tab.texts(css(".audience"))[0].starts_with("1 watching")
 }

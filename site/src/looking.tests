@@ -50,6 +50,18 @@ pub fn tap_water(tab: BrowserTab, x: F64, y: F64) {
 // been on the water. So a test that isn't about that button clicks it instead.
 pub fn click_after_touch(tab: BrowserTab, button: Str) { tab.click(button) }
 
+// Moss is planted beside Nip in one window, and the two stations overlap in the next.
+pub fn open_crowded_phone(from: (Int, Int), moss: (F64, F64), to: (Int, Int)) -> BrowserTab {
+  tab = open_phone(from.0, from.1)
+  tab.tap("Plant a station")
+  tap_water(tab, moss.0, moss.1)
+  click_after_touch(tab, "Put away")
+  tab.resize(to.0, to.1)
+  wait(50ms)
+  expect tab.texts(css(".label small"))[3] == "Competition"
+  tab
+}
+
 pub fn label_of(tab: BrowserTab, name: Str) -> BoundingBox {
   index = tab.texts(css(".label b")).find_where(one => one == name) else panic("it has a label")
   tab.bounding_boxes(css(".label"))[index]

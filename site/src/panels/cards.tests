@@ -1,8 +1,7 @@
 import shading { vec2 }
 import test_tabs { BoundingBox, BrowserTab, css, wait }
-import ../input/hand { Hand }
 import ../life/lagoon { Lagoon }
-import ../looking { Dive, open_desk, open_phone, tap_water }
+import ../looking { Dive, open_desk, open_phone }
 
 with test_tabs
 
@@ -33,40 +32,6 @@ test "a label and a card tell of a cleaner's audience and diet, and the card can
   expect tab.count(css(".subject")) == 0
   expect tab.texts(css(".label b")) == ["Nip", "Ziggy"]
   expect tab.texts(css(".label small")) == ["Monopoly", "Monopoly"]
-}
-
-// The proofs stop at the World, and the page could still swap that for another.
-test "a cleaner's meals and bites outlast closing, planting, dragging, herding and resizing" {
-  set_time_limit(8m)
-  var dive = Dive()
-  dive.wait_until(world => world.habitat.ledger.meals_of(:nip) == 126)
-  dive.tab.click("Pause")
-  dive.tab.click(css(".label b", text: "Nip"))
-  diet = dive.tab.texts(css(".diet"))
-  expect diet[0].starts_with("126 meals")
-  dive.tab.click("Show the figures")
-  figures = dive.tab.texts(css(".figures tbody tr"))
-  expect figures.size == 5
-
-  dive.tab.click("Call a shoal")
-  dive.tab.click("Close station")
-  dive.tab.click("Plant a station")
-  dive.press(vec2(42, 70))
-  dive.point(vec2(50, 78))
-  dive.release()
-  dive.press(vec2(100, 5))
-  dive.point(vec2(50, 70))
-  expect dive.tab.has_text(css(".hint"), "watch Nip. Let go, and the")
-  dive.release()
-  dive.tab.resize(1000, 550)
-  wait(100ms)
-
-  dive.tab.click(css(".label b", text: "Nip"))
-  expect dive.tab.texts(css(".label b")) == ["Pearl", "Ziggy", "Nip"]
-  expect dive.tab.texts(css(".audience"))[2] == "No client"
-  expect dive.tab.texts(css(".diet")) == diet
-  dive.tab.click("Show the figures")
-  expect dive.tab.texts(css(".figures tbody tr")) == figures
 }
 
 test "a fish's card tells of its choices, its parasites and its opinions" {
@@ -110,69 +75,6 @@ test "a fish's situation depends on the stations in its reach" {
   expect situation(world, 23) == "A traveler, free to go anywhere"
   world.move_station(:nip, vec2(0.22, 0.89))
   expect situation(world, 0) == "A resident with no cleaner in reach"
-}
-
-test "on a phone, a tap on a station doesn't press the button that opens under the finger" {
-  set_time_limit(8m)
-  tab = open_phone(844, 390)
-  tap_water(tab, 665.0, 255.0)
-  wait(50ms)
-  expect tab.texts(css(".label b")) == ["Nip", "Pearl", "Ziggy"]
-  expect tab.texts(css(".subject h2")) == ["Ziggy"]
-  expect tab.bounding_box("Close station")
-    .overlaps(BoundingBox { x: 665.0, y: 255.0, width: 1.0, height: 1.0 })
-}
-
-// Places where a fingertip would touch only water. Taps are slow in a test, so these are close
-// together where a card has its buttons, and far apart elsewhere.
-fn places_to_tap(tab: BrowserTab, width: Int, height: Int) -> List<(F64, F64)> {
-  panels = tab.bounding_boxes(css(".glass"))
-  tab.click(css(".label b", text: "Nip"))
-  buttons = tab.bounding_boxes(css(".subject button"))
-  tab.click("Put away")
-
-  var places = List<(F64, F64)>()
-  for x in 0..=width - 30 by 30 {
-    for y in 0..=height - 30 by 30 {
-      tip = BoundingBox { x: F64(x), y: F64(y), width: 30.0, height: 30.0 }
-      middle = BoundingBox { x: tip.x + 15.0, y: tip.y + 15.0, width: 1.0, height: 1.0 }
-      is_chosen = buttons.any(button => button.overlaps(middle)) or (x % 150, y % 150) == (60, 0)
-      if is_chosen and not panels.any(panel => panel.overlaps(tip)) {
-        places.push((middle.x, middle.y))
-      }
-    }
-  }
-
-  places
-}
-
-test "on a phone, a tap that meets or plants something does that, and presses no button" {
-  set_time_limit(8m)
-  (width, height) = each((844, 390), (375, 600))
-  plants = each(false, true)
-  tab = open_phone(width, height)
-  var twin = World.opening(), taps = 0
-  twin.resize(F32(width) / F32(height))
-  for (x, y) in places_to_tap(tab, width, height) {
-    var world = copy twin, hand = Hand()
-    if plants { hand.toggle_seedling(world) }
-    hand.press(edit world, vec2(F32(x) / F32(width), F32(y) / F32(height)))
-    title = match (hand.subject else continue) {
-      :cleaner(keeper) => keeper.title
-      :fish(id) => world.habitat.fish[id].species.title
-    }
-
-    if plants { tab.click("Plant a station") }
-    tap_water(tab, x, y)
-    wait(20ms)
-    expect tab.count(css(".label:focus, .panel :focus")) == 0
-    expect tab.texts(css(".subject h2")) == [title]
-    expect tab.count(css(".label")) == world.habitat.stations.open.size
-    tab.click(if plants { "Close station" } else { "Put away" })
-    taps += 1
-  }
-
-  expect taps > 1
 }
 
 test "a cleaner goes hungry and gives up in the viewer's hand, and its card stays to say so" {

@@ -1,10 +1,28 @@
-import shading { Vec2, direction, vec2 }
-import test_tabs { css }
+import shading { Vec2, direction }
+import test_tabs { css, role }
 import ../input/hand { Hand }
 import ../life/home
 import ../life/world { World }
-import ../looking { open_desk }
+import ../looking { open_desk, open_phone }
 import ../rules/cleaner { Cleaner }
+
+test "a key opens the field guide, and its button closes it" with test_tabs {
+  set_time_limit(8m)
+  tab = open_desk(is_still: false)
+  tab.press("?")
+  expect tab.has_text(role(:dialog), "A red ring is a stolen bite.")
+  expect tab.has_text(role(:dialog), "Does cheating pay? Plant Fang")
+  expect tab.has_text(role(:dialog), "Holding a shoal at a station lets it watch")
+  tab.click("Back to the reef")
+  expect tab.count(role(:dialog)) == 0
+}
+
+test "the field guide opens at its beginning, in a window that's too short for it" with test_tabs {
+  set_time_limit(8m)
+  tab = open_phone(375, 600)
+  tab.click("Field guide")
+  expect tab.bounding_box(css(".guide h2")).y > tab.bounding_box(role(:dialog)).y
+}
 
 test "the experiment names the sand where Fang usually fails, and promises nothing" with test_tabs {
   set_time_limit(8m)
