@@ -111,6 +111,11 @@ pub fn Dive.hurry_until(edit self, is_ready: fn(World) -> Bool) {
   hurry(@tab, seconds)
 }
 
+pub fn Dive.hurry(edit self, seconds: Int) {
+  @twin.run(seconds)
+  hurry(@tab, seconds)
+}
+
 // Draws the reef at the first moment when the twin is as it's wanted.
 pub fn Dive.draw_when(edit self, is_ready: fn(World) -> Bool) { @wait_until(is_ready, draws: true) }
 

@@ -4,6 +4,7 @@ import ./looking { Dive }
 
 with test_tabs
 
+// Luck: the shoal that's called gives Nip an audience of over four within 8 seconds.
 test "fast forward is four times as fast, and neither a pause nor a lost GPU changes the reef" {
   set_time_limit(8m)
   var dive = Dive(is_still: true)
@@ -31,6 +32,7 @@ test "fast forward is four times as fast, and neither a pause nor a lost GPU cha
 }
 
 // The proofs stop at the World, and the page could still swap that for another.
+// Luck: Nip has its 126th meal soon after the opening, while the fifth column is running.
 test "a cleaner's meals and bites outlast closing, planting, dragging, herding and resizing" {
   set_time_limit(8m)
   var dive = Dive()

@@ -4,6 +4,7 @@ import ./pixels { in_plain_view, is_blue, is_red, skin, to_top_plate }
 
 with test_tabs
 
+// Luck: a blue tang is in plain view at the opening, and again once it has reached Nip.
 test "a shoal follows golden plankton to a station, and queues there" {
   set_time_limit(15m)
   var dive = Dive()

@@ -14,6 +14,7 @@ const ziggy = vec2(139, 78.1)
 
 // ## Scenery
 
+// Luck: no fish is in front of the places that this looks at.
 test "the first picture has water, sand, trails, homes, and stations in their cleaners' colors" {
   set_time_limit(15m)
   var dive = Dive()
@@ -40,6 +41,7 @@ test "the first picture has water, sand, trails, homes, and stations in their cl
   }
 }
 
+// Luck: no fish is in front of the places that this looks at.
 test "at night the water is dark, and the coral glows" {
   set_time_limit(15m)
   var dive = Dive()
@@ -58,6 +60,7 @@ test "at night the water is dark, and the coral glows" {
 
 // ## Creatures
 
+// Luck: these three kinds are soon in plain view at once.
 test "fish are drawn where they swim, with a speck for each parasite" {
   set_time_limit(15m)
   var dive = Dive()
@@ -80,6 +83,7 @@ test "fish are drawn where they swim, with a speck for each parasite" {
   }
 }
 
+// Luck: each of them soon comes into plain view.
 test "the manta and the turtle pass through" {
   set_time_limit(15m)
   var dive = Dive()
@@ -92,6 +96,7 @@ test "the manta and the turtle pass through" {
   expect turtle.g > turtle.b + 20
 }
 
+// Luck: Nip is soon without a client.
 test "a cleaner dances over its station, with a black stripe on a pale body" {
   set_time_limit(15m)
   var dive = Dive()

@@ -70,6 +70,7 @@ fn has_just_taken(world: World, keeper: Cleaner, mouthful: Mouthful) -> Bool {
     and 0.04 < echo.age < 0.09
 }
 
+// Luck: Nip soon bites before a queue of three or more, and nothing hides their faces.
 test "a bite flushes its victim, sends out a red ring, and sours the faces in the queue"
     with test_tabs {
   set_time_limit(15m)
@@ -101,6 +102,7 @@ test "a bite flushes its victim, sends out a red ring, and sours the faces in th
   }
 }
 
+// Luck: Pearl soon serves a client that trusts it, and nothing hides that one's face.
 test "an honest cleaner's meals twinkle, and its client's face is green" with test_tabs {
   set_time_limit(15m)
   var dive = Dive()
@@ -142,6 +144,7 @@ fn halo(dive: Dive, id: Size, level: fn(TestColor) -> Int) -> Int {
   median(dive.colors(below - vec2(1.5, 0), below + vec2(1.5, 0)).map(color => level(color)))
 }
 
+// Luck: at the opening, Pearl's queue trusts it, and the butterflyfish are all at home.
 test "a contented queue glows green and has pale lines of sight, and a fish at home has neither"
     with test_tabs {
   set_time_limit(15m)
@@ -164,6 +167,7 @@ test "a contented queue glows green and has pale lines of sight, and a fish at h
   }
 }
 
+// Luck: Nip soon bites before a queue that has a deep grudge in it.
 test "a queue that sees a bite has red lines of sight, and a fish with a grudge glows red"
     with test_tabs {
   set_time_limit(15m)
@@ -183,6 +187,7 @@ test "a queue that sees a bite has red lines of sight, and a fish with a grudge 
   }
 }
 
+// Luck: a blue tang is in plain view at the opening, and the bite leaves them all at 67.
 test "a shoal that's held at a station has faces, and lines of sight that flare at a bite"
     with test_tabs {
   set_time_limit(15m)

@@ -36,6 +36,7 @@ test "a shoal that's let go in open water feeds, and then chooses for itself" {
   expect world.shoals[index].plan is :visiting(_)
 }
 
+// Luck: at the opening, no fish hides the first blue tang or is at `open_water`.
 test "a tap reads about a traveler or puts its card away, and only a drag herds it" {
   var world = World.opening(), hand = Hand()
   (id, plan) = (world.shoals[0].members[0], world.shoals[0].plan)
@@ -265,6 +266,7 @@ test "wherever the keys' strides fall, one of them meets a fusilier that's over 
   }
 }
 
+// Luck: at the opening, the blue tangs are at Pearl, and no fish is at this place.
 test "Enter on the sand by a queuing shoal has all of it watch, though the reef is paused" {
   var world = World.opening(), hand = Hand()
   tangs = copy world.shoals[0].members

@@ -17,6 +17,7 @@ fn point_and_enter(tab: BrowserTab, x: F64, y: F64) {
   tab.press("enter")
 }
 
+// Luck: at the opening, only the blue tangs are at Pearl, and no fish is at this place.
 test "Enter on bare sand takes a shoal out of its queue, and an idle label counts no watchers" {
   set_time_limit(8m)
   tab = open_desk()
@@ -27,6 +28,7 @@ test "Enter on bare sand takes a shoal out of its queue, and an idle label count
   expect tab.texts(css(".audience"))[1] == "No client"
 }
 
+// Luck: at the opening, Pearl has a queue of five, and no fish is at this place.
 test "with a card open, Enter on bare sand only puts it away" {
   set_time_limit(8m)
   tab = open_desk()
@@ -37,6 +39,7 @@ test "with a card open, Enter on bare sand only puts it away" {
   expect tab.texts(css(".audience"))[1] == "5 watching · 1% bite risk"
 }
 
+// Luck: at the opening, no fish hides this part of Pearl's coral.
 test "the mouse takes over a station that the keys hold, with no button down" {
   set_time_limit(8m)
   tab = open_desk()
@@ -49,6 +52,7 @@ test "the mouse takes over a station that the keys hold, with no button down" {
   expect tab.texts(css(".label small"))[2] == "Monopoly"
 }
 
+// Luck: at the opening, no fish hides this part of Nip's coral.
 test "Enter takes hold of a crowded station and lets it go, without moving it" {
   set_time_limit(8m)
   tab = open_crowded_phone((700, 900), (168.0, 420.0), (1600, 900))
@@ -65,6 +69,7 @@ test "Enter takes hold of a crowded station and lets it go, without moving it" {
 
 // ## The ring
 
+// Luck: at the opening, no fish is where Enter is pressed.
 test "the keys have a ring until a pointer takes over, and drop a shoal on Escape or Tab" {
   set_time_limit(8m)
   tab = open_desk()
@@ -137,6 +142,7 @@ fn expect_labels_match_twin(dive: Dive) {
   }
 }
 
+// Luck: at the opening, the manta is in view, and no other fish is where the deeds begin.
 test "whatever a pointer can do in the water, the keys can do too" {
   set_time_limit(15m)
   var dive = Dive(is_still: true)
@@ -182,6 +188,7 @@ test "whatever a pointer can do in the water, the keys can do too" {
 
 type Means = mouse | finger | keys
 
+// Luck: Nip has a queue of two at the opening, and of one when the fusiliers have come.
 test "a shoal that's held by the mouse, a finger or the keys counts alike on the label" {
   set_time_limit(15m)
   means = each(Means.all)
@@ -217,7 +224,7 @@ test "a shoal that's held by the mouse, a finger or the keys counts alike on the
 
   // They're still too far off to see.
   expect dive.tab.texts(css(".audience"))[0] == "2 watching · 18% bite risk"
-  dive.hurry_until(world => world.habitat.steps == 126 * 60)
+  dive.hurry(5)
   expect dive.twin.habitat.ledger.queue(:nip).size == 1
   expect dive.tab.texts(css(".audience"))[0] == "9 watching · 6% bite risk"
 

@@ -14,6 +14,7 @@ fn press_at(tab: BrowserTab, x: F64, y: F64) {
 
 // ## Taps
 
+// Luck: at the opening, no fish hides this part of Nip's coral.
 test "a tap that slips opens a crowded station's card, and leaves it where it was" {
   set_time_limit(8m)
   tab = open_crowded_phone((390, 844), (94.0, 425.0), (844, 390))
@@ -26,6 +27,7 @@ test "a tap that slips opens a crowded station's card, and leaves it where it wa
   expect tab.texts(css(".label small"))[3] == "Competition"
 }
 
+// Luck: at the opening, the blue tangs are at Pearl, and no fish is at this place.
 test "a tap on the sand leaves a queue alone, and a drag from there herds it" {
   set_time_limit(8m)
   tab = open_desk()
@@ -43,13 +45,14 @@ test "a tap on the sand leaves a queue alone, and a drag from there herds it" {
 
 // ## What a press picks
 
-// The manta and the fusiliers are in Ziggy's queue.
+// Luck: 178 seconds after the opening, the manta and the fusiliers are in Ziggy's queue.
 fn crowd_at_ziggy() -> BrowserTab {
   tab = open_desk()
   hurry(tab, 178)
   tab
 }
 
+// Luck: the crowd leaves this part of Ziggy's coral bare.
 test "a press on coral beside the manta takes the station" {
   set_time_limit(8m)
   tab = crowd_at_ziggy()
@@ -62,6 +65,7 @@ test "a press on coral beside the manta takes the station" {
     == ["An amber trail leads from a home that has no other cleaner in reach."]
 }
 
+// Luck: the crowd has a fusilier and the manta at these places.
 test "a press on the manta, or on a fusilier in front of it, meets that fish and herds its shoal" {
   set_time_limit(8m)
   tab = crowd_at_ziggy()
@@ -78,6 +82,7 @@ test "a press on the manta, or on a fusilier in front of it, meets that fish and
   }
 }
 
+// Luck: at the opening, these residents are at these places, and the blue tangs are at Pearl.
 test "a drag from a resident herds a free shoal before a visiting one, unless that's much nearer" {
   set_time_limit(8m)
   (x, y, title, party) = each(
@@ -105,6 +110,7 @@ test "a second finger doesn't drop the shoal" {
   expect tab.has_text(css(".hint"), "Drag through the water")
 }
 
+// Luck: at the opening, no fish hides this part of Ziggy's coral.
 test "on a phone, a tap on a station doesn't press the button that opens under the finger" {
   set_time_limit(8m)
   tab = open_phone(844, 390)

@@ -42,6 +42,7 @@ test "on a running reef, bites come as often as the labels say, in private and i
   }
 }
 
+// Luck: Nip's risk is 18% at the opening.
 test "a starving cleaner and a full one show the same bite risk" {
   world = with_belly(World.opening(), :nip, each(1, 100))
   expect all(world)[0].risk() == 18

@@ -4,7 +4,7 @@ import shading { vec2 }
 import ../rules/cleaner { Cleaner }
 import ../rules/temptation { Freedom }
 import ./notes { Audience }
-import ./world { World }
+import ./world { World, opening_seconds, opening_seed }
 
 // ## Who is bitten
 
@@ -62,7 +62,7 @@ type Venture = left_alone | fang_among_rivals | fang_with_shoals | moss_among_ri
 // Who gives up in the 30 minutes after the opening.
 fn quitters_of(venture: Venture, seed: Int) -> List<Cleaner> {
   var world = World(seed)
-  world.run(121)
+  world.run(opening_seconds)
   match venture {
     :left_alone => {}
     :fang_among_rivals | :fang_with_shoals => {
@@ -84,10 +84,11 @@ fn quitters_of(venture: Venture, seed: Int) -> List<Cleaner> {
 }
 
 // These are tendencies, so one seed in five may differ, though not the opening's own.
+// Luck: the opening's seed is among those that go the usual way.
 test "in half an hour, only a Fang that has rivals and no called shoals gives up" {
   set_time_limit(5m)
   venture = each(Venture.all)
   expected: List<Cleaner> = if venture == :fang_among_rivals { [:fang] } else { [] }
-  expect quitters_of(venture, 37) == expected
+  expect quitters_of(venture, opening_seed) == expected
   expect [1, 2, 3, 4].count(seed => quitters_of(venture, seed) != expected) <= 1
 }

@@ -7,7 +7,10 @@ import ./lagoon { steps_a_second }
 import ./reports
 import ./species { Species }
 import ./staging { aspect_of, just_served }
-import ./world { World, alone_with, with_a_throw_skipped, with_belly, with_line_at_nip }
+import ./world {
+  World, alone_with, opening_seconds, opening_seed, with_a_throw_skipped, with_belly,
+  with_line_at_nip,
+}
 
 const open_water = vec2(60, 12)
 
@@ -92,9 +95,10 @@ fn line_at_nip(world: World) -> List<ClientId> {
   (ledger.served_by(:nip).map(id => List.filled(1, id)) else []) + ledger.queue(:nip)
 }
 
+// Luck: on each of these seeds, Nip takes over 50 mouthfuls in that time, and bites over twice.
 test "for two minutes, a held shoal watches every mouthful, but is never called and never walks out" {
-  var world = World(each(37, 1, 2)), mouthfuls = 0
-  world.run(121)
+  var world = World(each(opening_seed, 1, 2)), mouthfuls = 0
+  world.run(opening_seconds)
   lead(edit world, stage_of(world, :nip))
   world.run(8)
   world.news = none

@@ -23,6 +23,10 @@ import ./wrasse { Service, Wrasse }
 
 part world/actions, world/step, world/turns, world/giving_up
 
+// These were picked for a lively first picture.
+pub const opening_seed = 37
+pub const opening_seconds = 121
+
 // A mouthful that was taken within the last second, and so still shows.
 pub data Echo { service: Service, age: F32 = 0 }
 
@@ -80,10 +84,10 @@ pub fn World.new(seed: Int) -> World {
 }
 
 // The reef that a viewer first sees, where the cleaners already have reputations and the field
-// notes have enough to go by. The seed and the time were picked for a lively first picture.
+// notes have enough to go by.
 pub fn World.opening() -> World {
-  var world = World(37)
-  world.run(121)
+  var world = World(opening_seed)
+  world.run(opening_seconds)
   world.news = none
   world
 }

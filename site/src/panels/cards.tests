@@ -5,6 +5,7 @@ import ../looking { Dive, open_desk, open_phone }
 
 with test_tabs
 
+// Luck: the audiences, the risks and Nip's diet are the opening's.
 test "a label and a card tell of a cleaner's audience and diet, and the card can close its station" {
   set_time_limit(8m)
   dive = Dive(is_still: true)
@@ -34,6 +35,7 @@ test "a label and a card tell of a cleaner's audience and diet, and the card can
   expect tab.texts(css(".label small")) == ["Monopoly", "Monopoly"]
 }
 
+// Luck: the first fish that has seen more of Nip's bites than it felt is a captive in plain view.
 test "a fish's card tells of its choices, its parasites and its opinions" {
   set_time_limit(8m)
   var dive = Dive(is_still: true)
@@ -55,6 +57,7 @@ test "a fish's card tells of its choices, its parasites and its opinions" {
   expect dive.tab.count(css(".subject")) == 0
 }
 
+// Luck: the last fusilier is in plain view at the opening, and has seen Nip bite once.
 test "a held fusilier's card counts the bite that it saw" {
   set_time_limit(8m)
   var dive = Dive(is_still: true)
@@ -116,6 +119,7 @@ test "a cleaner goes hungry and gives up in the viewer's hand, and its card stay
   expect tab.count(css(".offer :disabled")) == 0
 }
 
+// Luck: at the opening, no fish hides the foot of Pearl's coral.
 test "on a desk, a card never covers its own station, wherever that's dragged" {
   set_time_limit(8m)
   var dive = Dive(is_still: true)
@@ -182,6 +186,7 @@ test "on a phone held either way, a card shows its record and its buttons, and s
 // selector for that matches.
 fn is_title_hidden(tab: BrowserTab) -> Bool { tab.count(css("main:has(.on-left) h1")) == 1 }
 
+// Luck: Pearl is at ease at the opening.
 test "a card opens on the far side from its station, and hides the title if that's the left" {
   set_time_limit(8m)
   tab = open_desk()

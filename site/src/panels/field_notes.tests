@@ -1,8 +1,9 @@
 import test_tabs { css, wait }
-import ../looking { Dive }
+import ../looking { Dive, hurry, open_desk }
 
 with test_tabs
 
+// Luck: a shoal soon walks out, and by then every row has a figure.
 test "the field notes show the world's bite rates, and a walkout makes the news" {
   set_time_limit(8m)
   var dive = Dive()
@@ -35,16 +36,15 @@ test "the field notes show the world's bite rates, and a walkout makes the news"
   ]
 }
 
+// Luck: these figures are the opening's, and those of 383 seconds later without Ziggy.
 test "a row that stands for only four mouthfuls says that they're too few, and has no bar" {
   set_time_limit(8m)
-  var dive = Dive(is_still: true)
-  tab = dive.tab
+  tab = open_desk()
   expect tab.texts(css(".notes .figure")) == ["15%", "6%", "4%", "12%", "3%", "2%"]
 
   tab.click(css(".label b", text: "Ziggy"))
   tab.click("Close station")
-  dive.twin.close_station(:ziggy)
-  dive.hurry_until(world => world.habitat.steps == (121 + 383) * 60)
+  hurry(tab, 383)
   expect tab.texts(css(".notes .figure")) == ["too few", "19%", "2%", "8%", "–", "0%"]
   expect tab.count(css(".notes .track")) == 5
   expect tab.count(css(".notes ul:first-child li:first-child .track")) == 0

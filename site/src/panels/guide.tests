@@ -63,6 +63,7 @@ fn gives_up(take world: World, keeper: Cleaner, spot: Vec2) -> Bool {
   false
 }
 
+// Luck: these 16 moments after the opening are a fair sample.
 test "planted where the guide says, at many moments and with a rough aim, Fang mostly gives up and Moss mostly stays" {
   set_time_limit(8m)
   keeper = each(Cleaner.fang, Cleaner.moss)

@@ -5,6 +5,7 @@ import ../looking { Dive, click_after_touch, hurry, open_phone }
 
 with test_tabs
 
+// Luck: the first three cleaners are full at the opening.
 test "each label has a gauge that's as full as its cleaner's belly" {
   set_time_limit(8m)
   var dive = Dive(is_still: true)
@@ -27,6 +28,7 @@ fn drag(tab: BrowserTab, from: (F64, F64), to: (F64, F64)) {
   tab.finger_up()
 }
 
+// Luck: the drag meets Nip's coral and no fish, and leaves it one of its queue.
 test "a label near the left edge is whole once the phone is turned upright" {
   set_time_limit(8m)
   tab = open_phone(844, 390)
@@ -43,6 +45,7 @@ test "a label near the left edge is whole once the phone is turned upright" {
   expect tab.bounding_boxes(css(".label"))[0] == sideways
 }
 
+// Luck: the drag meets Nip's coral and no fish, and 16 are in its queue 9 seconds later.
 test "a label near the left edge is whole when its audience grows to 16" {
   set_time_limit(8m)
   tab = open_phone(375, 553)
@@ -54,6 +57,7 @@ test "a label near the left edge is whole when its audience grows to 16" {
   expect tab.bounding_boxes(css(".label"))[0].x == 0.0
 }
 
+// Luck: at the opening, no fish hides the feet of the three corals.
 test "in any window, every label is wholly inside, and as near to its usual place as that allows" {
   set_time_limit(8m)
   var dive = Dive(is_still: true)
@@ -93,6 +97,7 @@ test "in any window, every label is wholly inside, and as near to its usual plac
   expect edges_met.size == 3
 }
 
+// Luck: at the opening, no fish hides this part of Pearl's coral.
 test "a station that no home can reach has passing trade, and leaves its rival a monopoly" {
   set_time_limit(8m)
   var dive = Dive(is_still: true)

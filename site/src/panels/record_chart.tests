@@ -16,6 +16,7 @@ fn figures(tab: BrowserTab, nth: Int) -> List<Text> {
   tab.texts(css(".figures td:nth-child({nth})"))
 }
 
+// The opening is just into its fifth column, and 49 seconds more take it into the sixth.
 test "a card charts each half minute, and gives the same figures as text" {
   set_time_limit(8m)
   var dive = Dive(is_still: true)
@@ -24,7 +25,7 @@ test "a card charts each half minute, and gives the same figures as text" {
   dive.hand.toggle_seedling(dive.twin)
   dive.press(vec2(35, 98))
   dive.release()
-  dive.hurry_until(world => world.habitat.steps >= 170 * 60)
+  dive.hurry(49)
   tab.click("Show the figures")
 
   for (keeper, earlier, market) in [

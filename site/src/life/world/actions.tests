@@ -13,6 +13,7 @@ fn audiences(world: World) -> List<(Bool, Int)> {
     .map(report => (report.has_client, Int(report.spectators)))
 }
 
+// Luck: Nip has a client and a queue at the opening.
 test "while the reef is paused, a station that's carried off or planted anew has no audience" {
   var world = World.opening()
   far_away = vec2(0.9, 0.45)
@@ -36,6 +37,7 @@ test "a station that's only nudged keeps its client, and its queue in order" {
   expect world.habitat.foot(:nip) != before.foot(:nip) and world.habitat.ledger == before.ledger
 }
 
+// Luck: Nip has had 124 meals at the opening.
 test "a closed cleaner keeps a full belly, calms down, and is planted again with all that it had" {
   var world = with_belly(World.opening(), :nip, 80)
   world.wrasses[0].wariness = 30
@@ -76,6 +78,7 @@ fn distance_of(world: World, species: Species, at: Vec2) -> F32? {
   school.map(one => (one.body.at - at).length().round()).min()
 }
 
+// Luck: these are the shoals' places and plans at the opening.
 test "a free shoal answers from 66 units off before visiting ones from 52, but not from 17" {
   world = World.opening()
   (grouper, butterflyfish) = (vec2(265, 436) / 5, vec2(482, 400) / 5)
@@ -105,6 +108,7 @@ test "turning a phone on its side costs no fish its place in line" {
   expect world.habitat.ledger.queue(:pearl) == before
 }
 
+// Luck: Pearl has just had a meal at the opening.
 test "turning a phone upright leaves a meal's twinkle on its fish" {
   var world = World.opening()
   world.resize(upright)

@@ -12,6 +12,7 @@ test "with no stations nobody is cleaned, and the reef recovers when one opens" 
   expect world.habitat.ledger.meals_of(:nip) > 30
 }
 
+// Luck: some fish has a grudge against Nip at the opening.
 test "with no new bites, every grudge fades within 100 seconds" {
   var world = World.opening()
   expect world.habitat.ledger.clients.any(fish => fish.opinion(:nip) < 40)
@@ -38,6 +39,7 @@ test "every fish's grudge against every cleaner softens by a point in two second
   }
 }
 
+// Luck: over 23 fish come to want Pearl at once.
 test "when every shoal is called to Pearl, no fish is left hanging just outside the queue" {
   var world = World.opening(), longest = 0
   for _ in 0..40 {
