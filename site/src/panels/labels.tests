@@ -1,7 +1,7 @@
 import shading { vec2 }
 import test_tabs { BrowserTab, css, wait }
 import ../life/lagoon { Lagoon }
-import ../looking { Dive, click_after_touch, hurry, open_phone }
+import ../looking { Dive, click_after_touch, hurry, open_desk, open_phone }
 
 with test_tabs
 
@@ -108,4 +108,14 @@ test "a station that no home can reach has passing trade, and leaves its rival a
   dive.tab.click("Show the figures")
   expect dive.tab.texts(css(".figures td:last-child"))
     == ["Competition", "Competition", "Competition", "Competition", "Passing trade"]
+}
+
+test "README.md's example goes as it's shown, at once or after a while" {
+  set_time_limit(8m)
+  tab = open_desk()
+  hurry(tab, each(0, 45))
+  expect tab.texts(css(".label b, .label small"))[4..] == ["Ziggy", "Competition"]
+  tab.click(css(".label b", text: "Pearl"))
+  tab.click("Close station")
+  expect tab.texts(css(".label b, .label small"))[2..] == ["Ziggy", "Monopoly"]
 }
