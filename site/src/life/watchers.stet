@@ -72,7 +72,7 @@ fn admit(edit habitat: Habitat, shoals: [Shoal]) {
 
 // ## For the claims
 
-// Just those fish are watching that should be.
+// Every watcher is held and in sight, and no fish that's held and in sight has been left out.
 pub spec fn are_up_to_date(habitat: Habitat, shoals: [Shoal]) -> Bool {
   opaque
   are_all_held_in_sight(habitat, shoals, ignoring: none) and are_all_admitted(habitat, shoals)
@@ -91,7 +91,6 @@ spec fn are_all_held_in_sight(habitat: Habitat, shoals: [Shoal], ignoring: Clean
   }
 }
 
-// No fish that's held at a station, and is within sight of it, has been left out.
 spec fn are_all_admitted(habitat: Habitat, shoals: [Shoal]) -> Bool {
   every shoal in shoals {
     if shoal.held_at(habitat) is some(keeper) {

@@ -92,7 +92,11 @@ pub fn World.opening() -> World {
   world
 }
 
-pub fn World.wrasse(self, keeper: Cleaner) -> read Wrasse { @wrasses[keeper.index()] }
+pub fn World.wrasse(self, keeper: Cleaner) -> read Wrasse {
+  claim result.keeper == keeper
+
+  @wrasses[keeper.index()]
+}
 
 pub fn World.belly(self, keeper: Cleaner) -> Belly { @wrasse(keeper).belly }
 
