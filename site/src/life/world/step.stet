@@ -61,6 +61,7 @@ fn World.think(edit self) {
   claim @has_taken_nothing(old self)
 
   @habitat.hatch_parasites()
+  prove ledger.nobody_loses_anything(old @habitat.ledger.clients, @habitat.ledger.clients)
   @habitat.dismiss_clean_clients()
   for resident in @residents { resident.think(edit @habitat) }
   for edit shoal in @shoals {
@@ -70,6 +71,7 @@ fn World.think(edit self) {
   }
 
   proof watchers.need_no_recount(old @habitat, old @shoals, @habitat, @shoals)
+  prove every keeper: Cleaner { @has_had_no_turn(old self, keeper) }
 }
 
 fn World.forgive(edit self) {
